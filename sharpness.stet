@@ -1,0 +1,1 @@
+// Measures a lens's sharpness from the slanted edges in a photograph of a chart.
