@@ -1,0 +1,13 @@
+// Why a region gave no measurement.
+
+pub type Rejection = outside_photo | too_small | clipped
+
+pub Rejection is Shown {
+  fn text(self) -> Text {
+    match self {
+      :outside_photo => "the region isn't wholly inside the photograph"
+      :too_small => "the region is too small"
+      :clipped => "a pixel is at or beyond the black or the white level"
+    }
+  }
+}
