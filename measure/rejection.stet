@@ -1,6 +1,6 @@
 // Why a region gave no measurement.
 
-pub type Rejection = outside_photo | too_small | clipped
+pub type Rejection = outside_photo | too_small | clipped | too_faint
 
 pub Rejection is Shown {
   fn text(self) -> Text {
@@ -8,6 +8,7 @@ pub Rejection is Shown {
       :outside_photo => "the region isn't wholly inside the photograph"
       :too_small => "the region is too small"
       :clipped => "a pixel is at or beyond the black or the white level"
+      :too_faint => "the edge is too faint, against the range or the noise"
     }
   }
 }

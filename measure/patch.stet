@@ -1,0 +1,88 @@
+// A region's pixels, turned so that its edge crosses every row.
+
+import math { pi }
+import ./rejection { Rejection }
+
+// The pixel axis that an edge is nearest to.
+pub type Direction = vertical | horizontal
+
+// The least step between an edge's sides, as a share of the range from black to white.
+export const min_contrast = 0.05
+
+// The least ratio of the step to the noise that's left once the rows are averaged. At this ratio,
+// an MTF50 scatters by about 2%.
+export const min_signal_to_noise = 300.0
+
+// How many columns on each side give that side's level and noise.
+const margin = 4
+
+pub data Patch {
+  rows: List<List<u16>>,
+  direction: Direction,
+  // The mean value at each end of the rows. Either may be the lighter.
+  left: F64,
+  right: F64,
+  // The standard deviation of a pixel's noise.
+  noise: F64,
+}
+
+// Takes a region's rows, from the top.
+pub fn Patch.new(take rows: List<List<u16>>) -> Patch {
+  columns = transposed(rows)
+  if step_across(rows) >= step_across(columns) {
+    upright_patch(rows, :vertical)
+  } else {
+    upright_patch(columns, :horizontal)
+  }
+}
+
+pub fn Patch.step(self) -> F64 { (@right - @left).abs() }
+
+// Returns 0 for the left side's value and 1 for the right side's.
+pub fn Patch.share(self, value: u16) -> F64 { (F64(value) - @left) / (@right - @left) }
+
+// Returns the edge's step as a share of `range`, if it's strong enough to measure.
+pub fn Patch.contrast(self, range: u16) -> F64 fails Rejection {
+  contrast = @step() / F64(range)
+  averaged_noise = @noise / F64(@rows.size).sqrt()
+  if not (contrast >= min_contrast and @step() >= min_signal_to_noise * averaged_noise) {
+    fail :too_faint
+  }
+
+  contrast
+}
+
+fn upright_patch(take rows: List<List<u16>>, direction: Direction) -> Patch {
+  left = rows.map(row => mean_value(row.first_items(margin)))
+  right = rows.map(row => mean_value(row.last_items(margin)))
+  noise = noise_in_margins(rows)
+  Patch { rows, direction, left: mean(left), right: mean(right), noise }
+}
+
+fn transposed(rows: [List<u16>]) -> List<List<u16>> {
+  List.filled_by(rows[0].size, x => rows.map(row => row[x]))
+}
+
+// The total change from each row's first pixel to its last. It's greatest across the edge.
+fn step_across(rows: [List<u16>]) -> F64 {
+  rows.sum(row => F64(row[row.size - 1]) - F64(row[0])).abs()
+}
+
+// Compares each pixel with the one above it, so that uneven light isn't taken for noise. The
+// differences aren't squared, so that an edge which strays into a margin adds little.
+fn noise_in_margins(rows: [List<u16>]) -> F64 {
+  var total = 0.0
+  for y in 1..rows.size {
+    (above, row) = (rows[y - 1][..], rows[y][..])
+    for inset in 0..margin {
+      for x in [inset, row.size - 1 - inset] { total += (F64(row[x]) - F64(above[x])).abs() }
+    }
+  }
+
+  // Two normal samples differ on average by 2 / sqrt(pi) of their standard deviation.
+  total / F64(rows.size - 1) / F64(2 * margin) * pi.sqrt() / 2.0
+}
+
+fn mean_value(values: [u16]) -> F64 { values.sum(value => F64(value)) / F64(values.size) }
+
+fn mean(values: [F64]) -> F64 { values.sum() / F64(values.size) }

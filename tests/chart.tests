@@ -1,0 +1,48 @@
+// Draws slanted edges whose true contrast curves are known.
+
+import random
+
+pub const black_level = 256
+pub const white_level = 65000
+
+// An edge seen through a lens with a Gaussian blur. Lengths are in pixels.
+pub data Target {
+  width: Int = 64,
+  height: Int = 64,
+  // At 0 degrees the edge is vertical with its light side on the right, and at 90 that side is
+  // below.
+  degrees: F64 = 5.0,
+  // How far the edge is from the middle, toward its light side.
+  shift: F64 = 0.0,
+  // The blur's standard deviation.
+  blur: F64 = 1.0,
+  dark: F64 = 10_000.0,
+  light: F64 = 40_000.0,
+  // The noise's standard deviation.
+  noise: F64 = 0.0,
+  seed: Int = 1,
+}
+
+// The share of the step that an edge has risen by at this distance from it.
+pub fn rise(distance: F64, blur: F64) -> F64 { 0.5 + 0.5 * (distance / blur / (2.0).sqrt()).erf() }
+
+pub fn Target.pixels(self) -> List<u16> { @paint((across, _) => rise(across, @blur)) }
+
+// Draws any scene. `shade` gets a pixel's position across and along the edge, and returns 0 for
+// dark and 1 for light.
+pub fn Target.paint(self, shade: fn(F64, F64) -> F64) -> List<u16> {
+  (sin, cos) = (@degrees.to_radians().sin(), @degrees.to_radians().cos())
+  var rng = random.new(@seed), pixels = List<u16>()
+  for row in 0..@height {
+    for column in 0..@width {
+      (x, y) = (F64(column) - F64(@width - 1) / 2.0, F64(row) - F64(@height - 1) / 2.0)
+      share = shade(x * cos + y * sin - @shift, y * cos - x * sin)
+      value = @dark + (@light - @dark) * share + @noise * rng.normal()
+      pixels.push(u16(value.round().to_int_clamped(0, 65535)))
+    }
+  }
+
+  pixels
+}
+
+pub fn Target.rows(self) -> List<List<u16>> { @pixels().chunks(@width).map(row => row.list()) }
