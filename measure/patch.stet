@@ -13,6 +13,9 @@ export const min_contrast = 0.05
 // an MTF50 scatters by about 2%.
 export const min_signal_to_noise = 300.0
 
+// The edge is found in each row alone, so however many rows there are, each needs this ratio.
+export const min_row_signal_to_noise = 20.0
+
 // How many columns on each side give that side's level and noise.
 const margin = 4
 
@@ -44,11 +47,8 @@ pub fn Patch.share(self, value: u16) -> F64 { (F64(value) - @left) / (@right - @
 // Returns the edge's step as a share of `range`, if it's strong enough to measure.
 pub fn Patch.contrast(self, range: u16) -> F64 fails Rejection {
   contrast = @step() / F64(range)
-  averaged_noise = @noise / F64(@rows.size).sqrt()
-  if not (contrast >= min_contrast and @step() >= min_signal_to_noise * averaged_noise) {
-    fail :too_faint
-  }
-
+  needed_ratio = max(min_row_signal_to_noise, min_signal_to_noise / F64(@rows.size).sqrt())
+  if not (contrast >= min_contrast and @step() >= needed_ratio * @noise) { fail :too_faint }
   contrast
 }
 

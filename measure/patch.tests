@@ -34,3 +34,8 @@ test "an edge that's lost in noise is too faint, until there are enough rows" {
   taller = Target { noise: 1200.0, width: 96, height: 256 }
   expect Patch(taller.rows()).contrast(60_000) succeeds
 }
+
+test "no number of rows makes up for rows in which the edge can't be found" {
+  target = Target { noise: 1800.0, width: 96, height: 512 }
+  expect Patch(target.rows()).contrast(60_000) fails :too_faint
+}

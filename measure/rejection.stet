@@ -1,6 +1,13 @@
 // Why a region gave no measurement.
 
-pub type Rejection = outside_photo | too_small | clipped | too_faint
+pub type Rejection =
+  | outside_photo
+  | too_small
+  | clipped
+  | too_faint
+  | no_room
+  | ragged
+  | too_close_to_axis
 
 pub Rejection is Shown {
   fn text(self) -> Text {
@@ -9,6 +16,9 @@ pub Rejection is Shown {
       :too_small => "the region is too small"
       :clipped => "a pixel is at or beyond the black or the white level"
       :too_faint => "the edge is too faint, against the range or the noise"
+      :no_room => "the edge or its blur comes too near the side of the region"
+      :ragged => "the edge isn't one smooth line"
+      :too_close_to_axis => "the edge is too close to a pixel axis"
     }
   }
 }

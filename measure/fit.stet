@@ -1,0 +1,129 @@
+// Finds where an edge crosses each row of a patch, to a small part of a pixel.
+
+import ./patch { Patch }
+import ./rejection { Rejection }
+import ./window
+
+// The least angle between an edge and the pixel axes.
+export const min_degrees = 2.0
+
+// An edge needs this many pixels on each side of it, in every row.
+export const min_room = 8.0
+
+// This many blur widths hold the whole of a Gaussian blur, on one side of the edge.
+const blurs_to_settle = 4.0
+
+// An edge's course down a patch. It's a parabola, since a lens's distortion bends the edges in the
+// corners, and a straight line would count that as blur.
+pub data Course { middle_row: F64, middle_column: F64, slope: F64, bend: F64 }
+
+// Its lengths are in pixels, at right angles to the edge.
+pub data Fit {
+  course: Course,
+  // How far the edge takes to rise from a quarter of its step to three quarters.
+  blur_width: F64,
+  // The least distance from the edge to the end of a row.
+  room: F64,
+}
+
+pub fn fit_edge(patch: Patch) -> Fit fails Rejection {
+  var course = Course.through(patch.rows.map(row => rough_crossing(patch, row)))
+  blur_width = blur_columns(patch) * course.cosine()
+  if not (room_around(course, patch) >= max(min_room, blurs_to_settle * blur_width)) {
+    fail :no_room
+  }
+
+  // The first pass centers the window on the edge, and the second measures with it there.
+  reach = max(min_room / 2.0, blurs_to_settle * blur_width) / course.cosine()
+  course = Course.through(fine_crossings(patch, course, reach))
+  crossings = fine_crossings(patch, course, reach)
+  course = Course.through(crossings)
+
+  // Apart from what noise explains, a scatter this large would take 2% off the MTF50.
+  allowed_scatter = 0.15 * blur_width + 2.0 * patch.noise / patch.step() * reach.sqrt()
+  if not (course.scatter(crossings) <= allowed_scatter) { fail :ragged }
+  if not (course.degrees() >= min_degrees) { fail :too_close_to_axis }
+  Fit { course, blur_width, room: room_around(course, patch) }
+}
+
+pub fn Course.column_at(self, row: Int) -> F64 {
+  down = F64(row) - @middle_row
+  @middle_column + @slope * down + @bend * down * down
+}
+
+// The angle between the edge and the patch's columns, at the middle row.
+pub fn Course.degrees(self) -> F64 { @slope.atan().to_degrees().abs() }
+
+// Turns a distance along a row into one at right angles to the edge.
+pub fn Course.cosine(self) -> F64 { 1.0 / @slope.hypot(1.0) }
+
+// Fits the column of each row by least squares. Rows are evenly spaced about the middle one, so 1,
+// `down` and `down² - mean_square` are orthogonal, and each term can be fitted alone.
+fn Course.through(columns: [F64]) -> Course {
+  count = F64(columns.size)
+  middle_row = (count - 1.0) / 2.0
+  mean_square = (count * count - 1.0) / 12.0
+  slope = coefficient(columns, row => row - middle_row)
+  bend = coefficient(columns, row => (row - middle_row) * (row - middle_row) - mean_square)
+  Course { middle_row, middle_column: columns.sum() / count - bend * mean_square, slope, bend }
+}
+
+// The multiple of `term` that's closest to the columns.
+fn coefficient(columns: [F64], term: fn(F64) -> F64) -> F64 {
+  var product = 0.0, norm = 0.0
+  for row, column in columns {
+    value = term(F64(row))
+    product += value * column
+    norm += value * value
+  }
+
+  product / norm
+}
+
+// The root mean square of the columns' distances from the course.
+fn Course.scatter(self, columns: [F64]) -> F64 {
+  var total = 0.0
+  for row, column in columns { total += (column - @column_at(row)).powi(2) }
+  (total / F64(columns.size)).sqrt()
+}
+
+// Counts the pixels that belong to the left side, which noise and dust can hardly change.
+fn rough_crossing(patch: Patch, row: [u16]) -> F64 {
+  F64(row.count(value => patch.share(value) < 0.5)) - 0.5
+}
+
+// Finds the centroid of each row's changes, within `reach` of the course.
+fn fine_crossings(patch: Patch, course: Course, reach: F64) -> List<F64> {
+  var crossings = List<F64>()
+  for y, row in patch.rows {
+    expected = course.column_at(y)
+    var moment = 0.0, total = 0.0
+    for x in 1..row.size {
+      offset = F64(x) - 0.5 - expected
+      change = (F64(row[x]) - F64(row[x - 1])) * window.weight(offset, reach)
+      moment += change * offset
+      total += change
+    }
+
+    // A row with no edge here gives NaN or a wild number, and so the edge is rejected as ragged.
+    crossings.push(expected + moment / total)
+  }
+
+  crossings
+}
+
+// How many pixels of a row are in the middle half of the step, on average.
+fn blur_columns(patch: Patch) -> F64 {
+  total = patch.rows.sum(row => F64(row.count(value => 0.25 < patch.share(value) < 0.75)))
+  total / F64(patch.rows.size)
+}
+
+fn room_around(course: Course, patch: Patch) -> F64 {
+  var room = F64.infinity()
+  for y, row in patch.rows {
+    column = course.column_at(y)
+    room = min(room, min(column, F64(row.size - 1) - column))
+  }
+
+  room * course.cosine()
+}

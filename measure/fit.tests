@@ -1,0 +1,53 @@
+import ../tests/chart { Target, rise }
+
+fn fit_of(target: Target) -> Fit { fit_edge(Patch(target.rows())) }
+
+fn fit_of_scene(shade: fn(F64, F64) -> F64) -> Fit {
+  fit_edge(Patch(Target {}.paint(shade).chunks(64).map(row => row.list())))
+}
+
+test "a parabola is fitted exactly" {
+  columns = List.filled_by(33, row => 7.0 + 0.1 * F64(row) + 0.002 * F64(row * row))
+  expect Course.through(columns).scatter(columns) < 1e-12
+}
+
+test "the angle is found, from whichever axis is nearest" {
+  tilt = each(2.1, 5.0, 20.0)
+  degrees = each(0.0, 90.0, 180.0, 270.0) + each(tilt, -tilt)
+  expect fit_of(Target { degrees }).course.degrees().is_near(tilt, 0.01)
+}
+
+test "the edge's position, blur and room are found" {
+  fit = fit_of(Target { shift: 10.3, blur: 2.0 })
+  cosine = (5.0).to_radians().cos()
+  expect fit.course.middle_column.is_near(31.5 + 10.3 / cosine, 0.01)
+  expect fit.blur_width.is_near(1.349 * 2.0, 0.1)
+  expect fit.room.is_near(18.33, 0.05)
+}
+
+test "noise hardly moves the angle" {
+  expect fit_of(Target { noise: 600.0, seed: each(0..8) }).course.degrees().is_near(5.0, 0.1)
+}
+
+test "an edge within two degrees of an axis is rejected" {
+  degrees = each(0.0, 90.0, 180.0, 270.0) + each(0.0, 1.0, 1.9, -1.9)
+  expect fit_of(Target { degrees }) fails :too_close_to_axis
+}
+
+test "an edge needs room on both sides, and a blurred one needs more" {
+  expect fit_of(Target { shift: each(20.0, -20.0) }) succeeds
+  expect fit_of(Target { shift: each(22.0, -22.0, 30.0) }) fails :no_room
+  expect fit_of(Target { blur: each(6.0, 50.0) }) fails :no_room
+  expect fit_of(Target { blur: 6.0, width: 96 }) succeeds
+}
+
+test "a bent edge is followed" {
+  fit = fit_of_scene((across, along) => rise(across - 0.001 * along * along, 1.0))
+  expect fit.course.bend.is_near(0.001, 0.00005)
+}
+
+test "a wavy or broken edge is rejected" {
+  expect fit_of_scene((across, along) => rise(across + (along / 3.0).sin(), 1.0)) fails :ragged
+  jump = each(1.0, 12.0)
+  expect fit_of_scene((across, along) => rise(across + jump * along.sign(), 1.0)) fails :ragged
+}
