@@ -8,6 +8,7 @@ pub type Rejection =
   | no_room
   | ragged
   | too_close_to_axis
+  | in_step_with_pixels
 
 pub Rejection is Shown {
   fn text(self) -> Text {
@@ -19,6 +20,7 @@ pub Rejection is Shown {
       :no_room => "the edge or its blur comes too near the side of the region"
       :ragged => "the edge isn't one smooth line"
       :too_close_to_axis => "the edge is too close to a pixel axis"
+      :in_step_with_pixels => "at this slope the rows repeat, and sample the edge too coarsely"
     }
   }
 }

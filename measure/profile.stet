@@ -1,0 +1,56 @@
+// Combines a patch's rows into one finely sampled profile across its edge.
+//
+// A tilted edge crosses each row at a different part of a pixel, so the rows together sample it far
+// more finely than any one of them does.
+
+import ./fit { Course }
+import ./patch { Patch }
+import ./rejection { Rejection }
+
+pub const bins_per_pixel = 8
+
+// With wider gaps between samples, fine detail would be mistaken for coarser detail in the curve.
+const max_gap = 1.0 / 3.0
+
+// `distance` is in pixels from the edge, and `share` runs from 0 on its left to 1 on its right.
+pub data Sample { distance: F64, share: F64 }
+
+data Bin { count: F64 = 0.0, distance_sum: F64 = 0.0, share_sum: F64 = 0.0 }
+
+// Returns samples from left to right, out to `reach` on both sides. Each lies at the mean distance
+// of its bin's pixels, and not at the bin's middle, so that unevenly filled bins add no error.
+pub fn profile_across(patch: Patch, course: Course, reach: F64) -> List<Sample> fails Rejection {
+  var samples = List<Sample>()
+  for bin in fill_bins(patch, course, reach) {
+    if bin.count == 0.0 { continue }
+    sample = Sample { distance: bin.distance_sum / bin.count, share: bin.share_sum / bin.count }
+    if samples.last() is some(previous) and sample.distance - previous.distance > max_gap {
+      fail :in_step_with_pixels
+    }
+
+    samples.push(sample)
+  }
+
+  samples
+}
+
+// The bins span a row's width with the edge in the middle, which is all the room that it can have.
+fn fill_bins(patch: Patch, course: Course, reach: F64) -> List<Bin> {
+  var bins = List.filled(patch.rows[0].size * bins_per_pixel, Bin {})
+  middle_bin = F64(bins.size / 2)
+  cosine = course.cosine()
+  for y, row in patch.rows {
+    crossing = course.column_at(y)
+    for x, value in row {
+      distance = (F64(x) - crossing) * cosine
+      if distance.abs() > reach { continue }
+      index = (middle_bin + distance * F64(bins_per_pixel)).floor().to_int() else continue
+      edit bin = bins.get(index) else continue
+      bin.count += 1.0
+      bin.distance_sum += distance
+      bin.share_sum += patch.share(value)
+    }
+  }
+
+  bins
+}
