@@ -9,6 +9,8 @@ pub type Rejection =
   | ragged
   | too_close_to_axis
   | in_step_with_pixels
+  | uneven_sides
+  | sharpened
 
 pub Rejection is Shown {
   fn text(self) -> Text {
@@ -21,6 +23,8 @@ pub Rejection is Shown {
       :ragged => "the edge isn't one smooth line"
       :too_close_to_axis => "the edge is too close to a pixel axis"
       :in_step_with_pixels => "at this slope the rows repeat, and sample the edge too coarsely"
+      :uneven_sides => "the sides aren't flat, from a second edge, uneven light or a wide haze"
+      :sharpened => "the edge has more contrast than a lens can give"
     }
   }
 }

@@ -1,5 +1,6 @@
 // Draws slanted edges whose true contrast curves are known.
 
+import math { pi }
 import random
 
 pub const black_level = 256
@@ -25,6 +26,11 @@ pub data Target {
 
 // The share of the step that an edge has risen by at this distance from it.
 pub fn rise(distance: F64, blur: F64) -> F64 { 0.5 + 0.5 * (distance / blur / (2.0).sqrt()).erf() }
+
+// The true contrast of such an edge, at a frequency in cycles per pixel.
+pub fn gaussian_contrast(frequency: F64, blur: F64) -> F64 {
+  (-2.0 * (pi * blur * frequency).powi(2)).exp()
+}
 
 pub fn Target.pixels(self) -> List<u16> { @paint((across, _) => rise(across, @blur)) }
 

@@ -1,0 +1,44 @@
+import ../tests/chart { gaussian_contrast, rise }
+
+const reach = Reach { least: 8.0, most: 16.0 }
+
+// A profile whose samples are each the mean over a bin.
+fn binned(shade: fn(F64) -> F64) -> List<Sample> {
+  List.filled_by(256, at => {
+    distance = (F64(at) - 127.5) / 8.0
+    parts = List.filled_by(10, part => shade(distance + (F64(part) - 4.5) / 80.0))
+    Sample { distance, share: parts.sum() / 10.0 }
+  })
+}
+
+test "a Gaussian blur gives a Gaussian curve" {
+  blur = each(0.3, 0.7, 1.0)
+  for k, contrast in contrast_curve(binned(distance => rise(distance, blur)), reach) {
+    expect contrast.is_near(gaussian_contrast(F64(k) / 100.0, blur), 0.0002)
+  }
+}
+
+test "a second edge beyond the window's reach is noticed" {
+  near_step = each(0.0, 0.8, 1.2)
+  samples = binned(distance => near_step * rise(distance, 1.0))
+  expect contrast_curve(samples, reach) fails :uneven_sides
+}
+
+test "a sharpened edge is rejected" {
+  samples = binned(distance => 1.6 * rise(distance, 0.7) - 0.6 * rise(distance, 2.0))
+  expect contrast_curve(samples, reach) fails :sharpened
+}
+
+test "the MTF50 is where the curve first falls to a half" {
+  var curve = [1.0; curve_size]
+  expect mtf50_of(curve) fails :sharpened
+
+  curve[100] = 0.5
+  expect mtf50_of(curve) == 10_000
+
+  (curve[20], curve[21]) = (0.625, 0.125)
+  expect mtf50_of(curve) == 2025
+
+  curve[1] = 0.0
+  expect mtf50_of(curve) == 50
+}
