@@ -1,3 +1,3 @@
 // Measures a lens's sharpness from the slanted edges in a photograph of a chart.
 
-import ./measure/photo
+import ./measure/edge

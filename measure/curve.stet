@@ -1,14 +1,15 @@
 // Derives the contrast at each level of detail, the MTF, from an edge's profile.
 
 import math { pi, tau }
-import ./profile { Sample, bins_per_pixel }
+import ./profile { Sample }
 import ./rejection { Rejection }
 import ./window
 
-export const curve_size = 101
+export const steps_per_cycle = 200
+export const curve_size = steps_per_cycle + 1
 
-// Item k is the contrast at k / 100 cycles per pixel, as a share of the contrast of coarse detail.
-// So item 0 is 1, and item 50 is at the finest detail that the sensor can hold.
+// Item k is the contrast at k / 200 cycles per pixel, as a share of the contrast of coarse detail.
+// So item 0 is 1, and item 100 is at the finest detail that the sensor can hold.
 pub type Curve = [F64; curve_size]
 
 // The detail at which contrast has fallen to half, in cycles per 10,000 pixels. It's a whole number
@@ -29,7 +30,7 @@ const cycles_in_reach = 3.0
 pub data Reach { least: F64, most: F64 }
 
 // The change between two neighboring samples of a profile.
-data Change { middle: F64, width: F64, amount: F64 }
+data Change { middle: F64, width: F64, spread: F64, amount: F64 }
 
 pub fn contrast_curve(samples: [Sample], reach: Reach) -> Curve fails Rejection {
   changes = changes_of(samples)
@@ -38,7 +39,7 @@ pub fn contrast_curve(samples: [Sample], reach: Reach) -> Curve fails Rejection 
 
   var curve = [1.0; curve_size]
   for k in 1..curve_size {
-    frequency = F64(k) / 100.0
+    frequency = F64(k) / F64(steps_per_cycle)
     window_reach = min(reach.most, max(reach.least, cycles_in_reach / frequency))
     curve[k] = amplitude(changes, frequency, window_reach) / step
   }
@@ -58,8 +59,9 @@ pub fn mtf50_of(curve: Curve) -> Mtf50 fails Rejection {
 }
 
 fn interpolate(curve: Curve, frequency: Mtf50) -> F64 {
-  below = (frequency - 1) / 100
-  part = F64(frequency - below * 100) / 100.0
+  step = 10_000 / steps_per_cycle
+  below = (frequency - 1) / step
+  part = F64(frequency - below * step) / F64(step)
   curve[below] * (1.0 - part) + curve[below + 1] * part
 }
 
@@ -70,6 +72,7 @@ fn changes_of(samples: [Sample]) -> List<Change> {
     changes.push(Change {
       middle: (from.distance + to.distance) / 2.0,
       width: to.distance - from.distance,
+      spread: (from.spread + to.spread) / 2.0,
       amount: to.share - from.share,
     })
   }
@@ -83,13 +86,14 @@ fn amplitude(changes: [Change], frequency: F64, reach: F64) -> F64 {
   var real = 0.0, imaginary = 0.0
   for change in changes {
     if change.middle.abs() >= reach { continue }
-    amount = change.amount * window.weight(change.middle, reach) / kept_by(change.width, frequency)
+    kept = kept_by(change.width, frequency) * kept_by(change.spread, frequency)
+    amount = change.amount * window.weight(change.middle, reach) / kept
     phase = tau * frequency * change.middle
     real += amount * phase.cos()
     imaginary += amount * phase.sin()
   }
 
-  real.hypot(imaginary) / kept_by(1.0 / F64(bins_per_pixel), frequency)
+  real.hypot(imaginary)
 }
 
 // The share of contrast that survives an average over `width`. Binning and taking differences are

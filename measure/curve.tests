@@ -7,14 +7,14 @@ fn binned(shade: fn(F64) -> F64) -> List<Sample> {
   List.filled_by(256, at => {
     distance = (F64(at) - 127.5) / 8.0
     parts = List.filled_by(10, part => shade(distance + (F64(part) - 4.5) / 80.0))
-    Sample { distance, share: parts.sum() / 10.0 }
+    Sample { distance, share: parts.sum() / 10.0, spread: 0.125 }
   })
 }
 
 test "a Gaussian blur gives a Gaussian curve" {
   blur = each(0.3, 0.7, 1.0)
   for k, contrast in contrast_curve(binned(distance => rise(distance, blur)), reach) {
-    expect contrast.is_near(gaussian_contrast(F64(k) / 100.0, blur), 0.0002)
+    expect contrast.is_near(gaussian_contrast(F64(k) / 200.0, blur), 0.0002)
   }
 }
 
@@ -33,12 +33,12 @@ test "the MTF50 is where the curve first falls to a half" {
   var curve = [1.0; curve_size]
   expect mtf50_of(curve) fails :sharpened
 
-  curve[100] = 0.5
+  curve[200] = 0.5
   expect mtf50_of(curve) == 10_000
 
-  (curve[20], curve[21]) = (0.625, 0.125)
+  (curve[40], curve[41]) = (0.75, 0.25)
   expect mtf50_of(curve) == 2025
 
   curve[1] = 0.0
-  expect mtf50_of(curve) == 50
+  expect mtf50_of(curve) == 25
 }

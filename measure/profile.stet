@@ -7,15 +7,21 @@ import ./fit { Course }
 import ./patch { Patch }
 import ./rejection { Rejection }
 
-pub const bins_per_pixel = 8
+const bins_per_pixel = 8
 
 // With wider gaps between samples, fine detail would be mistaken for coarser detail in the curve.
 const max_gap = 1.0 / 3.0
 
-// `distance` is in pixels from the edge, and `share` runs from 0 on its left to 1 on its right.
-pub data Sample { distance: F64, share: F64 }
+pub data Sample {
+  // In pixels from the edge.
+  distance: F64,
+  // From 0 on the edge's left to 1 on its right.
+  share: F64,
+  // The width that it's an average over. At some slopes a bin's pixels all lie at one distance.
+  spread: F64,
+}
 
-data Bin { count: F64 = 0.0, distance_sum: F64 = 0.0, share_sum: F64 = 0.0 }
+data Bin { count: F64 = 0.0, distance_sum: F64 = 0.0, square_sum: F64 = 0.0, share_sum: F64 = 0.0 }
 
 // Returns samples from left to right, out to `reach` on both sides. Each lies at the mean distance
 // of its bin's pixels, and not at the bin's middle, so that unevenly filled bins add no error.
@@ -23,7 +29,7 @@ pub fn profile_across(patch: Patch, course: Course, reach: F64) -> List<Sample> 
   var samples = List<Sample>()
   for bin in fill_bins(patch, course, reach) {
     if bin.count == 0.0 { continue }
-    sample = Sample { distance: bin.distance_sum / bin.count, share: bin.share_sum / bin.count }
+    sample = bin.sample()
     if samples.last() is some(previous) and sample.distance - previous.distance > max_gap {
       fail :in_step_with_pixels
     }
@@ -32,6 +38,14 @@ pub fn profile_across(patch: Patch, course: Course, reach: F64) -> List<Sample> 
   }
 
   samples
+}
+
+fn Bin.sample(self) -> Sample {
+  distance = @distance_sum / @count
+  variance = max(0.0, @square_sum / @count - distance * distance)  // Rounding can take it below 0.
+
+  // An even spread over a width has a variance of a twelfth of its square.
+  Sample { distance, share: @share_sum / @count, spread: (12.0 * variance).sqrt() }
 }
 
 // The bins span a row's width with the edge in the middle, which is all the room that it can have.
@@ -48,6 +62,7 @@ fn fill_bins(patch: Patch, course: Course, reach: F64) -> List<Bin> {
       edit bin = bins.get(index) else continue
       bin.count += 1.0
       bin.distance_sum += distance
+      bin.square_sum += distance * distance
       bin.share_sum += patch.share(value)
     }
   }

@@ -2,6 +2,7 @@
 
 import math { pi }
 import random
+import ../measure/photo { Photo }
 
 pub const black_level = 256
 pub const white_level = 65000
@@ -30,6 +31,13 @@ pub fn rise(distance: F64, blur: F64) -> F64 { 0.5 + 0.5 * (distance / blur / (2
 // The true contrast of such an edge, at a frequency in cycles per pixel.
 pub fn gaussian_contrast(frequency: F64, blur: F64) -> F64 {
   (-2.0 * (pi * blur * frequency).powi(2)).exp()
+}
+
+// Where that contrast is a half, in cycles per 10,000 pixels.
+pub fn gaussian_mtf50(blur: F64) -> F64 { 10_000.0 * ((2.0).ln() / 2.0).sqrt() / (pi * blur) }
+
+pub fn photo_of(pixels: [u16], width: Int) -> Photo {
+  Photo { pixels, width, height: pixels.size / width, stride: width, black_level, white_level }
 }
 
 pub fn Target.pixels(self) -> List<u16> { @paint((across, _) => rise(across, @blur)) }

@@ -1,0 +1,38 @@
+// Measures one region of a photograph, from its pixels to its contrast curve.
+
+import ./curve { Curve, Mtf50, Reach, contrast_curve, mtf50_of }
+import ./fit { fit_edge }
+import ./patch { Direction, Patch }
+import ./photo { Area, Photo }
+import ./profile { profile_across }
+import ./rejection { Rejection }
+
+// A window is flat for half of its reach, so at this many blur widths it leaves the blur whole.
+const blurs_in_reach = 8.0
+
+// Even a sharp edge is read this many pixels out, to take in the haze around it. Reading the whole
+// region would make the result depend on its size, and on the vignetting across it.
+const haze_reach = 16.0
+
+pub data Measurement {
+  direction: Direction,
+  // The angle between the edge and that pixel axis.
+  degrees: F64,
+  // The step between the edge's sides, as a share of the range from black to white.
+  contrast: F64,
+  mtf50: Mtf50,
+  curve: Curve,
+}
+
+pub fn measure_edge(photo: Photo, area: Area) -> Measurement fails Rejection {
+  proved require photo.is_sound()
+
+  patch = Patch(photo.crop(area))
+  contrast = patch.contrast(photo.white_level - photo.black_level)
+  fit = fit_edge(patch)
+  least = blurs_in_reach * fit.blur_width
+  reach = Reach { least, most: min(fit.room, max(haze_reach, least)) }
+  curve = contrast_curve(profile_across(patch, fit.course, reach.most), reach)
+  mtf50 = mtf50_of(curve)
+  Measurement { direction: patch.direction, degrees: fit.course.degrees(), contrast, mtf50, curve }
+}

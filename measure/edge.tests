@@ -1,0 +1,123 @@
+import math { tau }
+import ../tests/chart { Target, gaussian_contrast, gaussian_mtf50, photo_of, rise }
+
+fn measure_pixels(pixels: [u16], width: Int = 64) -> Measurement {
+  measure_edge(photo_of(pixels, width), Area { x: 0, y: 0, width, height: pixels.size / width })
+}
+
+fn measure(target: Target) -> Measurement { measure_pixels(target.pixels(), target.width) }
+
+// The greatest difference between the curve and the true contrast, up to the sensor's limit.
+fn Measurement.curve_error(self, truth: fn(F64) -> F64) -> F64 {
+  var worst = 0.0
+  for k in 0..=100 {
+    worst = max(worst, (@curve[k] - truth(F64(k) / 200.0)).abs())
+  }
+
+  worst
+}
+
+// As a share of the true MTF50.
+fn Measurement.mtf50_error(self, blur: F64) -> F64 { F64(@mtf50) / gaussian_mtf50(blur) - 1.0 }
+
+type Turns = Int where 0 <= it <= 3
+type TenthsOfDegree = Int where 21 <= it <= 250
+type TenthsOfPixel = Int where -40 <= it <= 40
+type BlurHundredths = Int where 45 <= it <= 200
+
+test "the curve is true, whichever way the edge faces and wherever it lies" (
+  turns: Turns,
+  tilt: TenthsOfDegree,
+  leans_back: Bool,
+  shift: TenthsOfPixel,
+  hundredths: BlurHundredths,
+) {
+  degrees = 90.0 * F64(turns) + F64(if leans_back { -tilt } else { tilt }) / 10.0
+  blur = F64(hundredths) / 100.0
+  found = measure(Target { degrees, shift: F64(shift) / 10.0, blur })
+  expect found.direction == if turns % 2 == 0 { :vertical } else { :horizontal }
+  expect found.degrees.is_near(F64(tilt) / 10.0, 0.02)
+
+  // Near slopes such as one in three, the samples bunch up and leave uneven gaps.
+  tolerance = if tilt <= 130 { 0.005 } else { 0.01 }
+  expect found.curve_error(frequency => gaussian_contrast(frequency, blur)) < tolerance
+  expect found.mtf50_error(blur).abs() < tolerance
+}
+
+test "the worst bunching that a sweep of angles found costs under 0.7%" {
+  expect measure(Target { degrees: 18.6, shift: 1.8, blur: 0.45 }).mtf50_error(0.45).abs() < 0.007
+}
+
+test "the smallest region, a steep edge and a very soft edge are measured too" {
+  target = each(
+    Target { width: 32, height: 32, degrees: 2.1, blur: 0.6 },
+    Target { width: 128, degrees: 40.0 },
+    Target { width: 128, blur: 8.0 },
+  )
+  expect measure(target).mtf50_error(target.blur).abs() < 0.01
+}
+
+test "a slope of one in four, which puts each bin's pixels at one distance, isn't flattered" {
+  expect measure(Target { degrees: 14.0, shift: -1.3, blur: 0.45 }).mtf50_error(0.45).abs() < 0.005
+}
+
+test "a diagonal edge is rejected" {
+  expect measure(Target { width: 128, height: 32, degrees: 44.999 }) fails :in_step_with_pixels
+}
+
+test "neither the exposure nor the region's size changes the result" {
+  usual = measure(Target {})
+  expect usual.contrast.is_near(30_000.0 / 64_744.0, 1e-9)
+  expect (measure(Target { dark: 1000.0, light: 5000.0 }).mtf50 - usual.mtf50).abs() <= 1
+  expect (measure(Target { width: 200, height: 100 }).mtf50 - usual.mtf50).abs() <= 1
+}
+
+test "a haze and a double image each give their own curve" {
+  hazy = Target {}.paint((across, _) => 0.8 * rise(across, 0.7) + 0.2 * rise(across, 3.0))
+  expect 0.005 > measure_pixels(hazy).curve_error(frequency => {
+    0.8 * gaussian_contrast(frequency, 0.7) + 0.2 * gaussian_contrast(frequency, 3.0)
+  })
+
+  doubled = Target {}.paint((across, _) => 0.7 * rise(across, 0.7) + 0.3 * rise(across - 3.0, 0.7))
+  expect 0.005 > measure_pixels(doubled).curve_error(frequency => {
+    gaussian_contrast(frequency, 0.7) * (0.58 + 0.42 * (tau * frequency * 3.0).cos()).sqrt()
+  })
+}
+
+test "distortion isn't counted as blur" {
+  bent = Target {}.paint((across, along) => rise(across - 0.001 * along * along, 0.6))
+  expect measure_pixels(bent).mtf50_error(0.6).abs() < 0.005
+}
+
+test "vignetting of 3% across the region moves the MTF50 by under 2%" {
+  (fade_across, fade_along) = each((0.03, 0.0), (-0.03, 0.0), (0.0, 0.03))
+  pixels = Target { dark: 0.0 }.paint((across, along) => {
+    (0.25 + 0.75 * rise(across, 1.0)) * (1.0 + (fade_across * across + fade_along * along) / 64.0)
+  })
+
+  expect measure_pixels(pixels).mtf50_error(1.0).abs() < 0.02
+}
+
+test "near the most noise that's allowed, the MTF50 scatters by under 3% and isn't biased" {
+  blur = each(0.6, 1.5)
+  errors =
+    List.filled_by(30, seed => measure(Target { blur, noise: 680.0, seed }).mtf50_error(blur))
+  expect (errors.sum() / 30.0).abs() < 0.01
+  expect (errors.sum(error => error * error) / 30.0).sqrt() < 0.03
+}
+
+test "what isn't one clean edge gives a reason" {
+  expect measure(Target { light: 70_000.0 }) fails :clipped
+  expect measure(Target { dark: 0.0 }) fails :clipped
+  expect measure(Target { light: 10_000.0, noise: 100.0 }) fails :too_faint
+  expect measure(Target { degrees: 0.0 }) fails :too_close_to_axis
+
+  bar = Target {}.paint((across, _) => rise(across + 8.0, 1.0) - rise(across - 8.0, 1.0))
+  expect measure_pixels(bar) fails :too_faint
+
+  stairs = Target {}.paint((across, _) => 0.8 * rise(across, 1.0) + 0.2 * rise(across - 22.0, 1.0))
+  expect measure_pixels(stairs) fails :uneven_sides
+
+  corner = Target {}.paint((across, along) => rise(across, 1.0) * rise(along + 20.0, 1.0))
+  expect measure_pixels(corner) fails :no_room
+}
