@@ -1,3 +1,56 @@
-// Measures a lens's sharpness from the slanted edges in a photograph of a chart.
+// Measures a lens's sharpness from the slanted edges in a photograph of a chart, and says whether
+// the lens has been knocked out of alignment.
 
-import ./measure/edge
+import ./judge/judgement { Judgement, judge }
+import ./judge/reading { Place, Reading }
+import ./judge/score { Earlier, Limits }
+import ./measure/edge { Measurement, measure_edge }
+import ./measure/photo { Area, BadPhoto, Photo }
+import ./measure/rejection { Rejection }
+
+// An area with one edge across it, and the part of the frame that it stands for. It's required
+// unless it says otherwise, so a field that a C++ caller leaves zero is the safe choice.
+pub data Region { area: Area, place: Place, is_optional: Bool = false }
+
+pub type Outcome = rejected(Rejection) | measured(Measurement)
+
+pub data Record { region: Region, outcome: Outcome }
+
+pub data Report {
+  // One for each region, in the order that they were supplied.
+  records: List<Record>,
+  judgement: Judgement,
+}
+
+// Measures each region, and judges the lens against the limits and its own earlier results, which
+// may be in any order.
+export fn inspect(photo: Photo, regions: [Region], earlier: [Earlier], limits: Limits) -> Report
+    fails BadPhoto {
+  photo.check()
+  records = regions.map(region => Record { region, outcome: outcome_of(photo, region.area) })
+  has_all_required =
+    records.all(record => { record.region.is_optional or record.outcome is :measured(_) })
+
+  judgement = judge(records.filter_map(reading_of), has_all_required, earlier, limits)
+  Report { records, judgement }
+}
+
+// Limits to start from, until the rental house has its own for each kind of lens.
+export fn default_limits() -> Limits { Limits {} }
+
+// Explains a rejection to the person at the bench.
+export fn describe_rejection(rejection: Rejection) -> Text { "{rejection}" }
+
+// Explains what's wrong with a photograph's description.
+export fn describe_bad_photo(problem: BadPhoto) -> Text { "{problem}" }
+
+fn outcome_of(photo: Photo, area: Area) -> Outcome {
+  proved require photo.is_sound()
+
+  :measured(measure_edge(photo, area) catch reason { return :rejected(reason) })
+}
+
+fn reading_of(record: Record) -> Reading? {
+  :measured(found) = record.outcome else return none
+  Reading { place: record.region.place, direction: found.direction, mtf50: found.mtf50 }
+}

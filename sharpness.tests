@@ -1,0 +1,103 @@
+import random
+import ./judge/score { Verdict }
+import ./tests/chart { Target, gaussian_mtf50, photo_of }
+
+// The test photographs are a column of tiles, with one target in each.
+fn tile(number: Int) -> Area { Area { x: 0, y: 64 * number, width: 64, height: 64 } }
+
+fn five_regions() -> List<Region> {
+  Place.all.map(place => Region { area: tile(Int(place)), place })
+}
+
+fn inspect_tiles(targets: [Target], regions: [Region], earlier: [Earlier] = []) -> Report {
+  pixels = targets.flat_map(target => target.pixels())
+  inspect(photo_of(pixels, 64), regions, earlier, default_limits())
+}
+
+fn lens_with(blurs: [F64]) -> List<Target> {
+  List.filled_by(blurs.size, at => Target { blur: blurs[at], noise: 100.0, seed: at })
+}
+
+fn sound_lens() -> List<Target> { lens_with([0.7, 1.0, 1.0, 1.0, 1.0]) }
+
+fn Record.rejection(self) -> Rejection? {
+  if @outcome is :rejected(reason) { reason } else { none }
+}
+
+test "a sound lens passes, and each place has its own sharpness" {
+  judgement = inspect_tiles(sound_lens(), five_regions()).judgement
+  expect judgement.verdict == :passed
+  expect judgement.scores.map(scored => scored.reading.place) == Place.all
+  for scored in judgement.scores {
+    blur = if scored.reading.place is :center { 0.7 } else { 1.0 }
+    expect (F64(scored.reading.mtf50) / gaussian_mtf50(blur)).is_near(1.0, 0.02)
+  }
+}
+
+test "a lens with one soft side fails as lopsided, and the softest corner is named" {
+  judgement = inspect_tiles(lens_with([0.7, 0.8, 1.15, 0.8, 1.3]), five_regions()).judgement
+  expect judgement.verdict == :failed
+  expect judgement.scores.map(scored => scored.faults) == [[], [], [:lopsided], [], [:lopsided]]
+  expect judgement.lopsidedness?.place == :bottom_right
+}
+
+test "a lens that has softened evenly fails only against its past" {
+  first = inspect_tiles(sound_lens(), five_regions()).judgement
+  earlier = first.scores.map(scored => Earlier { reading: scored.reading, verdict: first.verdict })
+  softer = lens_with([0.9, 1.3, 1.3, 1.3, 1.3])
+  expect inspect_tiles(softer, five_regions()).judgement.verdict == :passed
+  expect inspect_tiles(softer, five_regions(), earlier).judgement.verdict == :failed
+  expect inspect_tiles(sound_lens(), five_regions(), earlier).judgement.loss?.percent == 0
+}
+
+test "a rejected region keeps its place in the records, and blocks a pass unless it's optional" {
+  (target, reason) = each(
+    (Target { light: 70_000.0 }, Rejection.clipped),
+    (Target { light: 11_000.0 }, Rejection.too_faint),
+    (Target { degrees: 0.5 }, Rejection.too_close_to_axis),
+  )
+  is_optional = each(true, false)
+  var regions = five_regions()
+  regions.insert(2, Region { area: tile(5), place: :center, is_optional })
+  report = inspect_tiles(sound_lens() + [target], regions)
+  expect report.records.map(record => record.rejection()) == [none, none, reason, none, none, none]
+  expect report.judgement.verdict == if is_optional { Verdict.passed } else { :incomplete }
+}
+
+test "making a corner optional doesn't let a lens pass without it" {
+  var regions = five_regions()
+  regions[each(0..5)] = Region { area: tile(9), place: :top_left, is_optional: true }
+  expect inspect_tiles(sound_lens(), regions).judgement.verdict == :incomplete
+}
+
+test "no regions give no records and no pass" {
+  report = inspect_tiles(sound_lens(), [])
+  expect report.records.is_empty() and report.judgement.verdict == :incomplete
+}
+
+test "regions may repeat and come in any order" {
+  regions = five_regions().reversed() + five_regions()
+  report = inspect_tiles(sound_lens(), regions)
+  expect report.records.map(record => record.region) == regions
+  expect report.records == report.records.reversed() and report.judgement.verdict == :passed
+}
+
+test "a photograph that's described wrongly is refused, with a message" {
+  photo = Photo { ..photo_of([1000, 1000], 2), height: 2 }
+  expect inspect(photo, five_regions(), [], default_limits()) fails :too_few_pixels
+  expect describe_bad_photo(:too_few_pixels).contains("fewer pixels")
+  expect describe_rejection(:too_faint).contains("too faint")
+}
+
+test "any regions at all get one record each" (regions: List<Region>) {
+  expect inspect_tiles([Target {}], regions).records.map(record => record.region) == regions
+}
+
+test "a photograph of blocks at random levels is never measured as an edge" (seed: Int) {
+  var rng = random.new(seed)
+  side = rng.between(1, 40)
+  levels = List.filled_by(64 * 64, _ => u16(rng.between(1000, 60_000)))
+  pixels = List.filled_by(64 * 64, at => levels[at / 64 / side * 64 + at % 64 / side])
+  report = inspect(photo_of(pixels, 64), five_regions()[..1], [], default_limits())
+  expect report.records[0].outcome is :rejected(_)
+}
