@@ -1,0 +1,96 @@
+// The library for C++20: a report that frees itself, and exceptions in place of aborts.
+#pragma once
+
+#include <new>
+#include <span>
+#include <stdexcept>
+#include <string>
+#include <vector>
+
+#include "sharpness.h"
+
+// The library's types are hidden from other shared objects, so what holds them has to be too.
+#pragma GCC visibility push(hidden)
+
+namespace sharpness {
+
+namespace detail {
+
+// Owns all that the library allocates for one call.
+struct Heap {
+  sharpness_Heap heap{};
+
+  Heap() = default;
+  Heap(const Heap &) = delete;
+  Heap &operator=(const Heap &) = delete;
+  ~Heap() { sharpness_free_heap(&heap); }
+};
+
+inline void check(sharpness_TryStatus status) {
+  switch (status) {
+    case sharpness_RETURNED: return;
+    case sharpness_OUT_OF_MEMORY: throw std::bad_alloc();
+    // The library's own code doesn't panic, so an argument was outside its type's range.
+    case sharpness_PANICKED: throw std::invalid_argument(sharpness_stopped());
+    default: throw std::runtime_error(sharpness_stopped());
+  }
+}
+
+template <class Describe, class Value>
+std::string text_of(Describe describe, Value value) {
+  Heap memory;
+  sharpness_Text text;
+  check(describe(&memory.heap, value, &text));
+  return {text.data, text.size};
+}
+
+}  // namespace detail
+
+inline std::string describe_rejection(sharpness_Rejection rejection) {
+  return detail::text_of(sharpness_try_describe_rejection, rejection);
+}
+
+// The result of inspecting one photograph. It keeps none of its arguments, and what its methods
+// return lasts as long as it does.
+class Inspection {
+ public:
+  // Throws std::invalid_argument if the photograph is described wrongly, or a place, a limit or an
+  // earlier result is out of range. A region that can't be measured just gets a rejected record.
+  Inspection(const sharpness_Photo &photo, std::span<const sharpness_Region> regions,
+             std::span<const sharpness_Earlier> earlier = {},
+             const sharpness_Limits &limits = sharpness_default_limits()) {
+    sharpness_ReportOrBadPhoto result;
+    detail::check(sharpness_try_inspect(&memory_.heap, &photo, {regions.data(), regions.size()},
+                                        {earlier.data(), earlier.size()}, &limits, &result));
+    if (result.kind == sharpness_ReportOrBadPhoto_failed) {
+      throw std::invalid_argument(detail::text_of(sharpness_try_describe_bad_photo, result.failed));
+    }
+    report_ = result.ok;
+  }
+
+  bool passed() const { return report_.judgement.verdict == sharpness_Verdict_passed; }
+  const sharpness_Judgement &judgement() const { return report_.judgement; }
+
+  std::span<const sharpness_Record> records() const {
+    return {report_.records.data, report_.records.size};
+  }
+
+  std::span<const sharpness_Score> scores() const {
+    return {report_.judgement.scores.data, report_.judgement.scores.size};
+  }
+
+  // Adds this visit to a lens's history, to be passed as `earlier` next time.
+  void add_to(std::vector<sharpness_Earlier> &history) const {
+    for (const auto &score : scores()) {
+      history.push_back({.reading = score.reading, .verdict = report_.judgement.verdict});
+    }
+  }
+
+ private:
+  detail::Heap memory_;
+  sharpness_Report report_;
+};
+
+}  // namespace sharpness
+
+#pragma GCC visibility pop

@@ -1,0 +1,159 @@
+// Tests the built library as a C++ program sees it.
+#include <cstdio>
+#include <cstdlib>
+#include <thread>
+
+#include "camera.hpp"
+#include "inspection.hpp"
+
+using sharpness::Inspection;
+
+#define EXPECT(condition)                                                      \
+  do {                                                                         \
+    if (!(condition)) {                                                        \
+      std::fprintf(stderr, "%s:%d: failed: %s\n", __FILE__, __LINE__, #condition); \
+      std::exit(1);                                                            \
+    }                                                                          \
+  } while (false)
+
+namespace {
+
+const Lens sound = {1.2, 1.7, 1.7, 1.7, 1.7};
+
+// What optics says of a disc of blur on square pixels. It shares nothing with the library's method.
+double true_contrast(double frequency, double radius) {
+  const double pi = std::numbers::pi, x = 2 * pi * radius * frequency;
+  auto sinc = [&](double f) { return std::sin(pi * f) / (pi * f); };
+  return std::abs(2 * std::cyl_bessel_j(1, x) / x * sinc(frequency * std::cos(Camera::tilt)) *
+                  sinc(frequency * std::sin(Camera::tilt)));
+}
+
+template <class Call>
+bool is_refused(Call call) {
+  try {
+    call();
+  } catch (const std::invalid_argument &) {
+    return true;
+  }
+  return false;
+}
+
+void curves_match_optics() {
+  const Camera camera{.noise = 0};
+  const Lens lens = {0.5, 1, 2, 4, 8};
+  const Inspection inspection(camera.photo(camera.capture(lens)), camera.regions());
+  EXPECT(inspection.records().size() == 10);
+  for (size_t at = 0; at < 10; at++) {
+    const auto &outcome = inspection.records()[at].outcome;
+    EXPECT(outcome.kind == sharpness_Outcome_measured);
+    const auto &edge = outcome.measured;
+    EXPECT(edge.direction == (at % 2 ? sharpness_Direction_horizontal : sharpness_Direction_vertical));
+    EXPECT(std::abs(true_contrast(edge.mtf50 / 10000.0, lens[at / 2]) - 0.5) < 0.005);
+    for (int k = 1; k < sharpness_curve_size; k++) {
+      const double truth = true_contrast(k / 200.0, lens[at / 2]);
+      EXPECT(std::abs(edge.curve.data[k] - truth) < 0.01);
+    }
+  }
+}
+
+void history_reveals_a_small_knock() {
+  const Camera camera;
+  std::vector<sharpness_Earlier> history;
+  const Inspection first(camera.photo(camera.capture(sound)), camera.regions());
+  EXPECT(first.passed());
+  first.add_to(history);
+
+  const auto knocked = camera.capture({1.2, 1.7, 1.7, 2.15, 1.7});
+  EXPECT(Inspection(camera.photo(knocked), camera.regions()).passed());
+  const Inspection second(camera.photo(knocked), camera.regions(), history);
+  EXPECT(second.judgement().verdict == sharpness_Verdict_failed);
+  EXPECT(second.judgement().loss.value.place == sharpness_Place_bottom_left);
+}
+
+void a_rejected_region_keeps_its_place_and_blocks_a_pass() {
+  const Camera camera;
+  auto regions = camera.regions();
+  regions[3].area.x = INT64_MAX;
+  const Inspection inspection(camera.photo(camera.capture(sound)), regions);
+  EXPECT(inspection.judgement().verdict == sharpness_Verdict_incomplete);
+  for (size_t at = 0; at < regions.size(); at++) {
+    const auto &record = inspection.records()[at];
+    EXPECT(record.region.area.x == regions[at].area.x && record.region.place == regions[at].place);
+    EXPECT((record.outcome.kind == sharpness_Outcome_rejected) == (at == 3));
+  }
+  EXPECT(sharpness::describe_rejection(inspection.records()[3].outcome.rejected) ==
+         "the region isn't wholly inside the photograph");
+}
+
+void bad_arguments_throw_and_the_program_carries_on() {
+  const Camera camera;
+  const auto pixels = camera.capture(sound);
+  const auto photo = camera.photo(pixels);
+  auto regions = camera.regions();
+  const sharpness_Earlier zeroed[1] = {};
+  EXPECT(is_refused([&] { Inspection(sharpness_Photo{}, regions); }));
+  EXPECT(is_refused([&] { Inspection(photo, regions, zeroed); }));
+  EXPECT(is_refused([&] { Inspection(photo, regions, {}, {1500, 101, 25, 15}); }));
+  EXPECT(is_refused([&] { sharpness::describe_rejection(200); }));
+  regions[0].place = 5;
+  EXPECT(is_refused([&] { Inspection(photo, regions); }));
+  EXPECT(!Inspection(photo, {}).passed());
+  EXPECT(Inspection(photo, camera.regions()).passed());
+}
+
+void threads_can_share_a_photograph() {
+  const Camera camera;
+  const auto pixels = camera.capture(sound);
+  const Inspection alone(camera.photo(pixels), camera.regions());
+  std::vector<std::jthread> threads;
+  for (int count = 0; count < 4; count++) {
+    threads.emplace_back([&] {
+      const Inspection together(camera.photo(pixels), camera.regions());
+      for (size_t at = 0; at < 10; at++) {
+        EXPECT(together.scores()[at].reading.mtf50 == alone.scores()[at].reading.mtf50);
+      }
+    });
+  }
+}
+
+void a_12k_frame_with_many_regions_and_a_long_history() {
+  const Camera camera{.width = 12288, .height = 6480};
+  const auto pixels = camera.capture(sound);
+  const Inspection first(camera.photo(pixels), camera.regions());
+  std::vector<sharpness_Earlier> history;
+  for (int visit = 0; visit < 10000; visit++) first.add_to(history);
+  std::vector<sharpness_Region> regions;
+  for (int at = 0; at < 1000; at++) regions.push_back(camera.regions()[at % 10]);
+
+  const Inspection inspection(camera.photo(pixels), regions, history);
+  EXPECT(inspection.passed() && inspection.records().size() == 1000);
+}
+
+void one_region_that_fills_a_12k_frame() {
+  const Camera camera{.width = 12288, .height = 6480};
+  std::vector<uint16_t> pixels;
+  for (int y = 0; y < camera.height; y++) {
+    for (int x = 0; x < camera.width; x++) {
+      const double distance = (x - 6000 - 0.11 * y) / std::hypot(1, 0.11);
+      pixels.push_back(uint16_t(std::lround(2000 + 1000 * std::erf(distance / std::sqrt(2)))));
+    }
+  }
+
+  const sharpness_Region whole[] = {{{0, 0, camera.width, camera.height}, 0, false}};
+  const Inspection inspection(camera.photo(pixels), whole);
+  EXPECT(inspection.scores().size() == 1);
+  EXPECT(std::abs(inspection.scores()[0].reading.mtf50 - 1874) < 5);  // A Gaussian of one pixel.
+}
+
+}  // namespace
+
+int main() {
+  curves_match_optics();
+  history_reveals_a_small_knock();
+  a_rejected_region_keeps_its_place_and_blocks_a_pass();
+  bad_arguments_throw_and_the_program_carries_on();
+  threads_can_share_a_photograph();
+  a_12k_frame_with_many_regions_and_a_long_history();
+  one_region_that_fills_a_12k_frame();
+  std::puts("The C++ tests passed.");
+}

@@ -1,0 +1,14 @@
+#!/bin/sh
+# Builds the library, and runs its C++ tests. It runs in the package's folder.
+set -eu
+
+stet build --lib c sharpness.stet -o dist/c
+for part in rt try; do cc -O2 -c dist/c/sharpness_$part.c -o dist/c/sharpness_$part.o; done
+
+build() {
+  c++ -std=c++20 -O2 -Wall -Wextra -Werror -Idist/c "hosts/cpp/$1.cpp" \
+    dist/c/sharpness_rt.o dist/c/sharpness_try.o dist/c/libsharpness.a -pthread -o "dist/$1"
+}
+
+build tests
+dist/tests
