@@ -1,5 +1,5 @@
 #!/bin/sh
-# Builds the library, and runs its C++ tests. It runs in the package's folder.
+# Builds the library, and runs its C++ tests and the sample bench. It runs in the package's folder.
 set -eu
 
 stet build --lib c sharpness.stet -o dist/c
@@ -12,3 +12,14 @@ build() {
 
 build tests
 dist/tests
+
+build bench
+dist/bench > dist/bench.txt
+grep -v '^ ' dist/bench.txt > dist/verdicts.txt
+diff - dist/verdicts.txt <<'END'
+New: PASSED
+Back from a shoot, overexposed: INCOMPLETE
+Photographed again: FAILED
+Repaired: PASSED
+END
+grep -q 'fault: bottom right, vertical edge, lopsided' dist/bench.txt
