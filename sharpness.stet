@@ -1,6 +1,9 @@
 // Measures a lens's sharpness from the slanted edges in a photograph of a chart, and says whether
 // the lens has been knocked out of alignment.
 
+// A panic would end a bench program that calls the C functions directly.
+must not panic
+
 import ./judge/judgement { Judgement, judge }
 import ./judge/reading { Place, Reading }
 import ./judge/score { Earlier, Limits }

@@ -1,6 +1,7 @@
 // A region's pixels, turned so that its edge crosses every row.
 
 import math { pi }
+import ./photo { Rows }
 import ./rejection { Rejection }
 
 // The pixel axis that an edge is nearest to.
@@ -20,7 +21,7 @@ export const min_row_signal_to_noise = 20.0
 const margin = 4
 
 pub data Patch {
-  rows: List<List<u16>>,
+  rows: Rows,
   direction: Direction,
   // The mean value at each end of the rows. Either may be the lighter.
   left: F64,
@@ -30,7 +31,7 @@ pub data Patch {
 }
 
 // Takes a region's rows, from the top.
-pub fn Patch.new(take rows: List<List<u16>>) -> Patch {
+pub fn Patch.new(take rows: Rows) -> Patch {
   columns = transposed(rows)
   if step_across(rows) >= step_across(columns) {
     upright_patch(rows, :vertical)
@@ -52,25 +53,21 @@ pub fn Patch.contrast(self, range: u16) -> F64 fails Rejection {
   contrast
 }
 
-fn upright_patch(take rows: List<List<u16>>, direction: Direction) -> Patch {
+fn upright_patch(take rows: Rows, direction: Direction) -> Patch {
   left = rows.map(row => mean_value(row.first_items(margin)))
   right = rows.map(row => mean_value(row.last_items(margin)))
   noise = noise_in_margins(rows)
   Patch { rows, direction, left: mean(left), right: mean(right), noise }
 }
 
-fn transposed(rows: [List<u16>]) -> List<List<u16>> {
-  List.filled_by(rows[0].size, x => rows.map(row => row[x]))
-}
+fn transposed(rows: Rows) -> Rows { List.filled_by(rows[0].size, x => rows.map(row => row[x])) }
 
 // The total change from each row's first pixel to its last. It's greatest across the edge.
-fn step_across(rows: [List<u16>]) -> F64 {
-  rows.sum(row => F64(row[row.size - 1]) - F64(row[0])).abs()
-}
+fn step_across(rows: Rows) -> F64 { rows.sum(row => F64(row[row.size - 1]) - F64(row[0])).abs() }
 
 // Compares each pixel with the one above it, so that uneven light isn't taken for noise. The
 // differences aren't squared, so that an edge which strays into a margin adds little.
-fn noise_in_margins(rows: [List<u16>]) -> F64 {
+fn noise_in_margins(rows: Rows) -> F64 {
   var total = 0.0
   for y in 1..rows.size {
     (above, row) = (rows[y - 1][..], rows[y][..])

@@ -34,6 +34,12 @@ pub BadPhoto is Shown {
 // angle moves by a whole pixel, which it must to be sampled finely.
 export const min_region_side = 32
 
+// A region's pixels, as rows of one length.
+pub type Rows = List<List<u16>>
+  where it.size >= min_region_side
+    and it[0].size >= min_region_side
+    and every row in it { row.size == it[0].size }
+
 pub spec fn Photo.is_sound(self) -> Bool {
   0 < @width <= @stride
     and 0 < @height
@@ -57,7 +63,7 @@ pub fn Photo.check(self) fails BadPhoto {
 }
 
 // Returns a copy of the area's rows, from the top.
-pub fn Photo.crop(self, area: Area) -> List<List<u16>> fails Rejection {
+pub fn Photo.crop(self, area: Area) -> Rows fails Rejection {
   proved require @is_sound()
 
   if area.width < min_region_side or area.height < min_region_side { fail :too_small }
