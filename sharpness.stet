@@ -8,6 +8,7 @@ import ./judge/judgement { Judgement, judge }
 import ./judge/reading { Place, Reading }
 import ./judge/score { Earlier, Limits }
 import ./measure/edge { Measurement, measure_edge }
+import ./measure/patch { Direction }
 import ./measure/photo { Area, BadPhoto, Photo }
 import ./measure/rejection { Rejection }
 
@@ -29,6 +30,36 @@ pub data Report {
 // may be in any order.
 export fn inspect(photo: Photo, regions: [Region], earlier: [Earlier], limits: Limits) -> Report
     fails BadPhoto {
+  claim succeeds == photo.is_sound()
+
+  // Each region has exactly one record, in order, which doesn't depend on the other regions.
+  claim if succeeds {
+    result.records.size == regions.size and every at, record in result.records {
+      record.region == regions[at]
+        and identical(record.outcome, outcome_of(photo, regions[at].area))
+    }
+  }
+
+  // A clipped, faint or nearly upright edge is never given a number.
+  claim if succeeds {
+    every record in result.records {
+      if record.outcome is :measured(found) {
+        photo.is_unclipped_in(record.region.area)
+          and found.contrast >= 0.05
+          and found.degrees >= 2.0
+      }
+    }
+  }
+
+  // A lens never passes with a required region unmeasured, or without its center and corners.
+  claim if succeeds and result.judgement.verdict is :passed {
+    measures_all_required(result.records) and any direction in Direction.all {
+      every place in Place.all {
+        any record in result.records { record.measures(place, direction) }
+      }
+    }
+  }
+
   photo.check()
   records = regions.map(region => Record { region, outcome: outcome_of(photo, region.area) })
   has_all_required =
@@ -46,6 +77,16 @@ export fn describe_rejection(rejection: Rejection) -> Text { "{rejection}" }
 
 // Explains what's wrong with a photograph's description.
 export fn describe_bad_photo(problem: BadPhoto) -> Text { "{problem}" }
+
+spec fn measures_all_required(records: [Record]) -> Bool {
+  every record in records {
+    if not record.region.is_optional { record.outcome is :measured(_) }
+  }
+}
+
+spec fn Record.measures(self, place: Place, direction: Direction) -> Bool {
+  @region.place == place and @outcome is :measured(found) and found.direction == direction
+}
 
 fn outcome_of(photo: Photo, area: Area) -> Outcome {
   proved require photo.is_sound()

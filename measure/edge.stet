@@ -27,6 +27,9 @@ pub data Measurement {
 pub fn measure_edge(photo: Photo, area: Area) -> Measurement fails Rejection {
   proved require photo.is_sound()
 
+  claim if succeeds { photo.is_unclipped_in(area) }
+  claim if succeeds { result.contrast >= 0.05 and result.degrees >= 2.0 }
+
   patch = Patch(photo.crop(area))
   contrast = patch.contrast(photo.white_level - photo.black_level)
   fit = fit_edge(patch)

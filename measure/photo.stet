@@ -51,6 +51,17 @@ pub spec fn Photo.contains(self, area: Area) -> Bool {
   0 <= area.x and area.x + area.width <= @width and 0 <= area.y and area.y + area.height <= @height
 }
 
+// Every pixel of the area is in the photograph, and strictly between its black and white levels.
+pub spec fn Photo.is_unclipped_in(self, area: Area) -> Bool {
+  @contains(area) and every y in area.y..area.y + area.height { @row_is_unclipped(area, y) }
+}
+
+spec fn Photo.row_is_unclipped(self, area: Area, y: Int) -> Bool {
+  start = y * @stride + area.x
+  0 <= start <= start + area.width <= @pixels.size
+    and every value in @pixels[start..start + area.width] { @black_level < value < @white_level }
+}
+
 pub fn Photo.check(self) fails BadPhoto {
   claim succeeds == @is_sound()
 
@@ -65,6 +76,8 @@ pub fn Photo.check(self) fails BadPhoto {
 // Returns a copy of the area's rows, from the top.
 pub fn Photo.crop(self, area: Area) -> Rows fails Rejection {
   proved require @is_sound()
+
+  claim succeeds == (min(area.width, area.height) >= min_region_side and @is_unclipped_in(area))
 
   if area.width < min_region_side or area.height < min_region_side { fail :too_small }
   if not (0 <= area.x <= @width - area.width and 0 <= area.y <= @height - area.height) {
