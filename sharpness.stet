@@ -5,7 +5,8 @@
 must not panic
 
 import ./judge/judgement { Judgement, judge }
-import ./judge/reading { Place, Reading }
+import ./judge/reading { Place, Reading, covers_frame }
+import ./judge/rules { within_limits }
 import ./judge/score { Earlier, Limits }
 import ./measure/edge { Measurement, measure_edge }
 import ./measure/patch { Direction }
@@ -60,6 +61,15 @@ export fn inspect(photo: Photo, regions: [Region], earlier: [Earlier], limits: L
     }
   }
 
+  // It fails just when a measured edge breaks a limit, and passes whenever nothing is wrong.
+  claim if succeeds {
+    readings = result.records.filter_map(reading_of)
+    is_sound = within_limits(readings, earlier, limits)
+    (result.judgement.verdict is :failed) == not is_sound
+      and (result.judgement.verdict is :passed)
+        == (is_sound and measures_all_required(result.records) and covers_frame(readings))
+  }
+
   photo.check()
   records = regions.map(region => Record { region, outcome: outcome_of(photo, region.area) })
   has_all_required =
@@ -95,6 +105,13 @@ fn outcome_of(photo: Photo, area: Area) -> Outcome {
 }
 
 fn reading_of(record: Record) -> Reading? {
+  claim match record.outcome {
+    :rejected(_) => result is none
+    :measured(edge) => result is some(reading)
+      and record.measures(reading.place, reading.direction)
+      and reading.mtf50 == edge.mtf50
+  }
+
   :measured(found) = record.outcome else return none
   Reading { place: record.region.place, direction: found.direction, mtf50: found.mtf50 }
 }

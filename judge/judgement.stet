@@ -2,6 +2,7 @@
 
 import ../measure/patch { Direction }
 import ./reading { Place, Reading, covers_frame, softest_of_each }
+import ./rules { within_limits }
 import ./score { Earlier, Limits, Percent, Score, Verdict, score }
 
 // The greatest of one kind of shortfall across the frame, and where it is.
@@ -27,6 +28,10 @@ pub fn judge(
   earlier: [Earlier],
   limits: Limits,
 ) -> Judgement {
+  claim (result.verdict is :failed) == not within_limits(readings, earlier, limits)
+  claim (result.verdict is :passed)
+    == (within_limits(readings, earlier, limits) and has_all_required and covers_frame(readings))
+
   frame = softest_of_each(readings)
   scores = frame.map(reading => score(reading, frame, earlier, limits))
   verdict: Verdict = if scores.any(scored => not scored.faults.is_empty()) {

@@ -2,6 +2,7 @@
 
 import ../measure/curve { Mtf50 }
 import ./reading { Reading }
+import ./rules { is_within, keeps_up_with, keeps_up_with_past }
 
 pub type Percent = Int where 0 <= it <= 100
 
@@ -37,6 +38,11 @@ pub data Score {
 
 // `frame` has the readings of this visit.
 pub fn score(reading: Reading, frame: [Reading], earlier: [Earlier], limits: Limits) -> Score {
+  claim result.faults.is_empty()
+    == ((if reading.place is :center { reading.mtf50 >= limits.min_center })
+      and keeps_up_with_past(reading, earlier, limits)
+      and every other in frame { keeps_up_with(reading, other, limits) })
+
   softness = shortfall(reading, centers_for(reading, frame))
   lopsidedness = shortfall(reading, other_corners_for(reading, frame))
   loss = shortfall(reading, passes_for(reading, earlier))
@@ -75,6 +81,11 @@ fn passes_for(reading: Reading, earlier: [Earlier]) -> List<Reading> {
 // How far a reading is below the sharpest of the others. It's rounded up so that it exceeds a limit
 // just when the exact share does.
 fn shortfall(reading: Reading, others: [Reading]) -> Percent? {
+  claim (result is none) == others.is_empty()
+  claim every limit: Percent {
+    exceeds(result, limit) == not every other in others { is_within(reading, other, limit) }
+  }
+
   sharpest = try others.max_by(other => other.mtf50)
   if reading.mtf50 >= sharpest.mtf50 { return 0 }
   (100 * (sharpest.mtf50 - reading.mtf50)).ceil_div(sharpest.mtf50)

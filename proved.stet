@@ -1,0 +1,19 @@
+// Claims that compare two calls.
+
+import ./judge/score { Earlier, Limits }
+import ./measure/photo { Photo }
+import ./sharpness { Region, inspect }
+
+// Whatever is added to a lens's history, in any order, a photograph that didn't pass still doesn't.
+pub proof fn retesting_never_helps(
+  photo: Photo,
+  regions: [Region],
+  history: [Earlier],
+  longer: [Earlier],
+  limits: Limits,
+) {
+  require photo.is_sound(), every past in history { longer.has(past) }
+  claim if inspect(photo, regions, longer, limits).judgement.verdict is :passed {
+    inspect(photo, regions, history, limits).judgement.verdict is :passed
+  }
+}
