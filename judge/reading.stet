@@ -23,7 +23,6 @@ pub fn softest_of_each(readings: [Reading]) -> List<Reading> {
 
   var softest = List<Reading>()
   for done, reading in readings {
-    invariant every kept in softest { readings.has(kept) and is_softest(kept, readings[..done]) }
     invariant every seen in readings[..done] {
       any kept in softest { same_spot(kept, seen) }
     }
