@@ -60,6 +60,7 @@ fn upright_patch(take rows: Rows, direction: Direction) -> Patch {
   Patch { rows, direction, left: mean(left), right: mean(right), noise }
 }
 
+// allow(slow-guard): checking each new row's length costs far less than copying its pixels.
 fn transposed(rows: Rows) -> Rows { List.filled_by(rows[0].size, x => rows.map(row => row[x])) }
 
 // The total change from each row's first pixel to its last. It's greatest across the edge.
