@@ -11,5 +11,31 @@
 3. An edge that's clipped, too faint or too close to the pixel axes gives me a reason, and never a number.
 4. A contrast curve is the edge's true one, whichever way the edge faces and wherever it lies in its region.
 5. A lens that's softer or more lopsided than my limits allow never passes, and one within them isn't failed.
-6. Testing a knocked lens again, however often, never makes it pass.
+6. A knocked lens never becomes its own standard: no earlier result helps a lens to pass.
 7. No photograph or region crashes my bench program.
+
+## Other rules
+Rejecting an edge. A region gets the first of these reasons that applies.
+- `too_small`: a side is under 32 pixels.
+- `outside_photo`: any of it is outside the photograph. It isn't trimmed to fit.
+- `clipped`: even one pixel is at or beyond the black or the white level, so the bench has to mend hot and dead pixels first.
+- `too_faint`: the step is under 5% of the range, under 20 times the noise, or under 300 times the noise once the rows are averaged.
+- `no_room`: some row has under 8 pixels, or under 4 blur widths, on a side of the edge. So a very soft lens needs larger regions.
+- `ragged`: the edge strays from a smooth curve by more than noise explains. A gentle bend from distortion is followed.
+- `too_close_to_axis`: it's under 2° from an axis.
+- `in_step_with_pixels`: its slope, such as 1 in 2 or 1 in 1, leaves gaps of over a third of a pixel in the profile.
+- `uneven_sides`: the step near the edge is over 15% away from the step between the region's sides.
+- `sharpened`: its contrast rises above 1.1, or never falls to a half.
+
+Measuring.
+- An edge is vertical or horizontal by the axis that it's nearest to, and either side may be the lighter.
+- Light is read out to 16 pixels or 8 blur widths from the edge, whichever is more, if the region has room. A wider haze isn't counted.
+- The curve includes the blur of the sensor's pixels, so results from different cameras can't be compared.
+- Regions may overlap or repeat. A region's place is taken on trust, wherever it lies.
+
+Judging.
+- A place with several edges in one direction is judged by its softest, even if that one is optional.
+- Vertical and horizontal edges are never compared with each other, so an anamorphic lens can pass.
+- A value that's exactly at its limit is allowed. Percentages are rounded up, and a tie for the worst goes to the first place measured.
+- A lens with a fault has failed, even if a required region was rejected. It's incomplete only if nothing that was measured is at fault.
+- A place that has no earlier pass in that direction has no loss, and the lens can still pass.
