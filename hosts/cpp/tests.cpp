@@ -20,6 +20,9 @@ namespace {
 
 const Lens sound = {1.2, 1.7, 1.7, 1.7, 1.7};
 
+// It's within the default limits, and only its past gives it away.
+const Lens slightly_knocked = {1.2, 1.7, 1.7, 2.15, 1.7};
+
 // What optics says of a disc of blur on square pixels. It shares nothing with the library's method.
 double true_contrast(double frequency, double radius) {
   const double pi = std::numbers::pi, x = 2 * pi * radius * frequency;
@@ -36,6 +39,12 @@ bool is_refused(Call call) {
     return true;
   }
   return false;
+}
+
+// A bench may ask either way, so the two have to agree.
+bool has_verdict(const Inspection &inspection, sharpness_Verdict verdict) {
+  return inspection.judgement().verdict == verdict &&
+         inspection.passed() == (verdict == sharpness_Verdict_passed);
 }
 
 void curves_match_optics() {
@@ -63,11 +72,92 @@ void history_reveals_a_small_knock() {
   EXPECT(first.passed());
   first.add_to(history);
 
-  const auto knocked = camera.capture({1.2, 1.7, 1.7, 2.15, 1.7});
+  const auto knocked = camera.capture(slightly_knocked);
   EXPECT(Inspection(camera.photo(knocked), camera.regions()).passed());
   const Inspection second(camera.photo(knocked), camera.regions(), history);
-  EXPECT(second.judgement().verdict == sharpness_Verdict_failed);
+  EXPECT(has_verdict(second, sharpness_Verdict_failed));
   EXPECT(second.judgement().loss.value.place == sharpness_Place_bottom_left);
+}
+
+void each_of_the_benchs_own_limits_is_used() {
+  const Camera camera;
+  const auto pixels = camera.capture(slightly_knocked);
+  std::vector<sharpness_Earlier> history;
+  Inspection(camera.photo(camera.capture(sound)), camera.regions()).add_to(history);
+  auto inspect = [&](sharpness_Limits limits) {
+    return Inspection(camera.photo(pixels), camera.regions(), history, limits);
+  };
+
+  EXPECT(has_verdict(inspect({1, 100, 100, 100}), sharpness_Verdict_passed));
+  EXPECT(has_verdict(inspect({3000, 100, 100, 100}), sharpness_Verdict_failed));
+  EXPECT(has_verdict(inspect({1, 10, 100, 100}), sharpness_Verdict_failed));
+  EXPECT(has_verdict(inspect({1, 100, 10, 100}), sharpness_Verdict_failed));
+  EXPECT(has_verdict(inspect({1, 100, 100, 10}), sharpness_Verdict_failed));
+}
+
+void the_default_limits_are_the_readmes() {
+  const auto limits = sharpness_default_limits();
+  EXPECT(limits.min_center == 1500 && limits.max_softness == 50);
+  EXPECT(limits.max_lopsidedness == 25 && limits.max_loss == 15);
+
+  const Camera camera;
+  const Lens faulty[] = {
+      {2.4, 2.4, 2.4, 2.4, 2.4}, {1.2, 2.8, 2.8, 2.8, 2.8}, {1.2, 1.7, 1.7, 2.4, 1.7}};
+  for (const auto &lens : faulty) {
+    const Inspection inspection(camera.photo(camera.capture(lens)), camera.regions());
+    EXPECT(has_verdict(inspection, sharpness_Verdict_failed));
+  }
+}
+
+void a_visit_joins_the_history_with_its_own_verdict() {
+  const Camera camera;
+  auto without_a_corner = camera.regions();
+  without_a_corner.resize(8);
+
+  // The last two are sharper at the top left than the sound lens is, by more than it may lose.
+  const struct {
+    Lens lens;
+    std::vector<sharpness_Region> regions;
+    sharpness_Verdict verdict;
+  } visits[] = {
+      {sound, camera.regions(), sharpness_Verdict_passed},
+      {{1.2, 1.3, 1.7, 1.7, 2.6}, camera.regions(), sharpness_Verdict_failed},
+      {{1.2, 1.3, 1.3, 1.3, 1.3}, without_a_corner, sharpness_Verdict_incomplete},
+  };
+
+  std::vector<sharpness_Earlier> history;
+  for (const auto &visit : visits) {
+    const Inspection inspection(camera.photo(camera.capture(visit.lens)), visit.regions, history);
+    EXPECT(has_verdict(inspection, visit.verdict));
+    const size_t start = history.size();
+    inspection.add_to(history);
+    EXPECT(history.size() == start + visit.regions.size());
+    for (size_t at = 0; at < visit.regions.size(); at++) {
+      const auto &[reading, verdict] = history[start + at];
+      const auto &edge = inspection.records()[at].outcome.measured;
+      EXPECT(verdict == visit.verdict && reading.place == visit.regions[at].place);
+      EXPECT(reading.direction == edge.direction && reading.mtf50 == edge.mtf50);
+    }
+  }
+
+  // Only the visit that passed set a standard, so the repaired lens has lost nothing.
+  const Inspection repaired(camera.photo(camera.capture(sound)), camera.regions(), history);
+  EXPECT(repaired.passed() && repaired.judgement().loss.is_some);
+  EXPECT(repaired.judgement().loss.value.percent == 0);
+}
+
+void one_result_counts_anywhere_in_a_long_history() {
+  const Camera camera;
+  const auto pixels = camera.capture(sound);
+  const sharpness_Earlier poor = {{sharpness_Place_center, sharpness_Direction_vertical, 1500},
+                                  sharpness_Verdict_passed};
+  for (size_t at : {0, 10, 50'000, 99'999}) {
+    std::vector<sharpness_Earlier> history(100'000, poor);
+    EXPECT(Inspection(camera.photo(pixels), camera.regions(), history).passed());
+    history[at].reading.mtf50 = 4000;
+    const Inspection inspection(camera.photo(pixels), camera.regions(), history);
+    EXPECT(has_verdict(inspection, sharpness_Verdict_failed));
+  }
 }
 
 void a_rejected_region_keeps_its_place_and_blocks_a_pass() {
@@ -75,7 +165,7 @@ void a_rejected_region_keeps_its_place_and_blocks_a_pass() {
   auto regions = camera.regions();
   regions[3].area.x = INT64_MAX;
   const Inspection inspection(camera.photo(camera.capture(sound)), regions);
-  EXPECT(inspection.judgement().verdict == sharpness_Verdict_incomplete);
+  EXPECT(has_verdict(inspection, sharpness_Verdict_incomplete));
   for (size_t at = 0; at < regions.size(); at++) {
     const auto &record = inspection.records()[at];
     EXPECT(record.region.area.x == regions[at].area.x && record.region.place == regions[at].place);
@@ -83,6 +173,9 @@ void a_rejected_region_keeps_its_place_and_blocks_a_pass() {
   }
   EXPECT(sharpness::describe_rejection(inspection.records()[3].outcome.rejected) ==
          "the region isn't wholly inside the photograph");
+
+  regions[3].is_optional = true;
+  EXPECT(Inspection(camera.photo(camera.capture(sound)), regions).passed());
 }
 
 void bad_arguments_throw_and_the_program_carries_on() {
@@ -150,6 +243,10 @@ void one_region_that_fills_a_12k_frame() {
 int main() {
   curves_match_optics();
   history_reveals_a_small_knock();
+  each_of_the_benchs_own_limits_is_used();
+  the_default_limits_are_the_readmes();
+  a_visit_joins_the_history_with_its_own_verdict();
+  one_result_counts_anywhere_in_a_long_history();
   a_rejected_region_keeps_its_place_and_blocks_a_pass();
   bad_arguments_throw_and_the_program_carries_on();
   threads_can_share_a_photograph();
