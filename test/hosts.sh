@@ -6,12 +6,17 @@ stet build --lib c sharpness.stet -o dist/c
 for part in rt try; do cc -O2 -c dist/c/sharpness_$part.c -o dist/c/sharpness_$part.o; done
 
 build() {
-  c++ -std=c++20 -O2 -Wall -Wextra -Werror -Idist/c "hosts/cpp/$1.cpp" \
-    dist/c/sharpness_rt.o dist/c/sharpness_try.o dist/c/libsharpness.a -pthread -o "dist/$1"
+  name=$1
+  shift
+  c++ -std=c++20 -O2 -Wall -Wextra -Werror -Idist/c "hosts/cpp/$name.cpp" "$@" \
+    dist/c/sharpness_rt.o dist/c/sharpness_try.o dist/c/libsharpness.a -pthread -o "dist/$name"
 }
 
 build tests
 dist/tests
+
+build memory_tests -Wl,--wrap=malloc,--wrap=calloc,--wrap=realloc,--wrap=free
+dist/memory_tests
 
 build bench
 dist/bench > dist/bench.txt

@@ -1,20 +1,12 @@
 // Tests the built library as a C++ program sees it.
 #include <cstdio>
-#include <cstdlib>
 #include <thread>
 
 #include "camera.hpp"
+#include "expect.hpp"
 #include "inspection.hpp"
 
 using sharpness::Inspection;
-
-#define EXPECT(condition)                                                      \
-  do {                                                                         \
-    if (!(condition)) {                                                        \
-      std::fprintf(stderr, "%s:%d: failed: %s\n", __FILE__, __LINE__, #condition); \
-      std::exit(1);                                                            \
-    }                                                                          \
-  } while (false)
 
 namespace {
 
