@@ -24,6 +24,22 @@ test "a second edge beyond the window's reach is noticed" {
   expect contrast_curve(samples, reach) fails :uneven_sides
 }
 
+test "the step near the edge may be 15% away from the whole step" {
+  (within, beyond) = each((0.851, 0.849), (1.149, 1.151))
+  expect contrast_curve(binned(distance => within * rise(distance, 1.0)), reach) succeeds
+  expect contrast_curve(binned(distance => beyond * rise(distance, 1.0)), reach) fails :uneven_sides
+}
+
+test "what's far from the edge is left out of the finest detail" {
+  samples = binned(distance => 0.98 * rise(distance, 0.3) + 0.02 * rise(distance - 10.0, 0.3))
+  curve = contrast_curve(samples, Reach { least: 4.0, most: 16.0 })
+  main_edge = List.filled_by(curve_size, k => gaussian_contrast(F64(k) / 200.0, 0.3))
+
+  // Ten pixels are three cycles at item 60, and two at item 40.
+  expect (curve[40] / main_edge[40]).is_near(0.996, 0.002)
+  for k in 60..curve_size { expect (curve[k] / main_edge[k]).is_near(0.983, 0.002) }
+}
+
 test "a sharpened edge is rejected" {
   samples = binned(distance => 1.6 * rise(distance, 0.7) - 0.6 * rise(distance, 2.0))
   expect contrast_curve(samples, reach) fails :sharpened

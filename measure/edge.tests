@@ -84,6 +84,26 @@ test "a haze and a double image each give their own curve" {
   })
 }
 
+test "light is read out to 16 pixels or 8 blur widths, and counts in full for half of that" {
+  (blur, reach) = each((0.4, 16.0), (1.0, 16.0), (2.5, 8.0 * 1.349 * 2.5))
+  (part_of_reach, counted) = each((0.4, 1.0), (0.75, 0.5), (1.1, 0.0))
+  distance = part_of_reach * reach * each(1.0, -1.0)
+  pixels = Target { width: 128 }.paint((across, _) => {
+    rise(across, blur) + 0.02 * rise(across - distance, 0.4)
+  })
+
+  // A faint second edge ripples the coarse detail, by as much of it as was counted.
+  found = measure_pixels(pixels, 128)
+  ghost = 0.02 * counted
+  for k in 0..=15 {
+    frequency = F64(k) / 200.0
+    (main, faint) = (gaussian_contrast(frequency, blur), ghost * gaussian_contrast(frequency, 0.4))
+    phase = tau * frequency * distance
+    expected = (main + faint * phase.cos()).hypot(faint * phase.sin()) / (1.0 + ghost)
+    expect found.curve[k].is_near(expected, 0.002)
+  }
+}
+
 test "distortion isn't counted as blur" {
   bent = Target {}.paint((across, along) => rise(across - 0.001 * along * along, 0.6))
   expect measure_pixels(bent).mtf50_error(0.6).abs() < 0.005
@@ -120,4 +140,29 @@ test "what isn't one clean edge gives a reason" {
 
   corner = Target {}.paint((across, along) => rise(across, 1.0) * rise(along + 20.0, 1.0))
   expect measure_pixels(corner) fails :no_room
+}
+
+test "an edge with two things wrong gets the earlier reason" {
+  pixels = Target { light: 70_000.0 }.pixels()
+  photo = photo_of(pixels, 64)
+  expect measure_edge(photo, Area { x: 40, y: 0, width: 31, height: 64 }) fails :too_small
+  expect measure_edge(photo, Area { x: 40, y: 0, width: 32, height: 64 }) fails :outside_photo
+  expect measure(Target { dark: 200.0, light: 1000.0 }) fails :clipped
+  expect measure(Target { light: 11_000.0, shift: 24.0 }) fails :too_faint
+  expect measure(Target { degrees: 0.0, shift: 25.0 }) fails :no_room
+
+  wavy = Target { degrees: 0.0 }.paint((across, along) => rise(across + along.sin(), 1.0))
+  expect measure_pixels(wavy) fails :ragged
+
+  expect measure_sharpened_stairs(0.0) fails :too_close_to_axis
+  expect measure_sharpened_stairs((0.5).atan().to_degrees()) fails :in_step_with_pixels
+  expect measure_sharpened_stairs(5.0) fails :uneven_sides
+}
+
+fn measure_sharpened_stairs(degrees: F64) -> Measurement {
+  pixels = Target { degrees, width: 128 }.paint((across, _) => {
+    1.28 * rise(across, 0.7) - 0.48 * rise(across, 2.0) + 0.2 * rise(across - 30.0, 1.0)
+  })
+
+  measure_pixels(pixels, 128)
 }

@@ -6,6 +6,11 @@ fn fit_of_scene(shade: fn(F64, F64) -> F64) -> Fit {
   fit_edge(Patch(Target {}.paint(shade).chunks(64).map(row => row.list())))
 }
 
+fn fit_of_wavy(target: Target, amplitude: F64) -> Fit {
+  pixels = target.paint((across, along) => rise(across + amplitude * along.sin(), target.blur))
+  fit_edge(Patch(pixels.chunks(64).map(row => row.list())))
+}
+
 test "a parabola is fitted exactly" {
   columns = List.filled_by(33, row => 7.0 + 0.1 * F64(row) + 0.002 * F64(row * row))
   expect Course.through(columns).scatter(columns) < 1e-12
@@ -39,6 +44,23 @@ test "an edge needs room on both sides, and a blurred one needs more" {
   expect fit_of(Target { shift: each(22.0, -22.0, 30.0) }) fails :no_room
   expect fit_of(Target { blur: each(6.0, 50.0) }) fails :no_room
   expect fit_of(Target { blur: 6.0, width: 96 }) succeeds
+}
+
+test "the least room is 8 pixels, or 4 blur widths if that's more" {
+  (blur, needed) = each((0.5, 8.0), (1.2, 8.0), (2.0, 4.0 * 1.349 * 2.0))
+  side = each(1.0, -1.0)
+
+  // The edge is nearest to a side at a corner, which is 31.5 pixels from the middle each way.
+  centered_room = 31.5 * ((5.0).to_radians().cos() - (5.0).to_radians().sin())
+  expect fit_of(Target { blur, shift: side * (centered_room - needed - 0.2) }) succeeds
+  expect fit_of(Target { blur, shift: side * (centered_room - needed + 0.2) }) fails :no_room
+}
+
+test "an edge may waver in proportion to its blur, and noise doesn't hide more than that" {
+  blur = each(0.6, 2.0)
+  expect fit_of_wavy(Target { blur }, 0.27 * blur) succeeds
+  expect fit_of_wavy(Target { blur }, 0.34 * blur) fails :ragged
+  expect fit_of_wavy(Target { blur, noise: 600.0 }, 0.55 * blur) fails :ragged
 }
 
 test "a bent edge is followed" {

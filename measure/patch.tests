@@ -39,3 +39,19 @@ test "no number of rows makes up for rows in which the edge can't be found" {
   target = Target { noise: 1800.0, width: 96, height: 512 }
   expect Patch(target.rows()).contrast(60_000) fails :too_faint
 }
+
+test "a step needs 300 times the noise of the averaged rows, and 20 times a pixel's" {
+  (height, most_noise) = each((36, 600.0), (100, 1000.0), (225, 1500.0), (400, 1500.0))
+  patch = Patch(Target { width: 96, height }.rows())
+  expect Patch { ..patch, noise: most_noise }.contrast(60_000) succeeds
+  expect Patch { ..patch, noise: most_noise + 1.0 }.contrast(60_000) fails :too_faint
+}
+
+test "noise on just one side counts for half" {
+  (left, right) = each((100, 0), (0, 100))
+  rows = List.filled_by(32, y => {
+    List.filled_by(32, x => u16(if x < 16 { 1000 + y % 2 * left } else { 9000 + y % 2 * right }))
+  })
+
+  expect Patch(rows).noise.is_near(50.0 * pi.sqrt() / 2.0, 1e-9)
+}

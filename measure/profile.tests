@@ -22,3 +22,17 @@ test "slopes of one in three and one in four leave bins empty, and still give a 
 test "a slope of one in two samples the edge too coarsely" {
   expect profile_of(Target { degrees: (0.5).atan().to_degrees() }) fails :in_step_with_pixels
 }
+
+test "near that slope, a gap of 0.37 pixels is too wide and one of 0.30 isn't" {
+  patch = Patch(Target {}.rows())
+  course = Course { middle_row: 31.5, middle_column: 31.5, slope: 0.5036, bend: 0.0 }
+  expect profile_across(patch, course, 8.0) fails :in_step_with_pixels
+  expect profile_across(patch, Course { ..course, slope: 0.5038 }, 8.0) succeeds
+}
+
+test "the profile goes as far to each side as the region has room for" {
+  patch = Patch(Target {}.rows())
+  samples = profile_across(patch, fit.fit_edge(patch).course, 28.0)
+  expect samples[0].distance < -27.9 and samples[samples.size - 1].distance > 27.9
+  expect (samples.sum(sample => sample.spread) / F64(samples.size)).is_near(0.125, 0.005)
+}

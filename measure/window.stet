@@ -12,3 +12,4 @@ pub fn weight(distance: F64, reach: F64) -> F64 {
 }
 
 expect weight(-4.0, 8.0) == 1.0 and weight(6.0, 8.0).is_near(0.5, 1e-12) and weight(9.0, 8.0) == 0.0
+expect weight(4.5, 8.0).is_near(0.962, 0.001) and weight(7.5, 8.0).is_near(0.038, 0.001)
