@@ -24,7 +24,7 @@ Rejecting an edge. A region gets the first of these reasons that applies.
 - `ragged`: the edge strays from a smooth curve by more than noise explains. A gentle bend from distortion is followed.
 - `too_close_to_axis`: it's under 2° from an axis.
 - `in_step_with_pixels`: its slope, such as 1 in 2 or 1 in 1, leaves gaps of over a third of a pixel in the profile.
-- `uneven_sides`: the step near the edge is over 15% away from the step between the region's sides.
+- `uneven_sides`: the step near the edge is over 15% away from the step between the region's sides, or it still changes by over 2.5% between the last two quarters of what's read. So a strong haze or steeply uneven light is rejected.
 - `sharpened`: its contrast rises above 1.1, or never falls to a half.
 
 Measuring.

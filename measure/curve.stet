@@ -3,6 +3,7 @@
 import math { pi, tau }
 import ./profile { Sample }
 import ./rejection { Rejection }
+import ./sides { has_settled }
 import ./window
 
 export const steps_per_cycle = 200
@@ -36,6 +37,7 @@ pub fn contrast_curve(samples: [Sample], reach: Reach) -> Curve fails Rejection 
   changes = changes_of(samples)
   step = amplitude(changes, 0.0, reach.most)
   if not step.is_near(1.0, step_tolerance) { fail :uneven_sides }
+  if not has_settled(samples, reach.most) { fail :uneven_sides }
 
   var curve = [1.0; curve_size]
   for k in 1..curve_size {

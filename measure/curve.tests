@@ -11,6 +11,10 @@ fn binned(shade: fn(F64) -> F64) -> List<Sample> {
   })
 }
 
+fn with_second_step(height: F64, at: F64) -> List<Sample> {
+  binned(distance => rise(distance, 1.0) + if distance > at { height } else { 0.0 })
+}
+
 test "a Gaussian blur gives a Gaussian curve" {
   blur = each(0.3, 0.7, 1.0)
   for k, contrast in contrast_curve(binned(distance => rise(distance, blur)), reach) {
@@ -28,6 +32,12 @@ test "the step near the edge may be 15% away from the whole step" {
   (within, beyond) = each((0.851, 0.849), (1.149, 1.151))
   expect contrast_curve(binned(distance => within * rise(distance, 1.0)), reach) succeeds
   expect contrast_curve(binned(distance => beyond * rise(distance, 1.0)), reach) fails :uneven_sides
+}
+
+test "the step may drift by 2.5% over the last quarter of the reach, on either side" {
+  (side, sign) = (each(12.0, -12.0), each(1.0, -1.0))
+  expect contrast_curve(with_second_step(sign * 0.024, side), reach) succeeds
+  expect contrast_curve(with_second_step(sign * 0.026, side), reach) fails :uneven_sides
 }
 
 test "what's far from the edge is left out of the finest detail" {

@@ -7,6 +7,24 @@ fn measure_pixels(pixels: [u16], width: Int = 64) -> Measurement {
 
 fn measure(target: Target) -> Measurement { measure_pixels(target.pixels(), target.width) }
 
+// `share` of the light is spread by a second Gaussian, whose standard deviation is `spread`.
+fn measure_hazy(target: Target, share: F64, spread: F64) -> Measurement {
+  pixels = target.paint((across, _) => {
+    (1.0 - share) * rise(across, target.blur) + share * rise(across, spread)
+  })
+
+  measure_pixels(pixels, target.width)
+}
+
+// The chart's light side is four times its dark one, and the light grows by `fade` in 64 pixels.
+fn measure_unevenly_lit(blur: F64, fade: F64) -> Measurement {
+  pixels = Target { dark: 0.0 }.paint((across, _) => {
+    (0.25 + 0.75 * rise(across, blur)) * (1.0 + fade * across / 64.0)
+  })
+
+  measure_pixels(pixels)
+}
+
 // The greatest difference between the curve and the true contrast, up to the sensor's limit.
 fn Measurement.curve_error(self, truth: fn(F64) -> F64) -> F64 {
   var worst = 0.0
@@ -84,6 +102,20 @@ test "a haze and a double image each give their own curve" {
   })
 }
 
+test "a haze that's still rising where the reading stops is rejected, and not flattered" {
+  // These two were measured 14% and 11% too sharp.
+  wide = Target { width: 200, height: 96, blur: 0.8 }
+  expect measure_hazy(wide, 0.3, 12.0) fails :uneven_sides
+  expect measure_hazy(Target { blur: 0.7, shift: 20.0 }, 0.3, 5.0) fails :uneven_sides
+
+  // With room to read it, the second is measured.
+  expect measure_hazy(Target { blur: 0.7 }, 0.3, 5.0) succeeds
+}
+
+test "light that changes steeply across the edge is rejected" {
+  expect measure_unevenly_lit(each(0.6, 2.0), each(0.3, -0.3)) fails :uneven_sides
+}
+
 test "light is read out to 16 pixels or 8 blur widths, and counts in full for half of that" {
   (blur, reach) = each((0.4, 16.0), (1.0, 16.0), (2.5, 8.0 * 1.349 * 2.5))
   (part_of_reach, counted) = each((0.4, 1.0), (0.75, 0.5), (1.1, 0.0))
@@ -124,6 +156,11 @@ test "near the most noise that's allowed, the MTF50 scatters by under 3% and isn
     List.filled_by(30, seed => measure(Target { blur, noise: 680.0, seed }).mtf50_error(blur))
   expect (errors.sum() / 30.0).abs() < 0.01
   expect (errors.sum(error => error * error) / 30.0).sqrt() < 0.03
+}
+
+test "noise that's allowed doesn't get an edge rejected, even with the least room" (seed: Int) {
+  (blur, shift) = each((0.5, 0.0), (0.5, 20.0), (1.5, 19.5), (3.0, 0.0))
+  expect measure(Target { blur, shift, noise: 680.0, seed }) succeeds
 }
 
 test "what isn't one clean edge gives a reason" {
