@@ -25,7 +25,7 @@ Rejecting an edge. A region gets the first of these reasons that applies.
 - `too_close_to_axis`: it's under 2° from an axis.
 - `in_step_with_pixels`: its slope, such as 1 in 2 or 1 in 1, leaves gaps of over a third of a pixel in the profile.
 - `uneven_sides`: the step near the edge is over 15% away from the step between the region's sides, or it still changes by over 2.5% between the last two quarters of what's read. So a strong haze or steeply uneven light is rejected.
-- `sharpened`: its contrast rises above 1.1, or never falls to a half.
+- `sharpened`: the step just beside the edge overshoots by over 6%, counting both sides, or its contrast rises above 1.1, or never falls to a half.
 
 Measuring.
 - An edge is vertical or horizontal by the axis that it's nearest to, and either side may be the lighter.

@@ -3,7 +3,7 @@
 import math { pi, tau }
 import ./profile { Sample }
 import ./rejection { Rejection }
-import ./sides { has_settled }
+import ./sides { has_settled, overshoots }
 import ./window
 
 export const steps_per_cycle = 200
@@ -47,6 +47,7 @@ pub fn contrast_curve(samples: [Sample], reach: Reach) -> Curve fails Rejection 
   }
 
   // Sharpening in the camera could hide a knock.
+  if overshoots(samples, reach.most) { fail :sharpened }
   if not curve.all(contrast => contrast <= max_contrast) { fail :sharpened }
   curve
 }

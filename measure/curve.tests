@@ -15,6 +15,19 @@ fn with_second_step(height: F64, at: F64) -> List<Sample> {
   binned(distance => rise(distance, 1.0) + if distance > at { height } else { 0.0 })
 }
 
+// Adds a light fringe `at` pixels to one side and a dark one to the other, each a pixel wide.
+fn with_fringes(height: F64, at: F64) -> List<Sample> {
+  binned(distance => {
+    fringe = if distance.abs().is_near(at, 0.5) { height * distance.sign() } else { 0.0 }
+    rise(distance, 0.5) + fringe
+  })
+}
+
+// The edge rises too far, and falls back 7 pixels later.
+fn with_fall(height: F64) -> List<Sample> {
+  binned(distance => (1.0 + height) * rise(distance, 0.15) - height * rise(distance - 7.0, 0.15))
+}
+
 test "a Gaussian blur gives a Gaussian curve" {
   blur = each(0.3, 0.7, 1.0)
   for k, contrast in contrast_curve(binned(distance => rise(distance, blur)), reach) {
@@ -53,6 +66,18 @@ test "what's far from the edge is left out of the finest detail" {
 test "a sharpened edge is rejected" {
   samples = binned(distance => 1.6 * rise(distance, 0.7) - 0.6 * rise(distance, 2.0))
   expect contrast_curve(samples, reach) fails :sharpened
+}
+
+test "an edge may overshoot by 6% of its step, near it or further out" {
+  at = each(2.5, 7.5)
+  expect contrast_curve(with_fringes(0.029, at), reach) succeeds
+  expect contrast_curve(with_fringes(0.031, at), reach) fails :sharpened
+}
+
+test "contrast may rise to 1.1, and no higher" {
+  // At 1 cycle in 14 pixels, the fall adds twice its height to the contrast.
+  expect contrast_curve(with_fall(0.048), reach)[14].is_near(1.094, 0.002)
+  expect contrast_curve(with_fall(0.052), reach) fails :sharpened
 }
 
 test "the MTF50 is where the curve first falls to a half" {

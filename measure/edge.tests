@@ -25,6 +25,15 @@ fn measure_unevenly_lit(blur: F64, fade: F64) -> Measurement {
   measure_pixels(pixels)
 }
 
+// After an unsharp mask, whose Gaussian has the standard deviation `spread`.
+fn measure_sharpened(target: Target, amount: F64, spread: F64) -> Measurement {
+  pixels = target.paint((across, _) => {
+    (1.0 + amount) * rise(across, target.blur) - amount * rise(across, target.blur.hypot(spread))
+  })
+
+  measure_pixels(pixels, target.width)
+}
+
 // The greatest difference between the curve and the true contrast, up to the sensor's limit.
 fn Measurement.curve_error(self, truth: fn(F64) -> F64) -> F64 {
   var worst = 0.0
@@ -114,6 +123,12 @@ test "a haze that's still rising where the reading stops is rejected, and not fl
 
 test "light that changes steeply across the edge is rejected" {
   expect measure_unevenly_lit(each(0.6, 2.0), each(0.3, -0.3)) fails :uneven_sides
+}
+
+test "sharpening that leaves fringes is rejected, even if the contrast stays under 1.1" {
+  // This was measured at 2156, for a lens of 1562.
+  target = Target { blur: 1.2, degrees: each(5.0, 95.0, 185.0), noise: each(0.0, 300.0) }
+  expect measure_sharpened(target, 1.0, 1.5) fails :sharpened
 }
 
 test "light is read out to 16 pixels or 8 blur widths, and counts in full for half of that" {

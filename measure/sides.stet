@@ -6,12 +6,32 @@ import ./profile { Sample }
 // it by up to about 0.005.
 const max_drift = 0.025
 
+// How much the step just beside the edge may exceed the step further out. Light that's as uneven as
+// `max_drift` allows can add about 0.05.
+const max_overshoot = 0.06
+
+// Overshoot is looked for in this many bands, which are wide enough to average the noise.
+const bands = 8
+
 // Whether the profile has leveled off by the end of its reach. If it hasn't, then a haze goes on
 // past the reach and the curve would flatter the lens, or the light is too uneven to trust.
 pub fn has_settled(samples: [Sample], reach: F64) -> Bool {
   inner = step_between(samples, 0.5 * reach, 0.75 * reach)
   outer = step_between(samples, 0.75 * reach, reach)
   outer.is_near(inner, max_drift)
+}
+
+// Whether the edge has the light and dark fringes that sharpening leaves. A lens only spreads
+// light, so its own profile never passes the levels of the sides.
+pub fn overshoots(samples: [Sample], reach: F64) -> Bool {
+  settled = step_between(samples, 0.5 * reach, 0.75 * reach)
+  width = 0.5 * reach / F64(bands)
+  for band in 0..bands {
+    near = F64(band) * width
+    if step_between(samples, near, near + width) > settled + max_overshoot { return true }
+  }
+
+  false
 }
 
 // The step from one side to the other, by the samples that are `near` to `far` pixels from the
