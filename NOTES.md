@@ -19,7 +19,7 @@ Rejecting an edge. A region gets the first of these reasons that applies.
 - `too_small`: a side is under 32 pixels.
 - `outside_photo`: any of it is outside the photograph. It isn't trimmed to fit.
 - `clipped`: even one pixel is at or beyond the black or the white level, so the bench has to mend hot and dead pixels first.
-- `too_faint`: the step is under 5% of the range, under 20 times the noise, or under 300 times the noise once the rows are averaged.
+- `too_faint`: the step is under 5% of the range, under 20 times the noise, or under 300 times the noise once the rows are averaged. With under half a level of noise, as in a very clean 8-bit image, it also needs 100 levels.
 - `no_room`: some row has under 8 pixels, or under 4 blur widths, on a side of the edge. So a very soft lens needs larger regions.
 - `ragged`: the edge strays from a smooth curve by more than noise explains. A gentle bend from distortion is followed.
 - `too_close_to_axis`: it's under 2° from an axis.

@@ -34,6 +34,12 @@ fn measure_sharpened(target: Target, amount: F64, spread: F64) -> Measurement {
   measure_pixels(pixels, target.width)
 }
 
+fn measure_in_8_bits(target: Target) -> Measurement {
+  pixels = target.pixels()
+  photo = Photo { ..photo_of(pixels, 64), black_level: 0, white_level: 255 }
+  measure_edge(photo, Area { x: 0, y: 0, width: 64, height: 64 })
+}
+
 // The greatest difference between the curve and the true contrast, up to the sensor's limit.
 fn Measurement.curve_error(self, truth: fn(F64) -> F64) -> F64 {
   var worst = 0.0
@@ -176,6 +182,16 @@ test "near the most noise that's allowed, the MTF50 scatters by under 3% and isn
 test "noise that's allowed doesn't get an edge rejected, even with the least room" (seed: Int) {
   (blur, shift) = each((0.5, 0.0), (0.5, 20.0), (1.5, 19.5), (3.0, 0.0))
   expect measure(Target { blur, shift, noise: 680.0, seed }) succeeds
+}
+
+test "an 8-bit edge is too faint if rounding would spoil it" {
+  // This was measured 9% too soft.
+  expect measure_in_8_bits(Target { dark: 60.3, light: 73.7, blur: 0.6 }) fails :too_faint
+
+  (step, noise) = each((101.0, 0.0), (60.0, 0.6))
+  (blur, part) = (each(0.6, 2.0), each(-0.49, 0.0, 0.49))
+  target = Target { dark: 60.0 + part, light: 60.0 + step - part, blur, noise }
+  expect measure_in_8_bits(target).mtf50_error(blur).abs() < 0.025
 }
 
 test "what isn't one clean edge gives a reason" {

@@ -17,6 +17,11 @@ export const min_signal_to_noise = 300.0
 // The edge is found in each row alone, so however many rows there are, each needs this ratio.
 export const min_row_signal_to_noise = 20.0
 
+// With less noise than this, in levels, every row rounds alike, so averaging doesn't remove the
+// error. The step then needs `min_rounded_step` levels, at which an MTF50 is off by about 2%.
+const dithering_noise = 0.5
+const min_rounded_step = 100.0
+
 // How many columns on each side give that side's level and noise.
 const margin = 4
 
@@ -50,6 +55,7 @@ pub fn Patch.contrast(self, range: u16) -> F64 fails Rejection {
   contrast = @step() / F64(range)
   needed_ratio = max(min_row_signal_to_noise, min_signal_to_noise / F64(@rows.size).sqrt())
   if not (contrast >= min_contrast and @step() >= needed_ratio * @noise) { fail :too_faint }
+  if @noise < dithering_noise and @step() < min_rounded_step { fail :too_faint }
   contrast
 }
 
