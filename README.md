@@ -64,10 +64,30 @@ A lens fails if an MTF50 breaks one of these limits. Pass your own as a fourth a
 
 All of the test images are synthetic. No photograph through a real lens has been tried.
 
-- That a good edge is measured, and its curve is true. Without noise, curves are within 0.01 of the known answer for Gaussian and disc blurs, and the Gaussians are tried at tilts up to 25° from each axis. Near the most noise that's allowed, an MTF50 scatters by under 3%.
-- That a noisy, ragged, cramped or sharpened edge is rejected, and that each rejection has the right reason.
+- That a good edge is measured, and its curve is true, within the limits below.
+- That a noisy, ragged or cramped edge is rejected, as is one with a strong haze or with the fringes of sharpening, and that each rejection has the right reason.
 - The percentages, faults and worst places that are reported beside the verdict.
 - The C++ wrapper, calls from several threads at once, and a 12K frame with 1,000 regions.
+
+### How true a curve is
+
+These errors are without noise, up to half a cycle per pixel. Beyond that, a curve can be off by 0.1. Near the most noise that's allowed, an MTF50 scatters by under 3%.
+
+| The edge | Its curve | Its MTF50 |
+|---|---|---|
+| A Gaussian blur of sigma 0.45 to 2 pixels, at any tilt and position | Within 0.015 | Within 1.5% |
+| The same near the region's middle, at up to 13° | Within 0.005 | Within 0.5% |
+| A sigma of 0.3, about as sharp as pixels allow | Off by 0.03 in the worst case found | Off by 6% there |
+| A disc of radius 0.5 to 8 pixels, at 5° | Within 0.01 | Where the true contrast is within 0.005 of a half |
+| Light that changes by 10% in 64 pixels, on a 4:1 chart | Within 0.05 | Within 3.5% |
+| A haze of sigma up to 4, with 16 pixels of room | Within 0.01 | |
+| A wider haze, if it isn't rejected | Too high, by up to the haze's share of the light | Too high |
+
+Three things can give a wrong number with no rejection. The first two flatter the lens, so they could let a soft one pass.
+
+- **A haze that's much wider than the region,** as from fogged glass, only lowers the edge's step. With 30% of the light in a haze of sigma 200, an MTF50 is 41% too high.
+- **Sharpening that leaves little fringe** looks like a sharper lens. An unsharp mask of amount 1 and sigma 0.8, on a blur of sigma 0.8, makes it 33% too high. Turn sharpening off in the camera.
+- **Dust beside the edge.** A black speck 3 pixels across and 7 from the edge makes it 9% too low.
 
 ## What's checked at run time
 

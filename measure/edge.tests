@@ -40,10 +40,10 @@ fn measure_in_8_bits(target: Target) -> Measurement {
   measure_edge(photo, Area { x: 0, y: 0, width: 64, height: 64 })
 }
 
-// The greatest difference between the curve and the true contrast, up to the sensor's limit.
-fn Measurement.curve_error(self, truth: fn(F64) -> F64) -> F64 {
+// The greatest difference between the curve and the true contrast. Item 100 is the sensor's limit.
+fn Measurement.curve_error(self, truth: fn(F64) -> F64, last_item: Int = 100) -> F64 {
   var worst = 0.0
-  for k in 0..=100 {
+  for k in 0..=last_item {
     worst = max(worst, (@curve[k] - truth(F64(k) / 200.0)).abs())
   }
 
@@ -77,8 +77,38 @@ test "the curve is true, whichever way the edge faces and wherever it lies" (
   expect found.mtf50_error(blur).abs() < tolerance
 }
 
+type AnyTilt = Int where 0 <= it <= 4500     // In hundredths of a degree.
+type AnyShift = Int where -450 <= it <= 450  // In tenths of a pixel.
+
+test "at any tilt and any position, an edge is measured truly or rejected for cause" (
+  tilt: AnyTilt,
+  shift: AnyShift,
+  hundredths: BlurHundredths,
+) {
+  (degrees, blur) = (F64(tilt) / 100.0, F64(hundredths) / 100.0)
+  target = Target { width: 128, degrees, shift: F64(shift) / 10.0, blur }
+  angle = degrees.to_radians()
+  room = 63.5 * angle.cos() - 31.5 * angle.sin() - target.shift.abs()
+  found = measure(target) catch _ {
+    repeats = degrees.is_near(26.565, 0.3) or degrees > 44.5
+    expect degrees < 2.05 or room < max(8.0, 4.0 * 1.349 * blur) + 1.0 or repeats
+    return
+  }
+
+  expect degrees > 1.95 and room > 7.8
+  expect found.mtf50_error(blur).abs() < 0.015
+  expect found.curve_error(frequency => gaussian_contrast(frequency, blur)) < 0.015
+  expect found.curve_error(frequency => gaussian_contrast(frequency, blur), 200) < 0.1
+}
+
 test "the worst bunching that a sweep of angles found costs under 0.7%" {
   expect measure(Target { degrees: 18.6, shift: 1.8, blur: 0.45 }).mtf50_error(0.45).abs() < 0.007
+}
+
+test "the worst case that a sweep found for the sharpest edge is off by 6%" {
+  found = measure(Target { width: 32, height: 32, degrees: 2.442, shift: 3.263, blur: 0.3 })
+  expect found.curve_error(frequency => gaussian_contrast(frequency, 0.3)) < 0.035
+  expect found.mtf50_error(0.3).abs() < 0.065
 }
 
 test "the smallest region, a steep edge and a very soft edge are measured too" {
@@ -125,6 +155,56 @@ test "a haze that's still rising where the reading stops is rejected, and not fl
 
   // With room to read it, the second is measured.
   expect measure_hazy(Target { blur: 0.7 }, 0.3, 5.0) succeeds
+}
+
+type HazePercent = Int where 0 <= it <= 40
+type HazeSpread = Int where 1 <= it <= 100
+
+test "a haze is rejected, or raises the curve by no more than its share of the light" (
+  percent: HazePercent,
+  spread: HazeSpread,
+  shift: TenthsOfPixel,
+) {
+  share = F64(percent) / 100.0
+  target = Target { width: 96, blur: 0.8, shift: F64(shift) / 10.0 }
+  found = measure_hazy(target, share, F64(spread)) catch :uneven_sides {
+    expect percent > 10 and spread > 4
+    return
+  }
+
+  error = found.curve_error(frequency => {
+    (1.0 - share) * gaussian_contrast(frequency, 0.8)
+      + share * gaussian_contrast(frequency, F64(spread))
+  })
+
+  expect error < if spread <= 4 { 0.01 } else { share + 0.01 }
+}
+
+type FadePercent = Int where -10 <= it <= 10
+
+test "light that changes by 10% in 64 pixels moves the curve by under 0.05" (
+  percent: FadePercent,
+  hundredths: BlurHundredths,
+) {
+  blur = F64(hundredths) / 100.0
+  found = measure_unevenly_lit(blur, F64(percent) / 100.0)
+  allowed = 0.002 + 0.0048 * F64(percent.abs())
+  expect found.curve_error(frequency => gaussian_contrast(frequency, blur)) < allowed
+  expect found.mtf50_error(blur).abs() < 0.7 * allowed
+}
+
+// README.md gives these as what can't be noticed. If one improves, change it there too.
+test "a very wide haze, sharpening without fringes and a speck of dust give wrong numbers" {
+  veiled = measure_hazy(Target { blur: 0.8 }, 0.3, 200.0)
+  expect (F64(veiled.mtf50) / 1632.0).is_near(1.41, 0.01)
+
+  expect measure_sharpened(Target { blur: 0.8 }, 1.0, 0.8).mtf50_error(0.8).is_near(0.33, 0.01)
+
+  dusty = Target {}.paint((across, along) => {
+    rise(across, 1.0) * rise((across - 7.0).hypot(along - 9.0) - 1.5, 1.0)
+  })
+
+  expect measure_pixels(dusty).mtf50_error(1.0).is_near(-0.09, 0.01)
 }
 
 test "light that changes steeply across the edge is rejected" {
