@@ -50,6 +50,30 @@ test "a lens that has softened evenly fails only against its past" {
   expect inspect_tiles(sound_lens(), five_regions(), earlier).judgement.loss?.percent == 0
 }
 
+// Whether a lens with these blurs is within the default limits, once each MTF50 that's judged is
+// multiplied by `factor`. A Gaussian's MTF50 is in inverse proportion to its blur.
+fn is_truly_within_limits(blurs: [F64], factor: F64) -> Bool {
+  (center, corners) = (blurs[0], blurs[1..])
+  factor * gaussian_mtf50(center) >= 1500.0 and corners.all(corner => {
+    factor * center / corner >= 0.5 and corners.all(other => factor * other / corner >= 0.75)
+  })
+}
+
+type BlurHundredths = Int where 50 <= it <= 140
+type SofterPercent = Int where 0 <= it <= 45
+
+test "a lens that's truly 2% beyond a limit fails, and one that's 2% within them all passes" (
+  center: BlurHundredths,
+  corner: BlurHundredths,
+  knocks: [SofterPercent; 4],
+) {
+  corners = knocks.map(percent => F64(corner * (100 + percent)) / 10_000.0)
+  blurs = [F64(center) / 100.0] + corners
+  verdict = inspect_tiles(lens_with(blurs), five_regions()).judgement.verdict
+  if not is_truly_within_limits(blurs, 1.02) { expect verdict == :failed }
+  if is_truly_within_limits(blurs, 0.98) { expect verdict == :passed }
+}
+
 test "a rejected region keeps its place in the records, and blocks a pass unless it's optional" {
   (target, reason) = each(
     (Target { light: 70_000.0 }, Rejection.clipped),
@@ -87,6 +111,11 @@ test "a photograph that's described wrongly is refused, with a message" {
   expect inspect(photo, five_regions(), [], default_limits()) fails :too_few_pixels
   expect describe_bad_photo(:too_few_pixels).contains("fewer pixels")
   expect describe_rejection(:too_faint).contains("too faint")
+}
+
+test "each rejection and each bad photograph has a message of its own" {
+  messages = Rejection.all.map(describe_rejection) + BadPhoto.all.map(describe_bad_photo)
+  expect Set.of(messages).size == messages.size and not messages.has("")
 }
 
 test "any regions at all get one record each" (regions: List<Region>) {
