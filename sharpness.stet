@@ -70,6 +70,11 @@ export fn inspect(photo: Photo, regions: [Region], earlier: [Earlier], limits: L
         == (is_sound and measures_all_required(result.records) and covers_frame(readings))
   }
 
+  // The scores, which become the lens's history, and their percentages and faults are true.
+  claim if succeeds {
+    result.judgement.reports_truly(result.records.filter_map(reading_of), earlier, limits)
+  }
+
   photo.check()
   records = regions.map(region => Record { region, outcome: outcome_of(photo, region.area) })
   has_all_required =

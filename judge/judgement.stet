@@ -2,7 +2,7 @@
 
 import ../measure/patch { Direction }
 import ./reading { Place, Reading, covers_frame, softest_of_each }
-import ./rules { within_limits }
+import ./rules { is_softest, is_true_score, same_spot, within_limits }
 import ./score { Earlier, Limits, Percent, Score, Verdict, score }
 
 // The greatest of one kind of shortfall across the frame, and where it is.
@@ -31,6 +31,7 @@ pub fn judge(
   claim (result.verdict is :failed) == not within_limits(readings, earlier, limits)
   claim (result.verdict is :passed)
     == (within_limits(readings, earlier, limits) and has_all_required and covers_frame(readings))
+  claim result.reports_truly(readings, earlier, limits)
 
   frame = softest_of_each(readings)
   scores = frame.map(reading => score(reading, frame, earlier, limits))
@@ -51,8 +52,43 @@ pub fn judge(
   }
 }
 
+// There's one score for each place and direction that was read, from its softest edge. Each score
+// is true, and so is the worst of each kind.
+pub spec fn Judgement.reports_truly(
+  self,
+  readings: [Reading],
+  earlier: [Earlier],
+  limits: Limits,
+) -> Bool {
+  frame = @scores.map(scored => scored.reading)
+  (every kept in frame { readings.has(kept) and is_softest(kept, readings) })
+    and (every reading in readings {
+      any kept in frame { same_spot(kept, reading) }
+    })
+    and (every i in 0..frame.size {
+      every j in 0..i { not same_spot(frame[i], frame[j]) }
+    })
+    and (every scored in @scores { is_true_score(scored, frame, earlier, limits) })
+    and is_worst(@softness, @scores, scored => scored.softness)
+    and is_worst(@lopsidedness, @scores, scored => scored.lopsidedness)
+    and is_worst(@loss, @scores, scored => scored.loss)
+}
+
+// No score has a greater percentage, and the one that it names has this one.
+spec fn is_worst(found: Worst?, scores: [Score], percent_of: pure fn(Score) -> Percent?) -> Bool {
+  named = found else return every scored in scores { percent_of(scored) is none }
+  (every scored in scores { (percent_of(scored) else 0) <= named.percent })
+    and any scored in scores {
+      percent_of(scored) == named.percent
+        and scored.reading.place == named.place
+        and scored.reading.direction == named.direction
+    }
+}
+
 // A tie goes to the first.
-fn worst(scores: [Score], percent_of: fn(Score) -> Percent?) -> Worst? {
+fn worst(scores: [Score], percent_of: pure fn(Score) -> Percent?) -> Worst? {
+  claim is_worst(result, scores, percent_of)
+
   var found: Worst? = none
   for scored in scores {
     percent = percent_of(scored) else continue

@@ -21,6 +21,10 @@ pub fn softest_of_each(readings: [Reading]) -> List<Reading> {
     any kept in result { same_spot(kept, reading) }
   }
 
+  claim every i in 0..result.size {
+    every j in 0..i { not same_spot(result[i], result[j]) }
+  }
+
   var softest = List<Reading>()
   for done, reading in readings {
     invariant every seen in readings[..done] {

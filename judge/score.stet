@@ -2,7 +2,7 @@
 
 import ../measure/curve { Mtf50 }
 import ./reading { Reading }
-import ./rules { is_within, keeps_up_with, keeps_up_with_past }
+import ./rules { is_shortfall, is_true_score, is_within, keeps_up_with, keeps_up_with_past }
 
 pub type Percent = Int where 0 <= it <= 100
 
@@ -38,6 +38,7 @@ pub data Score {
 
 // `frame` has the readings of this visit.
 pub fn score(reading: Reading, frame: [Reading], earlier: [Earlier], limits: Limits) -> Score {
+  claim result.reading == reading and is_true_score(result, frame, earlier, limits)
   claim result.faults.is_empty()
     == ((if reading.place is :center { reading.mtf50 >= limits.min_center })
       and keeps_up_with_past(reading, earlier, limits)
@@ -81,6 +82,7 @@ fn passes_for(reading: Reading, earlier: [Earlier]) -> List<Reading> {
 // How far a reading is below the sharpest of the others. It's rounded up so that it exceeds a limit
 // just when the exact share does.
 fn shortfall(reading: Reading, others: [Reading]) -> Percent? {
+  claim is_shortfall(result, reading, others)
   claim (result is none) == others.is_empty()
   claim every limit: Percent {
     exceeds(result, limit) == not every other in others { is_within(reading, other, limit) }
