@@ -17,3 +17,18 @@ pub proof fn retesting_never_helps(
     inspect(photo, regions, history, limits).judgement.verdict is :passed
   }
 }
+
+// Visits that failed or were incomplete change no verdict, whatever they read and however many
+// there are. So a knocked lens sets no standard, and doesn't keep the repaired lens from passing.
+pub proof fn only_passes_set_a_standard(
+  photo: Photo,
+  regions: [Region],
+  history: [Earlier],
+  longer: [Earlier],
+  limits: Limits,
+) {
+  require photo.is_sound(), every past in history { longer.has(past) }
+  require every past in longer { history.has(past) or past.verdict is not :passed }
+  claim inspect(photo, regions, longer, limits).judgement.verdict
+    == inspect(photo, regions, history, limits).judgement.verdict
+}

@@ -31,6 +31,8 @@ pub data Report {
 // may be in any order.
 export fn inspect(photo: Photo, regions: [Region], earlier: [Earlier], limits: Limits) -> Report
     fails BadPhoto {
+  claim never panics
+  claim terminates
   claim succeeds == photo.is_sound()
 
   // Each region has exactly one record, in order, which doesn't depend on the other regions.
@@ -50,6 +52,12 @@ export fn inspect(photo: Photo, regions: [Region], earlier: [Earlier], limits: L
           and found.degrees >= 2.0
       }
     }
+  }
+
+  // A region is called too small, outside or clipped just when that's the first thing wrong with
+  // it.
+  claim if succeeds {
+    every record in result.records { record.outcome.describes_area(photo, record.region.area) }
   }
 
   // A lens never passes with a required region unmeasured, or without its center and corners.
@@ -99,12 +107,22 @@ spec fn measures_all_required(records: [Record]) -> Bool {
   }
 }
 
+spec fn Outcome.describes_area(self, photo: Photo, area: Area) -> Bool {
+  is_large = area.width >= 32 and area.height >= 32
+  (self is :rejected(:too_small)) == not is_large
+    and (self is :rejected(:outside_photo)) == (is_large and not photo.contains(area))
+    and (self is :rejected(:clipped))
+      == (is_large and photo.contains(area) and not photo.is_unclipped_in(area))
+}
+
 spec fn Record.measures(self, place: Place, direction: Direction) -> Bool {
   @region.place == place and @outcome is :measured(found) and found.direction == direction
 }
 
 fn outcome_of(photo: Photo, area: Area) -> Outcome {
   proved require photo.is_sound()
+
+  claim result.describes_area(photo, area)
 
   :measured(measure_edge(photo, area) catch reason { return :rejected(reason) })
 }

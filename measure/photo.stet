@@ -78,6 +78,12 @@ pub fn Photo.crop(self, area: Area) -> Rows fails Rejection {
   proved require @is_sound()
 
   claim succeeds == (min(area.width, area.height) >= min_region_side and @is_unclipped_in(area))
+  claim if succeeds {
+    result.size == area.height and every down, row in result {
+      start = (area.y + down) * @stride + area.x
+      row == @pixels[start..start + area.width]
+    }
+  }
 
   if area.width < min_region_side or area.height < min_region_side { fail :too_small }
   if not (0 <= area.x <= @width - area.width and 0 <= area.y <= @height - area.height) {

@@ -26,6 +26,12 @@ data Bin { count: F64 = 0.0, distance_sum: F64 = 0.0, square_sum: F64 = 0.0, sha
 // Returns samples from left to right, out to `reach` on both sides. Each lies at the mean distance
 // of its bin's pixels, and not at the bin's middle, so that unevenly filled bins add no error.
 pub fn profile_across(patch: Patch, course: Course, reach: F64) -> List<Sample> fails Rejection {
+  claim if succeeds {
+    every at in 1..result.size {
+      not (result[at].distance - result[at - 1].distance > 1.0 / 3.0)
+    }
+  }
+
   var samples = List<Sample>()
   for bin in fill_bins(patch, course, reach) {
     if bin.count == 0.0 { continue }
