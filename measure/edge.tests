@@ -217,6 +217,10 @@ test "sharpening that leaves fringes is rejected, even if the contrast stays und
   expect measure_sharpened(target, 1.0, 1.5) fails :sharpened
 }
 
+test "fringes are noticed on a very soft edge too" {
+  expect measure_sharpened(Target { width: 160, blur: 6.0 }, 1.0, 7.5) fails :sharpened
+}
+
 test "light is read out to 16 pixels or 8 blur widths, and counts in full for half of that" {
   (blur, reach) = each((0.4, 16.0), (1.0, 16.0), (2.5, 8.0 * 1.349 * 2.5))
   (part_of_reach, counted) = each((0.4, 1.0), (0.75, 0.5), (1.1, 0.0))
