@@ -1,6 +1,8 @@
 # Notes
 
 ## Open questions
+- **Is rule 4's limit good enough?** A haze much wider than the region, or sharpening that leaves little fringe, flatters a lens and can't be seen in one edge. So a fogged lens can pass. The bench could catch fog by comparing each edge's `contrast` with earlier visits, but the library doesn't.
+- **Should a hazy or unevenly lit edge be rejected, or measured wrongly?** We reject it, so its lens is incomplete. The 2.5% and 6% below come from synthetic edges, and a real lens that glows wide open may exceed the first.
 - **What are the limits for a pass?** SPEC.md gives none. The bench passes its own, and the defaults are a guess that no real lens has confirmed.
 - **Can a lens pass with a corner left out?** SPEC.md doesn't say which regions are required. The bench marks the optional ones, but a pass always takes the center and all four corners, since a knock may show in only one.
 - **Which earlier result is the standard?** We take the best from a visit that passed, so that a lens can't decline in small steps. One result that was too good then counts until the bench drops it.
@@ -29,7 +31,7 @@ Rejecting an edge. A region gets the first of these reasons that applies.
 
 Measuring.
 - An edge is vertical or horizontal by the axis that it's nearest to, and either side may be the lighter.
-- Light is read out to 16 pixels or 8 blur widths from the edge, whichever is more, if the region has room. A wider haze isn't counted.
+- Light is read out to 16 pixels or 8 blur widths from the edge, whichever is more, if the region has room. It counts in full for half of that, and the finest detail is read from nearer the edge. A wider haze isn't counted.
 - The curve includes the blur of the sensor's pixels, so results from different cameras can't be compared.
 - Regions may overlap or repeat. A region's place is taken on trust, wherever it lies.
 

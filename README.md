@@ -40,7 +40,7 @@ bool check_in(const std::vector<uint16_t> &pixels, std::vector<sharpness_Earlier
 }
 ```
 
-The photograph is one channel, with no gamma, sharpening or Bayer pattern. Tilt the edges by about 5°. Item k of a curve is the contrast at k / 200 cycles per pixel. The MTF50, where contrast falls to half, is in cycles per 10,000 pixels.
+The photograph is one channel, with no gamma, sharpening or Bayer pattern. Pass the sensor's own values, since scaling up 8-bit ones hides how coarse they are. Tilt the edges by about 5°. Item k of a curve is the contrast at k / 200 cycles per pixel. The MTF50, where contrast falls to half, is in cycles per 10,000 pixels.
 
 A lens fails if an MTF50 breaks one of these limits. Pass your own as a fourth argument, since the defaults are a guess. [NOTES.md](NOTES.md) has the finer rules.
 
@@ -56,18 +56,25 @@ A lens fails if an MTF50 breaks one of these limits. Pass your own as a fourth a
 - A lens never passes with a required region unmeasured, or without its center and four corners measured in one direction.
 - There's exactly one record for each region, in the order supplied.
 - A region with a clipped pixel is never measured. Nor is an edge whose contrast is estimated at under 5% of the range, or whose angle is estimated at under 2° from an axis. Making those estimates is only tested.
+- A region is called too small, outside the photograph or clipped exactly when that's the first thing wrong with it.
 - A lens fails exactly when the measured MTF50s break a limit. It passes whenever they don't, and all that's required was measured.
+- There's one score for each place and direction that was measured, from its softest edge. Its percentages and faults follow exactly from the measured MTF50s and the history, and so does the worst of each kind.
+- Earlier visits that failed or were incomplete change no verdict.
 - Adding to a lens's history never makes a photograph pass that didn't. A new photograph of a lens that's near a limit may still fall on either side of it.
-- No photograph or region makes the library panic.
+- No photograph or region makes the library panic or loop forever. That doesn't cover running out of memory.
+
+The proofs take the measured MTF50s as given, and stop at the C interface. None says that a good edge is measured, that its number is right, or that the C++ wrapper hands things on faithfully.
 
 ## What's only tested
 
 All of the test images are synthetic. No photograph through a real lens has been tried.
 
 - That a good edge is measured, and its curve is true, within the limits below.
-- That a noisy, ragged or cramped edge is rejected, as is one with a strong haze or with the fringes of sharpening, and that each rejection has the right reason.
-- The percentages, faults and worst places that are reported beside the verdict.
-- The C++ wrapper, calls from several threads at once, and a 12K frame with 1,000 regions.
+- That a noisy, ragged or cramped edge is rejected, as is one with a strong haze or with the fringes of sharpening, and that each of those has the right reason.
+- That a lens with Gaussian blurs fails when its true sharpness is 2% beyond a limit, and passes when it's 2% within them all.
+- The default limits, the order of the scores, and which place is named when two tie for the worst.
+- The C++ wrapper: its verdict, limits and history, that it leaks nothing, and that it throws if any allocation fails.
+- Calls from several threads at once, and a 12K frame with 1,000 regions.
 
 ### How true a curve is
 
@@ -81,9 +88,9 @@ These errors are without noise, up to half a cycle per pixel. Beyond that, a cur
 | A disc of radius 0.5 to 8 pixels, at 5° | Within 0.01 | Where the true contrast is within 0.005 of a half |
 | Light that changes by 10% in 64 pixels, on a 4:1 chart | Within 0.05 | Within 3.5% |
 | A haze of sigma up to 4, with 16 pixels of room | Within 0.01 | |
-| A wider haze, if it isn't rejected | Too high, by up to the haze's share of the light | Too high |
+| A wider haze, if it isn't rejected | Too high, by up to about the haze's share of the light | Too high |
 
-Three things can give a wrong number with no rejection. The first two flatter the lens, so they could let a soft one pass.
+These can give a wrong number with no rejection. The first two flatter the lens, so they could let a soft one pass.
 
 - **A haze that's much wider than the region,** as from fogged glass, only lowers the edge's step. With 30% of the light in a haze of sigma 200, an MTF50 is 41% too high.
 - **Sharpening that leaves little fringe** looks like a sharper lens. An unsharp mask of amount 1 and sigma 0.8, on a blur of sigma 0.8, makes it 33% too high. Turn sharpening off in the camera.
