@@ -70,7 +70,7 @@ The proofs take the measured MTF50s as given, and stop at the C interface. None 
 All of the test images are synthetic. No photograph through a real lens has been tried.
 
 - That a good edge is measured, and its curve is true, within the limits below.
-- That a noisy, ragged or cramped edge is rejected, as is one with a strong haze or with the fringes of sharpening, and that each of those has the right reason.
+- That a noisy, ragged or cramped edge is rejected, as is one that hasn't leveled off where the reading stops or that overshoots by over 6%, and that each of those has the right reason.
 - That a lens with Gaussian blurs fails when its true sharpness is 2% beyond a limit, and passes when it's 2% within them all.
 - The default limits, the order of the scores, and which place is named when two tie for the worst.
 - The C++ wrapper: its verdict, limits and history, that it leaks nothing, and that it throws if any allocation fails.
@@ -78,7 +78,7 @@ All of the test images are synthetic. No photograph through a real lens has been
 
 ### How true a curve is
 
-These errors are without noise, up to half a cycle per pixel. Beyond that, a curve can be off by 0.1. Near the most noise that's allowed, an MTF50 scatters by under 3%.
+These errors are without noise, up to half a cycle per pixel. Beyond that, a curve can be off by 0.1, or more for the sharpest edges. Near the most noise that's allowed, an MTF50 scatters by under 3%.
 
 | The edge | Its curve | Its MTF50 |
 |---|---|---|
