@@ -17,12 +17,14 @@ fn measure_hazy(target: Target, share: F64, spread: F64) -> Measurement {
 }
 
 // The chart's light side is four times its dark one, and the light grows by `fade` in 64 pixels.
-fn measure_unevenly_lit(blur: F64, fade: F64) -> Measurement {
-  pixels = Target { dark: 0.0 }.paint((across, _) => {
-    (0.25 + 0.75 * rise(across, blur)) * (1.0 + fade * across / 64.0)
+// That's across the edge at a heading of 0 degrees, and along it at 90.
+fn measure_unevenly_lit(target: Target, fade: F64, heading: F64 = 0.0) -> Measurement {
+  (sin, cos) = (heading.to_radians().sin(), heading.to_radians().cos())
+  pixels = Target { ..target, dark: 0.0 }.paint((across, along) => {
+    (0.25 + 0.75 * rise(across, target.blur)) * (1.0 + fade * (across * cos + along * sin) / 64.0)
   })
 
-  measure_pixels(pixels)
+  measure_pixels(pixels, target.width)
 }
 
 // After an unsharp mask, whose Gaussian has the standard deviation `spread`.
@@ -128,6 +130,17 @@ test "a diagonal edge is rejected" {
   expect measure(Target { width: 128, height: 32, degrees: 44.999 }) fails :in_step_with_pixels
 }
 
+// In both of these the light fades down a wide region, which hides the edge's step that way.
+test "uneven light doesn't change which axis an edge is nearest to" {
+  found = measure_unevenly_lit(Target { width: 200, height: 32, degrees: 50.0 }, -0.08, 40.0)
+  expect found.direction == :horizontal and found.degrees.is_near(40.0, 0.02)
+}
+
+test "uneven light doesn't let an edge that's too close to an axis be measured" {
+  target = Target { width: 12_288, height: 32, degrees: 88.5 }
+  expect measure_unevenly_lit(target, -0.236, 1.5) fails :too_close_to_axis
+}
+
 test "neither the exposure nor the region's size changes the result" {
   usual = measure(Target {})
   expect usual.contrast.is_near(30_000.0 / 64_744.0, 1e-9)
@@ -187,7 +200,7 @@ test "light that changes by 10% in 64 pixels moves the curve by under 0.05" (
   hundredths: BlurHundredths,
 ) {
   blur = F64(hundredths) / 100.0
-  found = measure_unevenly_lit(blur, F64(percent) / 100.0)
+  found = measure_unevenly_lit(Target { blur }, F64(percent) / 100.0)
   allowed = 0.002 + 0.0048 * F64(percent.abs())
   expect found.curve_error(frequency => gaussian_contrast(frequency, blur)) < allowed
   expect found.mtf50_error(blur).abs() < 0.7 * allowed
@@ -208,7 +221,7 @@ test "a very wide haze, sharpening without fringes and a speck of dust give wron
 }
 
 test "light that changes steeply across the edge is rejected" {
-  expect measure_unevenly_lit(each(0.6, 2.0), each(0.3, -0.3)) fails :uneven_sides
+  expect measure_unevenly_lit(Target { blur: each(0.6, 2.0) }, each(0.3, -0.3)) fails :uneven_sides
 }
 
 test "sharpening that leaves fringes is rejected, even if the contrast stays under 1.1" {
