@@ -43,13 +43,13 @@ export fn inspect(photo: Photo, regions: [Region], earlier: [Earlier], limits: L
     }
   }
 
-  // A clipped, faint or nearly upright edge is never given a number.
+  // An edge that's clipped, faint or close to either axis is never given a number.
   claim if succeeds {
     every record in result.records {
       if record.outcome is :measured(found) {
         photo.is_unclipped_in(record.region.area)
           and found.contrast >= 0.05
-          and found.degrees >= 2.0
+          and 2.0 <= found.degrees <= 45.0
       }
     }
   }

@@ -28,7 +28,7 @@ pub fn measure_edge(photo: Photo, area: Area) -> Measurement fails Rejection {
   proved require photo.is_sound()
 
   claim if succeeds { photo.is_unclipped_in(area) }
-  claim if succeeds { result.contrast >= 0.05 and result.degrees >= 2.0 }
+  claim if succeeds { result.contrast >= 0.05 and 2.0 <= result.degrees <= 45.0 }
 
   patch = Patch(photo.crop(area))
   contrast = patch.contrast(photo.white_level - photo.black_level)
