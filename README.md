@@ -55,7 +55,7 @@ A lens fails if an MTF50 breaks one of these limits. Pass your own as a fourth a
 
 - A lens never passes with a required region unmeasured, or without its center and four corners measured in one direction.
 - There's exactly one record for each region, in the order supplied.
-- A region with a clipped pixel is never measured. Nor is an edge whose contrast is estimated at under 5% of the range, or whose angle is estimated at under 2° from an axis. Making those estimates is only tested.
+- A region with a clipped pixel is never measured. Nor is an edge whose contrast is estimated at under 5% of the range, or whose angle is estimated at under 2° from either axis. Making those estimates is only tested.
 - A region is called too small, outside the photograph or clipped exactly when that's the first thing wrong with it.
 - A lens fails exactly when the measured MTF50s break a limit. It passes whenever they don't, and all that's required was measured.
 - There's one score for each place and direction that was measured, from its softest edge. Its percentages and faults follow exactly from the measured MTF50s and the history, and so does the worst of each kind.

@@ -37,5 +37,6 @@ pub fn measure_edge(photo: Photo, area: Area) -> Measurement fails Rejection {
   reach = Reach { least, most: min(fit.room, max(haze_reach, least)) }
   curve = contrast_curve(profile_across(patch, fit.course, reach.most), reach)
   mtf50 = mtf50_of(curve)
-  Measurement { direction: patch.direction, degrees: fit.course.degrees(), contrast, mtf50, curve }
+  direction = fit.course.direction(patch)
+  Measurement { direction, degrees: fit.course.degrees(), contrast, mtf50, curve }
 }

@@ -1,6 +1,6 @@
 // Finds where an edge crosses each row of a patch, to a small part of a pixel.
 
-import ./patch { Patch }
+import ./patch { Direction, Patch }
 import ./rejection { Rejection }
 import ./window
 
@@ -51,8 +51,20 @@ pub fn Course.column_at(self, row: Int) -> F64 {
   @middle_column + @slope * down + @bend * down * down
 }
 
-// The angle between the edge and the patch's columns, at the middle row.
-pub fn Course.degrees(self) -> F64 { @slope.atan().to_degrees().abs() }
+// The angle between the edge and the nearer pixel axis, at the middle row.
+pub fn Course.degrees(self) -> F64 {
+  claim not (result > 45.0)
+
+  from_columns = @slope.atan().to_degrees().abs()
+  if from_columns > 45.0 { 90.0 - from_columns } else { from_columns }
+}
+
+// The axis that the edge is nearer to. In a wide region, uneven light can turn a patch the other
+// way.
+pub fn Course.direction(self, patch: Patch) -> Direction {
+  if @slope.abs() <= 1.0 { return patch.direction }
+  if patch.direction is :vertical { :horizontal } else { :vertical }
+}
 
 // Turns a distance along a row into one at right angles to the edge.
 pub fn Course.cosine(self) -> F64 { 1.0 / @slope.hypot(1.0) }

@@ -27,6 +27,7 @@ const margin = 4
 
 pub data Patch {
   rows: Rows,
+  // The way that its columns run in the photograph.
   direction: Direction,
   // The mean value at each end of the rows. Either may be the lighter.
   left: F64,
