@@ -206,6 +206,17 @@ test "light that changes by 10% in 64 pixels moves the curve by under 0.05" (
   expect found.mtf50_error(blur).abs() < 0.7 * allowed
 }
 
+test "light that fades along the edge isn't taken for fine detail" {
+  target = Target { height: 94, degrees: 14.112, shift: 0.711, blur: 0.75 }
+  found = measure_unevenly_lit(target, -0.1, 90.0)
+  expect found.mtf50_error(0.75).abs() < 0.035
+  expect found.curve_error(frequency => gaussian_contrast(frequency, 0.75)) < 0.05
+
+  // Nor for sharpening.
+  shallow = Target { height: 52, degrees: 2.26, shift: 1.515, blur: 1.937 }
+  expect measure_unevenly_lit(shallow, 0.1, 90.0) succeeds
+}
+
 // README.md gives these as what can't be noticed. If one improves, change it there too.
 test "a very wide haze, sharpening without fringes and a speck of dust give wrong numbers" {
   veiled = measure_hazy(Target { blur: 0.8 }, 0.3, 200.0)
