@@ -206,6 +206,49 @@ test "light that changes by 10% in 64 pixels moves the curve by under 0.05" (
   expect found.mtf50_error(blur).abs() < 0.7 * allowed
 }
 
+// Near a slope of one in a whole number, a few rows alone sample some parts of a pixel.
+data Tilt { rows_per_column: RowsPerColumn, nudge: Nudge }
+type RowsPerColumn = Int where 3 <= it <= 24
+type Nudge = Int where -20 <= it <= 20  // In hundredths of a degree.
+
+fn Tilt.degrees(self) -> F64 {
+  (1.0 / F64(@rows_per_column)).atan().to_degrees() + F64(@nudge) / 100.0
+}
+
+type Heading = Int where 0 <= it < 360
+
+test "light may change by 10% in 64 pixels in any direction, at any tilt" (
+  tilt: Tilt,
+  heading: Heading,
+  hundredths: BlurHundredths,
+) {
+  blur = F64(hundredths) / 100.0
+  found = measure_unevenly_lit(Target { degrees: tilt.degrees(), blur }, 0.1, F64(heading))
+  expect found.curve_error(frequency => gaussian_contrast(frequency, blur), 200) < 0.1
+  expect found.curve_error(frequency => gaussian_contrast(frequency, blur)) < 0.05
+  expect found.mtf50_error(blur).abs() < 0.035
+}
+
+type FlickerRows = Int where 20 <= it <= 300
+
+test "a lamp that flickers from row to row leaves the curve true" (
+  tilt: Tilt,
+  period: FlickerRows,
+  hundredths: BlurHundredths,
+) {
+  blur = F64(hundredths) / 100.0
+  var pixels = Target { degrees: tilt.degrees(), blur }.pixels()
+  for at, edit value in pixels {
+    gain = 1.0 + 0.03 * (tau * F64(at / 64) / F64(period)).sin()
+    value = u16((F64(value) * gain).round().to_int_clamped(0, 65535))
+  }
+
+  found = measure_pixels(pixels)
+  expect found.curve_error(frequency => gaussian_contrast(frequency, blur), 200) < 0.1
+  expect found.curve_error(frequency => gaussian_contrast(frequency, blur)) < 0.015
+  expect found.mtf50_error(blur).abs() < 0.015
+}
+
 test "light that fades along the edge isn't taken for fine detail" {
   target = Target { height: 94, degrees: 14.112, shift: 0.711, blur: 0.75 }
   found = measure_unevenly_lit(target, -0.1, 90.0)
