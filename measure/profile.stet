@@ -5,6 +5,7 @@
 
 import ./fit { Course }
 import ./patch { Patch }
+import ./points { points_near }
 import ./rejection { Rejection }
 
 const bins_per_pixel = 8
@@ -58,19 +59,13 @@ fn Bin.sample(self) -> Sample {
 fn fill_bins(patch: Patch, course: Course, reach: F64) -> List<Bin> {
   var bins = List.filled(patch.rows[0].size * bins_per_pixel, Bin {})
   middle_bin = F64(bins.size / 2)
-  cosine = course.cosine()
-  for y, row in patch.rows {
-    crossing = course.column_at(y)
-    for x, value in row {
-      distance = (F64(x) - crossing) * cosine
-      if distance.abs() > reach { continue }
-      index = (middle_bin + distance * F64(bins_per_pixel)).floor().to_int() else continue
-      edit bin = bins.get(index) else continue
-      bin.count += 1.0
-      bin.distance_sum += distance
-      bin.square_sum += distance * distance
-      bin.share_sum += patch.share(value)
-    }
+  for point in points_near(patch, course, reach) {
+    index = (middle_bin + point.distance * F64(bins_per_pixel)).floor().to_int() else continue
+    edit bin = bins.get(index) else continue
+    bin.count += 1.0
+    bin.distance_sum += point.distance
+    bin.square_sum += point.distance * point.distance
+    bin.share_sum += point.share
   }
 
   bins
