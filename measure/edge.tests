@@ -160,6 +160,13 @@ test "a haze and a double image each give their own curve" {
   })
 }
 
+test "a faint double image beside a sharp edge counts in the finest detail too" {
+  pixels = Target {}.paint((across, _) => 0.9 * rise(across, 0.45) + 0.1 * rise(across - 7.0, 0.45))
+  expect 0.005 > measure_pixels(pixels).curve_error(frequency => {
+    gaussian_contrast(frequency, 0.45) * (0.82 + 0.18 * (tau * frequency * 7.0).cos()).sqrt()
+  })
+}
+
 test "a haze that's still rising where the reading stops is rejected, and not flattered" {
   // These two were measured 14% and 11% too sharp.
   wide = Target { width: 200, height: 96, blur: 0.8 }
