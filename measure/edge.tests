@@ -160,6 +160,31 @@ test "a haze and a double image each give their own curve" {
   })
 }
 
+// A copy of the edge, with some of its light.
+data Ghost { percent: GhostPercent, tenths_away: GhostTenths }
+type GhostPercent = Int where 0 <= it <= 15
+type GhostTenths = Int where -60 <= it <= 60
+type SharpHundredths = Int where 45 <= it <= 100
+
+test "a blur of any shape has its true curve, if it ends within 8 pixels" (
+  ghosts: [Ghost; 3],
+  tilt: TenthsOfDegree,
+  hundredths: SharpHundredths,
+) {
+  blur = F64(hundredths) / 100.0
+  spots = [(1.0 - ghosts.sum(ghost => F64(ghost.percent)) / 100.0, 0.0)]
+    + ghosts.map(ghost => (F64(ghost.percent) / 100.0, F64(ghost.tenths_away) / 10.0))
+  pixels = Target { width: 128, degrees: F64(tilt) / 10.0 }.paint((across, _) => {
+    spots.sum(((share, away)) => share * rise(across - away, blur))
+  })
+
+  expect 0.015 > measure_pixels(pixels, 128).curve_error(frequency => {
+    real = spots.sum(((share, away)) => share * (tau * frequency * away).cos())
+    imaginary = spots.sum(((share, away)) => share * (tau * frequency * away).sin())
+    gaussian_contrast(frequency, blur) * real.hypot(imaginary)
+  })
+}
+
 test "a faint double image beside a sharp edge counts in the finest detail too" {
   pixels = Target {}.paint((across, _) => 0.9 * rise(across, 0.45) + 0.1 * rise(across - 7.0, 0.45))
   expect 0.005 > measure_pixels(pixels).curve_error(frequency => {
