@@ -31,7 +31,7 @@ Rejecting an edge. A region gets the first of these reasons that applies.
 
 Measuring.
 - An edge is vertical or horizontal by the axis that it's nearest to, and either side may be the lighter.
-- Light is read out to 16 pixels or 8 blur widths from the edge, whichever is more, if the region has room. It counts in full for half of that, and the finest detail is read from nearer the edge. A wider haze isn't counted.
+- Light is read out to 16 pixels or 8 blur widths from the edge, whichever is more, if the region has room. It counts in full for half of that, though the finest detail is only read as far out as the profile changes by more than noise explains. A wider haze isn't counted.
 - Light that changes along the edge is evened out. Light that changes across it isn't, since it looks like a haze.
 - The curve includes the blur of the sensor's pixels, so results from different cameras can't be compared.
 - Regions may overlap or repeat. A region's place is taken on trust, wherever it lies.

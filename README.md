@@ -85,6 +85,7 @@ These errors are without noise, up to half a cycle per pixel. Beyond that, a cur
 | A Gaussian blur of sigma 0.45 to 2 pixels, at any tilt and position | Within 0.015 | Within 1.5% |
 | The same near the region's middle, at up to 13° | Within 0.005 | Within 0.5% |
 | A sigma of 0.3, about as sharp as pixels allow | Off by 0.03 in the worst case found | Off by 6% there |
+| A double image up to 6 pixels away, with 16 pixels of room | Within 0.015 | Where the curve only just dips to a half, it can jump to the next dip |
 | A disc of radius 0.5 to 8 pixels, at 5° | Within 0.01 | Where the true contrast is within 0.005 of a half |
 | Light that changes by 10% in 64 pixels in any direction, on a 4:1 chart | Within 0.05 | Within 3.5% |
 | A lamp that flickers by 3%, in bands that cross the edge | Within 0.015 | Within 1.5% |

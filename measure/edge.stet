@@ -4,7 +4,7 @@ import ./curve { Curve, Mtf50, Reach, contrast_curve, mtf50_of }
 import ./fit { fit_edge }
 import ./patch { Direction, Patch }
 import ./photo { Area, Photo }
-import ./profile { profile_across }
+import ./profile { blur_extent, profile_across }
 import ./rejection { Rejection }
 
 // A window is flat for half of its reach, so at this many blur widths it leaves the blur whole.
@@ -33,9 +33,13 @@ pub fn measure_edge(photo: Photo, area: Area) -> Measurement fails Rejection {
   patch = Patch(photo.crop(area))
   contrast = patch.contrast(photo.white_level - photo.black_level)
   fit = fit_edge(patch)
-  least = blurs_in_reach * fit.blur_width
-  reach = Reach { least, most: min(fit.room, max(haze_reach, least)) }
-  curve = contrast_curve(profile_across(patch, fit.course, reach.most), reach)
+  blur_reach = blurs_in_reach * fit.blur_width
+  most = min(fit.room, max(haze_reach, blur_reach))
+  samples = profile_across(patch, fit.course, most)
+
+  // A faint double image adds nothing to the blur's width, but has to be in the window's flat half.
+  extent = blur_extent(samples, patch.noise / patch.step() / F64(patch.rows.size).sqrt())
+  curve = contrast_curve(samples, Reach { least: max(blur_reach, 2.0 * extent), most })
   mtf50 = mtf50_of(curve)
   direction = fit.course.direction(patch)
   Measurement { direction, degrees: fit.course.degrees(), contrast, mtf50, curve }

@@ -13,6 +13,11 @@ const bins_per_pixel = 8
 // With wider gaps between samples, fine detail would be mistaken for coarser detail in the curve.
 const max_gap = 1.0 / 3.0
 
+// A change in the profile counts as blur if it's this share of the step, and this many times the
+// noise. A double image that's too faint to count is under 1% of the light.
+const min_change = 0.005
+const min_change_to_noise = 6.0
+
 pub data Sample {
   // In pixels from the edge.
   distance: F64,
@@ -45,6 +50,22 @@ pub fn profile_across(patch: Patch, course: Course, reach: F64) -> List<Sample> 
   }
 
   samples
+}
+
+// How far from the edge the profile still changes from one pixel to the next. `noise` is what's
+// left of a pixel's once the rows are averaged, as a share of the step.
+pub fn blur_extent(samples: [Sample], noise: F64) -> F64 {
+  least_change = max(min_change, min_change_to_noise * noise)
+  var extent = 0.0
+  for at in bins_per_pixel..samples.size - bins_per_pixel {
+    before = samples[at - bins_per_pixel..at].sum(sample => sample.share)
+    after = samples[at..at + bins_per_pixel].sum(sample => sample.share)
+    if (after - before).abs() / F64(bins_per_pixel) > least_change {
+      extent = max(extent, samples[at].distance.abs())
+    }
+  }
+
+  extent
 }
 
 fn Bin.sample(self) -> Sample {

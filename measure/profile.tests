@@ -36,3 +36,15 @@ test "the profile goes as far to each side as the region has room for" {
   expect samples[0].distance < -27.9 and samples[samples.size - 1].distance > 27.9
   expect (samples.sum(sample => sample.spread) / F64(samples.size)).is_near(0.125, 0.005)
 }
+
+test "a blur extends as far as a double image that stands out from the noise" {
+  side = each(1.0, -1.0)
+  samples = List.filled_by(256, at => {
+    distance = (F64(at) - 127.5) / 8.0
+    share = 0.98 * rise(distance, 0.5) + 0.02 * rise(distance - 7.0 * side, 0.5)
+    Sample { distance, share, spread: 0.125 }
+  })
+
+  expect 7.0 < blur_extent(samples, each(0.0, 0.001)) < 8.0
+  expect 1.0 < blur_extent(samples, 0.003) < 2.0
+}
