@@ -36,6 +36,15 @@ fn measure_sharpened(target: Target, amount: F64, spread: F64) -> Measurement {
   measure_pixels(pixels, target.width)
 }
 
+// The edge is an arc of a circle, whose center is on the light side if `radius` is positive.
+fn measure_arc(target: Target, radius: F64) -> Measurement {
+  pixels = target.paint((across, along) => {
+    rise(radius - radius.sign() * (across - radius).hypot(along), target.blur)
+  })
+
+  measure_pixels(pixels, target.width)
+}
+
 fn measure_in_8_bits(target: Target) -> Measurement {
   pixels = target.pixels()
   photo = Photo { ..photo_of(pixels, 64), black_level: 0, white_level: 255 }
@@ -343,6 +352,10 @@ test "light is read out to 16 pixels or 8 blur widths, and counts in full for ha
 test "distortion isn't counted as blur" {
   bent = Target {}.paint((across, along) => rise(across - 0.001 * along * along, 0.6))
   expect measure_pixels(bent).mtf50_error(0.6).abs() < 0.005
+}
+
+test "a tight bend isn't counted as blur either" {
+  expect measure_arc(Target { width: 96, blur: 0.8 }, 62.5).mtf50_error(0.8).abs() < 0.015
 }
 
 test "vignetting of 3% across the region moves the MTF50 by under 2%" {
