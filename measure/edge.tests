@@ -354,6 +354,22 @@ test "distortion isn't counted as blur" {
   expect measure_pixels(bent).mtf50_error(0.6).abs() < 0.005
 }
 
+type Radius = Int where 90 <= it <= 500
+type GentleTilt = Int where 25 <= it <= 100  // In tenths of a degree.
+
+test "an arc has the same curve as a straight edge, whichever way it bends" (
+  radius: Radius,
+  bends_back: Bool,
+  tilt: GentleTilt,
+  hundredths: BlurHundredths,
+) {
+  blur = F64(hundredths) / 100.0
+  target = Target { width: 96, degrees: F64(tilt) / 10.0, blur }
+  found = measure_arc(target, F64(if bends_back { -radius } else { radius }))
+  expect found.curve_error(frequency => gaussian_contrast(frequency, blur)) < 0.015
+  expect found.mtf50_error(blur).abs() < 0.015
+}
+
 test "a tight bend isn't counted as blur either" {
   expect measure_arc(Target { width: 96, blur: 0.8 }, 62.5).mtf50_error(0.8).abs() < 0.015
 }
