@@ -86,6 +86,7 @@ These errors are without noise, up to half a cycle per pixel. Beyond that, a cur
 | The same near the region's middle, at up to 13° | Within 0.005 | Within 0.5% |
 | A sigma of 0.3, about as sharp as pixels allow | Off by 0.03 in the worst case found | Off by 6% there |
 | A double image up to 6 pixels away, with 16 pixels of room | Within 0.015 | Where the curve only just dips to a half, it can jump to the next dip |
+| An arc of radius 90 pixels or more, over 64 rows, at up to 10° | Within 0.017 | Within 2% |
 | A disc of radius 0.5 to 8 pixels, at 5° | Within 0.01 | Where the true contrast is within 0.005 of a half |
 | Light that changes by 10% in 64 pixels in any direction, on a 4:1 chart | Within 0.05 | Within 3.5% |
 | A lamp that flickers by 3%, in bands that cross the edge | Within 0.015 | Within 1.5% |

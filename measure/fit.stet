@@ -67,7 +67,12 @@ pub fn Course.direction(self, patch: Patch) -> Direction {
 }
 
 // Turns a distance along a row into one at right angles to the edge.
-pub fn Course.cosine(self) -> F64 { 1.0 / @slope.hypot(1.0) }
+pub fn Course.cosine_at(self, row: F64) -> F64 {
+  1.0 / (@slope + 2.0 * @bend * (row - @middle_row)).hypot(1.0)
+}
+
+// The middle row's, which is near enough for sizing windows.
+fn Course.cosine(self) -> F64 { @cosine_at(@middle_row) }
 
 // Fits the column of each row by least squares. Rows are evenly spaced about the middle one, so 1,
 // `down` and `down² - mean_square` are orthogonal, and each term can be fitted alone.
@@ -134,8 +139,8 @@ fn room_around(course: Course, patch: Patch) -> F64 {
   var room = F64.infinity()
   for y, row in patch.rows {
     column = course.column_at(y)
-    room = min(room, min(column, F64(row.size - 1) - column))
+    room = min(room, min(column, F64(row.size - 1) - column) * course.cosine_at(F64(y)))
   }
 
-  room * course.cosine()
+  room
 }

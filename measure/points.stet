@@ -39,7 +39,7 @@ pub fn points_near(patch: Patch, course: Course, reach: F64) -> List<Point> {
 fn points_in_row(patch: Patch, course: Course, y: Int, reach: F64) -> List<Point> {
   require 0 <= y < patch.rows.size
 
-  (crossing, cosine) = (course.column_at(y), course.cosine())
+  (crossing, cosine) = (course.column_at(y), course.cosine_at(F64(y)))
   var points = List<Point>()
   for x, value in patch.rows[y] {
     distance = (F64(x) - crossing) * cosine
