@@ -45,6 +45,20 @@ fn measure_arc(target: Target, radius: F64) -> Measurement {
   measure_pixels(pixels, target.width)
 }
 
+// A round mark on the chart, at a position across and along the edge. It covers the chart by
+// `opacity`, and its `shade` is 0 for dark and 1 for light.
+data Speck { across: F64, along: F64, radius: F64, shade: F64 = 0.0, opacity: F64 = 1.0 }
+
+fn measure_dusty(target: Target, speck: Speck) -> Measurement {
+  pixels = target.paint((across, along) => {
+    inside = speck.radius - (across - speck.across).hypot(along - speck.along)
+    cover = speck.opacity * rise(inside, target.blur)
+    (1.0 - cover) * rise(across, target.blur) + cover * speck.shade
+  })
+
+  measure_pixels(pixels, target.width)
+}
+
 fn measure_in_8_bits(target: Target) -> Measurement {
   pixels = target.pixels()
   photo = Photo { ..photo_of(pixels, 64), black_level: 0, white_level: 255 }
@@ -299,6 +313,19 @@ test "light that fades along the edge isn't taken for fine detail" {
   // Nor for sharpening.
   shallow = Target { height: 52, degrees: 2.26, shift: 1.515, blur: 1.937 }
   expect measure_unevenly_lit(shallow, 0.1, 90.0) succeeds
+}
+
+test "dust or a hot pixel beside the edge gives a reason" {
+  // These were measured 12% too sharp and 9% too soft.
+  expect measure_dusty(
+    Target { blur: 1.63 },
+    Speck { across: 6.0, along: 5.9, radius: 1.95 },
+  ) fails _
+  expect measure_dusty(Target {}, Speck { across: 7.0, along: 9.0, radius: 1.5 }) fails _
+
+  var pixels = Target { blur: 0.55 }.pixels()
+  pixels[20 * 64 + 27] = 60_000
+  expect measure_pixels(pixels) fails _
 }
 
 // README.md gives these as what can't be noticed. If one improves, change it there too.
