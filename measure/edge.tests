@@ -315,6 +315,35 @@ test "light that fades along the edge isn't taken for fine detail" {
   expect measure_unevenly_lit(shallow, 0.1, 90.0) succeeds
 }
 
+type SpeckTenths = Int where -140 <= it <= 140
+type RadiusTenths = Int where 5 <= it <= 50
+type OpacityPercent = Int where 0 <= it <= 100
+
+test "a speck anywhere near the edge gives a reason, or moves the MTF50 by under 5%" (
+  across: SpeckTenths,
+  along: SpeckTenths,
+  radius: RadiusTenths,
+  is_light: Bool,
+  percent: OpacityPercent,
+  hundredths: BlurHundredths,
+) {
+  blur = F64(hundredths) / 100.0
+  speck = Speck {
+    across: F64(across) / 10.0,
+    along: F64(along) / 10.0,
+    radius: F64(radius) / 10.0,
+    shade: if is_light { 1.0 } else { 0.0 },
+    opacity: F64(percent) / 100.0,
+  }
+
+  found = measure_dusty(Target { blur }, speck) catch _ {
+    expect percent >= 10
+    return
+  }
+
+  expect found.mtf50_error(blur).abs() < 0.05
+}
+
 test "dust or a hot pixel beside the edge gives a reason" {
   // These were measured 12% too sharp and 9% too soft.
   expect measure_dusty(
