@@ -26,6 +26,7 @@ Rejecting an edge. A region gets the first of these reasons that applies.
 - `ragged`: the edge strays from a smooth curve by more than noise explains. A gentle bend from distortion is followed.
 - `too_close_to_axis`: it's under 2° from an axis.
 - `in_step_with_pixels`: its slope, such as 1 in 2 or 1 in 1, leaves gaps of over a third of a pixel in the profile.
+- `blemished`: a pixel that's read is lighter or darker than the other rows are at that distance from the edge, by over a tenth of the step plus 6 times the noisier side's noise. That catches dust, hot pixels and the corner of a mark.
 - `uneven_sides`: the step near the edge is over 15% away from the step between the region's sides, or it still changes by over 2.5% between the last two quarters of what's read. That catches steeply uneven light, and a haze that's still rising there.
 - `sharpened`: the step just beside the edge overshoots by over 6%, counting both sides, or its contrast rises above 1.1, or never falls to a half.
 

@@ -70,7 +70,7 @@ The proofs take the measured MTF50s as given, and stop at the C interface. None 
 All of the test images are synthetic. No photograph through a real lens has been tried.
 
 - That a good edge is measured, and its curve is true, within the limits below.
-- That a noisy, ragged or cramped edge is rejected, as is one that hasn't leveled off where the reading stops or that overshoots by over 6%, and that each of those has the right reason.
+- That a noisy, ragged, dusty or cramped edge is rejected, as is one that hasn't leveled off where the reading stops or that overshoots by over 6%, and that each of those has the right reason.
 - That a lens with Gaussian blurs fails when its true sharpness is 2% beyond a limit, and passes when it's 2% within them all.
 - The default limits, the order of the scores, and which place is named when two tie for the worst.
 - The C++ wrapper: its verdict, limits and history, that it leaks nothing, and that it throws if any allocation fails.
@@ -97,7 +97,7 @@ These can give a wrong number with no rejection. The first two flatter the lens,
 
 - **A haze that's much wider than the region,** as from fogged glass, only lowers the edge's step. With 30% of the light in a haze of sigma 200, an MTF50 is 41% too high.
 - **Sharpening that leaves little fringe** looks like a sharper lens. An unsharp mask of amount 1 and sigma 0.8, on a blur of sigma 0.8, makes it 33% too high. Turn sharpening off in the camera.
-- **Dust beside the edge.** A black speck 3 pixels across and 7 from the edge makes it 9% too low.
+- **A smudge that's too faint to reject.** Up to 10 pixels across, on 64 clean rows, it makes an MTF50 up to 6% too low or 3% too high. Noise hides darker ones, and fewer rows make each count for more.
 
 ## What's checked at run time
 

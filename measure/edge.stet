@@ -1,9 +1,11 @@
 // Measures one region of a photograph, from its pixels to its contrast curve.
 
+import ./blemish { has_blemish }
 import ./curve { Curve, Mtf50, Reach, contrast_curve, mtf50_of }
 import ./fit { fit_edge }
 import ./patch { Direction, Patch }
 import ./photo { Area, Photo }
+import ./points { points_near }
 import ./profile { blur_extent, profile_across }
 import ./rejection { Rejection }
 
@@ -35,7 +37,9 @@ pub fn measure_edge(photo: Photo, area: Area) -> Measurement fails Rejection {
   fit = fit_edge(patch)
   blur_reach = blurs_in_reach * fit.blur_width
   most = min(fit.room, max(haze_reach, blur_reach))
-  samples = profile_across(patch, fit.course, most)
+  points = points_near(patch, fit.course, most)
+  samples = profile_across(points, patch.rows[0].size)
+  if has_blemish(points, samples, patch.most_noise / patch.step()) { fail :blemished }
 
   // A faint double image adds nothing to the blur's width, but has to be in the window's flat half.
   extent = blur_extent(samples, patch.noise / patch.step() / F64(patch.rows.size).sqrt())

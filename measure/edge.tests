@@ -1,4 +1,5 @@
 import math { tau }
+import random
 import ../tests/chart { Target, gaussian_contrast, gaussian_mtf50, photo_of, rise }
 
 fn measure_pixels(pixels: [u16], width: Int = 64) -> Measurement {
@@ -319,7 +320,7 @@ type SpeckTenths = Int where -140 <= it <= 140
 type RadiusTenths = Int where 5 <= it <= 50
 type OpacityPercent = Int where 0 <= it <= 100
 
-test "a speck anywhere near the edge gives a reason, or moves the MTF50 by under 5%" (
+test "a speck anywhere near the edge gives a reason, or moves the MTF50 only a little" (
   across: SpeckTenths,
   along: SpeckTenths,
   radius: RadiusTenths,
@@ -341,7 +342,32 @@ test "a speck anywhere near the edge gives a reason, or moves the MTF50 by under
     return
   }
 
-  expect found.mtf50_error(blur).abs() < 0.05
+  expect -0.06 < found.mtf50_error(blur) < 0.03
+}
+
+test "the worst smudge that a sweep found to go unnoticed makes an edge 5% too soft" {
+  smudge = Speck { across: 3.721, along: 10.305, radius: 4.847, shade: 1.0, opacity: 0.3618 }
+  expect measure_dusty(Target { blur: 0.45 }, smudge).mtf50_error(0.45).is_near(-0.053, 0.002)
+}
+
+test "a region that takes in a chart's corner gives a reason" {
+  (is_checkered, along_edge) = each((false, 31.5), (true, 19.4))
+  pixels = Target { degrees: 4.3, shift: -1.5, blur: 0.52 }.paint((across, along) => {
+    (first, second) = (rise(across, 0.52), rise(along_edge - along, 0.52))
+    first * second + if is_checkered { (1.0 - first) * (1.0 - second) } else { 0.0 }
+  })
+
+  expect measure_pixels(pixels) fails :blemished
+}
+
+test "noise that's all on the light side isn't taken for a blemish" (seed: Int) {
+  var rng = random.new(seed)
+  pixels = Target { height: 256, degrees: 3.0 }.pixels().map(value => {
+    light = (F64(value) - 10_000.0) / 30_000.0
+    u16((F64(value) + 2400.0 * light.sqrt() * rng.normal()).round().to_int_clamped(0, 65535))
+  })
+
+  expect measure_pixels(pixels) succeeds
 }
 
 test "dust or a hot pixel beside the edge gives a reason" {
@@ -349,26 +375,20 @@ test "dust or a hot pixel beside the edge gives a reason" {
   expect measure_dusty(
     Target { blur: 1.63 },
     Speck { across: 6.0, along: 5.9, radius: 1.95 },
-  ) fails _
-  expect measure_dusty(Target {}, Speck { across: 7.0, along: 9.0, radius: 1.5 }) fails _
+  ) fails :blemished
+  expect measure_dusty(Target {}, Speck { across: 7.0, along: 9.0, radius: 1.5 }) fails :blemished
 
   var pixels = Target { blur: 0.55 }.pixels()
   pixels[20 * 64 + 27] = 60_000
-  expect measure_pixels(pixels) fails _
+  expect measure_pixels(pixels) fails :blemished
 }
 
 // README.md gives these as what can't be noticed. If one improves, change it there too.
-test "a very wide haze, sharpening without fringes and a speck of dust give wrong numbers" {
+test "a very wide haze and sharpening without fringes give wrong numbers" {
   veiled = measure_hazy(Target { blur: 0.8 }, 0.3, 200.0)
   expect (F64(veiled.mtf50) / 1632.0).is_near(1.41, 0.01)
 
   expect measure_sharpened(Target { blur: 0.8 }, 1.0, 0.8).mtf50_error(0.8).is_near(0.33, 0.01)
-
-  dusty = Target {}.paint((across, along) => {
-    rise(across, 1.0) * rise((across - 7.0).hypot(along - 9.0) - 1.5, 1.0)
-  })
-
-  expect measure_pixels(dusty).mtf50_error(1.0).is_near(-0.09, 0.01)
 }
 
 test "light that changes steeply across the edge is rejected" {
@@ -502,13 +522,15 @@ test "an edge with two things wrong gets the earlier reason" {
 
   expect measure_sharpened_stairs(0.0) fails :too_close_to_axis
   expect measure_sharpened_stairs((0.5).atan().to_degrees()) fails :in_step_with_pixels
-  expect measure_sharpened_stairs(5.0) fails :uneven_sides
+  expect measure_sharpened_stairs(5.0) fails :blemished
+  expect measure_sharpened_stairs(5.0, has_hot_pixel: false) fails :uneven_sides
 }
 
-fn measure_sharpened_stairs(degrees: F64) -> Measurement {
-  pixels = Target { degrees, width: 128 }.paint((across, _) => {
+fn measure_sharpened_stairs(degrees: F64, has_hot_pixel: Bool = true) -> Measurement {
+  var pixels = Target { degrees, width: 128 }.paint((across, _) => {
     1.28 * rise(across, 0.7) - 0.48 * rise(across, 2.0) + 0.2 * rise(across - 30.0, 1.0)
   })
 
+  if has_hot_pixel { pixels[32 * 128 + 56] = 30_000 }
   measure_pixels(pixels, 128)
 }

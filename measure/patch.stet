@@ -32,8 +32,9 @@ pub data Patch {
   // The mean value at each end of the rows. Either may be the lighter.
   left: F64,
   right: F64,
-  // The standard deviation of a pixel's noise.
+  // The standard deviation of a pixel's noise, as the mean of the two sides' and as the greater.
   noise: F64,
+  most_noise: F64,
 }
 
 // Takes a region's rows, from the top.
@@ -63,8 +64,10 @@ pub fn Patch.contrast(self, range: u16) -> F64 fails Rejection {
 fn upright_patch(take rows: Rows, direction: Direction) -> Patch {
   left = rows.map(row => mean_value(row.first_items(margin)))
   right = rows.map(row => mean_value(row.last_items(margin)))
-  noise = noise_in_margins(rows)
-  Patch { rows, direction, left: mean(left), right: mean(right), noise }
+  left_noise = noise_in_margin(rows, 0)
+  right_noise = noise_in_margin(rows, rows[0].size - margin)
+  (noise, most_noise) = ((left_noise + right_noise) / 2.0, max(left_noise, right_noise))
+  Patch { rows, direction, left: mean(left), right: mean(right), noise, most_noise }
 }
 
 // allow(slow-guard): checking each new row's length costs far less than copying its pixels.
@@ -75,17 +78,17 @@ fn step_across(rows: Rows) -> F64 { rows.sum(row => F64(row[row.size - 1]) - F64
 
 // Compares each pixel with the one above it, so that uneven light isn't taken for noise. The
 // differences aren't squared, so that an edge which strays into a margin adds little.
-fn noise_in_margins(rows: Rows) -> F64 {
+fn noise_in_margin(rows: Rows, start: Size) -> F64 {
+  require start + margin <= rows[0].size
+
   var total = 0.0
   for y in 1..rows.size {
     (above, row) = (rows[y - 1][..], rows[y][..])
-    for inset in 0..margin {
-      for x in [inset, row.size - 1 - inset] { total += (F64(row[x]) - F64(above[x])).abs() }
-    }
+    for x in start..start + margin { total += (F64(row[x]) - F64(above[x])).abs() }
   }
 
   // Two normal samples differ on average by 2 / sqrt(pi) of their standard deviation.
-  total / F64(rows.size - 1) / F64(2 * margin) * pi.sqrt() / 2.0
+  total / F64(rows.size - 1) / F64(margin) * pi.sqrt() / 2.0
 }
 
 fn mean_value(values: [u16]) -> F64 { values.sum(value => F64(value)) / F64(values.size) }

@@ -61,4 +61,5 @@ test "noise on just one side counts for half" {
   })
 
   expect Patch(rows).noise.is_near(50.0 * pi.sqrt() / 2.0, 1e-9)
+  expect Patch(rows).most_noise.is_near(100.0 * pi.sqrt() / 2.0, 1e-9)
 }

@@ -3,9 +3,7 @@
 // A tilted edge crosses each row at a different part of a pixel, so the rows together sample it far
 // more finely than any one of them does.
 
-import ./fit { Course }
-import ./patch { Patch }
-import ./points { points_near }
+import ./points { Point }
 import ./rejection { Rejection }
 
 const bins_per_pixel = 8
@@ -29,9 +27,9 @@ pub data Sample {
 
 data Bin { count: F64 = 0.0, distance_sum: F64 = 0.0, square_sum: F64 = 0.0, share_sum: F64 = 0.0 }
 
-// Returns samples from left to right, out to `reach` on both sides. Each lies at the mean distance
-// of its bin's pixels, and not at the bin's middle, so that unevenly filled bins add no error.
-pub fn profile_across(patch: Patch, course: Course, reach: F64) -> List<Sample> fails Rejection {
+// Returns samples from left to right, for points from rows of this `width`. Each lies at the mean
+// distance of its bin's pixels, and not at the bin's middle, so unevenly filled bins add no error.
+pub fn profile_across(points: [Point], width: Size) -> List<Sample> fails Rejection {
   claim if succeeds {
     every at in 1..result.size {
       not (result[at].distance - result[at - 1].distance > 1.0 / 3.0)
@@ -39,7 +37,7 @@ pub fn profile_across(patch: Patch, course: Course, reach: F64) -> List<Sample> 
   }
 
   var samples = List<Sample>()
-  for bin in fill_bins(patch, course, reach) {
+  for bin in fill_bins(points, width) {
     if bin.count == 0.0 { continue }
     sample = bin.sample()
     if samples.last() is some(previous) and sample.distance - previous.distance > max_gap {
@@ -77,10 +75,10 @@ fn Bin.sample(self) -> Sample {
 }
 
 // The bins span a row's width with the edge in the middle, which is all the room that it can have.
-fn fill_bins(patch: Patch, course: Course, reach: F64) -> List<Bin> {
-  var bins = List.filled(patch.rows[0].size * bins_per_pixel, Bin {})
+fn fill_bins(points: [Point], width: Size) -> List<Bin> {
+  var bins = List.filled(width * bins_per_pixel, Bin {})
   middle_bin = F64(bins.size / 2)
-  for point in points_near(patch, course, reach) {
+  for point in points {
     index = (middle_bin + point.distance * F64(bins_per_pixel)).floor().to_int() else continue
     edit bin = bins.get(index) else continue
     bin.count += 1.0
