@@ -11,7 +11,7 @@
 1. A lens never passes with a required region unmeasured, or without its center and four corners compared.
 2. I get exactly one record for each region, in the order that I supplied them.
 3. An edge that's clipped, too faint or too close to the pixel axes gives me a reason, and never a number.
-4. A contrast curve is the edge's true one, whichever way the edge faces and wherever it lies in its region. That's to within 0.015, up to half a cycle per pixel, for a clean, evenly lit, unsharpened edge whose blur has a sigma of at least 0.45 pixels and ends within half of what's read. README.md gives the error for other edges.
+4. A contrast curve is the edge's true one, whichever way the edge faces and wherever it lies in its region. That's to within 0.015, up to half a cycle per pixel, for a clean, straight, evenly lit, unsharpened edge of at least 400 levels, whose blur has a sigma of at least 0.45 pixels and ends within half of what's read. README.md gives the error for other edges.
 5. A lens that's softer or more lopsided than my limits allow never passes, and one within them isn't failed.
 6. A knocked lens never becomes its own standard: no earlier result helps a lens to pass.
 7. No photograph or region crashes my bench program.

@@ -40,7 +40,7 @@ bool check_in(const std::vector<uint16_t> &pixels, std::vector<sharpness_Earlier
 }
 ```
 
-The photograph is one channel, with no gamma, sharpening or Bayer pattern. Pass the sensor's own values, since scaling up 8-bit ones hides how coarse they are. Tilt the edges by about 5°. Item k of a curve is the contrast at k / 200 cycles per pixel. The MTF50, where contrast falls to half, is in cycles per 10,000 pixels.
+The photograph is one channel, with no gamma, sharpening or Bayer pattern. Pass the sensor's own values, since scaling up 8-bit ones hides how coarse they are. Give the levels at which the sensor really clips, since a white level that's too high hides clipping. Tilt the edges by about 5°. Item k of a curve is the contrast at k / 200 cycles per pixel. The MTF50, where contrast falls to half, is in cycles per 10,000 pixels.
 
 A lens fails if an MTF50 breaks one of these limits. Pass your own as a fourth argument, since the defaults are a guess. [NOTES.md](NOTES.md) has the finer rules.
 
@@ -55,9 +55,9 @@ A lens fails if an MTF50 breaks one of these limits. Pass your own as a fourth a
 
 - A lens never passes with a required region unmeasured, or without its center and four corners measured in one direction.
 - There's exactly one record for each region, in the order supplied.
-- A region with a clipped pixel is never measured. Nor is an edge whose contrast is estimated at under 5% of the range, or whose angle is estimated at under 2° from either axis. Making those estimates is only tested.
+- A region with a pixel at or beyond the levels that you give is never measured. Nor is an edge whose contrast is estimated at under 5% of the range, or whose angle is estimated at under 2° from either axis. Making those estimates is only tested.
 - A region is called too small, outside the photograph or clipped exactly when that's the first thing wrong with it.
-- A lens fails exactly when the measured MTF50s break a limit. It passes whenever they don't, and all that's required was measured.
+- A lens fails exactly when the measured MTF50s break a limit. It passes whenever they don't, and the required regions, the center and the corners were measured.
 - There's one score for each place and direction that was measured, from its softest edge. Its percentages and faults follow exactly from the measured MTF50s and the history, and so does the worst of each kind.
 - Earlier visits that failed or were incomplete change no verdict.
 - Adding to a lens's history never makes a photograph pass that didn't. A new photograph of a lens that's near a limit may still fall on either side of it.
@@ -78,24 +78,28 @@ All of the test images are synthetic. No photograph through a real lens has been
 
 ### How true a curve is
 
-These errors are without noise, up to half a cycle per pixel. Beyond that, a curve can be off by 0.1, or more for the sharpest edges. Near the most noise that's allowed, an MTF50 scatters by under 3%.
+These errors are without noise, up to half a cycle per pixel. Beyond that, a curve can be off by 0.1, or more for the sharpest edges. Near the most noise that's allowed, an MTF50 scatters by under 3% for a sigma of 0.6 or more, and by up to 5% for the sharpest edges.
 
 | The edge | Its curve | Its MTF50 |
 |---|---|---|
 | A Gaussian blur of sigma 0.45 to 2 pixels, at any tilt and position | Within 0.015 | Within 1.5% |
 | The same near the region's middle, at up to 13° | Within 0.005 | Within 0.5% |
 | A sigma of 0.3, about as sharp as pixels allow | Off by 0.03 in the worst case found | Off by 6% there |
+| A step of 100 to 400 levels, as in a clean 8-bit image | Within 0.04 | Within 2.5% |
 | A double image up to 6 pixels away, with 16 pixels of room | Within 0.015 | Where the curve only just dips to a half, it can jump to the next dip |
 | An arc of radius 90 pixels or more, over 64 rows, at up to 10° | Within 0.017 | Within 2% |
 | A disc of radius 0.5 to 8 pixels, at 5° | Within 0.01 | Where the true contrast is within 0.005 of a half |
 | Light that changes by 10% in 64 pixels in any direction, on a 4:1 chart | Within 0.05 | Within 3.5% |
 | A lamp that flickers by 3%, in bands that cross the edge | Within 0.015 | Within 1.5% |
+| Diffraction that cuts off at 0.4 cycles per pixel | Within 0.04, or 0.06 with little room | Too high, by up to 4% or 6% |
 | A haze of sigma up to 4, with 16 pixels of room | Within 0.01 | |
 | A wider haze, if it isn't rejected | Too high, by up to about the haze's share of the light | Too high |
 
-These can give a wrong number with no rejection. The first two flatter the lens, so they could let a soft one pass.
+These can give a wrong number with no rejection. All but the last flatter the lens, so they could let a soft one pass.
 
 - **A haze that's much wider than the region,** as from fogged glass, only lowers the edge's step. With 30% of the light in a haze of sigma 200, an MTF50 is 41% too high.
+- **A double image or a haze beyond what's read,** with under 15% of the light, can't be told from uneven light. A tenth of the light, 18 pixels away, makes an MTF50 21% too high.
+- **A sensor that saturates below the white level that you give.** Losing the top fifth of the step makes it 32% too high.
 - **Sharpening that leaves little fringe** looks like a sharper lens. An unsharp mask of amount 1 and sigma 0.8, on a blur of sigma 0.8, makes it 33% too high. Turn sharpening off in the camera.
 - **A smudge that's too faint to reject.** Up to 10 pixels across, on 64 clean rows, it makes an MTF50 up to 6% too low or 3% too high. Noise hides darker ones, and fewer rows make each count for more.
 

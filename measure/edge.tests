@@ -1,4 +1,4 @@
-import math { tau }
+import math { pi, tau }
 import random
 import ../tests/chart { Target, gaussian_contrast, gaussian_mtf50, photo_of, rise }
 
@@ -391,6 +391,33 @@ test "a very wide haze and sharpening without fringes give wrong numbers" {
   expect measure_sharpened(Target { blur: 0.8 }, 1.0, 0.8).mtf50_error(0.8).is_near(0.33, 0.01)
 }
 
+test "a distant double image and a sensor that saturates early give wrong numbers too" {
+  doubled = Target {}.paint((across, _) => 0.9 * rise(across, 0.8) + 0.1 * rise(across - 18.0, 0.8))
+  expect (F64(measure_pixels(doubled).mtf50) / 1932.0).is_near(1.21, 0.01)
+
+  saturated = Target {}.paint((across, _) => min(0.8, rise(across, 1.0)))
+  expect measure_pixels(saturated).mtf50_error(1.0).is_near(0.32, 0.01)
+}
+
+// A perfect lens's contrast, if diffraction cuts it off at 0.4 cycles per pixel.
+fn diffracted_contrast(frequency: F64) -> F64 {
+  part = min(1.0, frequency / 0.4)
+  2.0 / pi * (part.acos() - part * (1.0 - part * part).sqrt())
+}
+
+test "diffraction's faint skirt goes past what's read, and raises the curve a little" {
+  frequencies = List.filled_by(100, k => 0.004 * (F64(k) + 0.5))
+  terms = frequencies.map(frequency => (frequency, diffracted_contrast(frequency) / frequency))
+  (shift, allowed) = each((0.0, 0.04), (19.0, 0.06))
+  pixels = Target { shift }.paint((across, _) => {
+    0.5 + 0.004 / pi * terms.sum(((frequency, size)) => size * (tau * frequency * across).sin())
+  })
+
+  found = measure_pixels(pixels)
+  expect found.curve_error(diffracted_contrast) < allowed
+  expect 0.0 < F64(found.mtf50) / 1616.0 - 1.0 < allowed
+}
+
 test "light that changes steeply across the edge is rejected" {
   expect measure_unevenly_lit(Target { blur: each(0.6, 2.0) }, each(0.3, -0.3)) fails :uneven_sides
 }
@@ -477,6 +504,14 @@ test "near the most noise that's allowed, the MTF50 scatters by under 3% and isn
   expect (errors.sum(error => error * error) / 30.0).sqrt() < 0.03
 }
 
+test "the sharpest edge, at an awkward tilt, scatters by under 5%" {
+  errors = List.filled_by(30, seed => {
+    measure(Target { degrees: 18.55, blur: 0.3, noise: 680.0, seed }).mtf50_error(0.3)
+  })
+
+  expect (errors.sum(error => error * error) / 30.0).sqrt() < 0.05
+}
+
 test "noise that's allowed doesn't get an edge rejected, even with the least room" (seed: Int) {
   (blur, shift) = each((0.5, 0.0), (0.5, 20.0), (1.5, 19.5), (3.0, 0.0))
   expect measure(Target { blur, shift, noise: 680.0, seed }) succeeds
@@ -490,6 +525,24 @@ test "an 8-bit edge is too faint if rounding would spoil it" {
   (blur, part) = (each(0.6, 2.0), each(-0.49, 0.0, 0.49))
   target = Target { dark: 60.0 + part, light: 60.0 + step - part, blur, noise }
   expect measure_in_8_bits(target).mtf50_error(blur).abs() < 0.025
+}
+
+type Levels = Int where 101 <= it <= 1000
+type PartOfLevel = Int where 0 <= it <= 9  // In tenths.
+
+test "rounding moves a clean curve by under 0.04, or 0.015 if the step has 400 levels" (
+  levels: Levels,
+  part: PartOfLevel,
+  tilt: TenthsOfDegree,
+  hundredths: BlurHundredths,
+) {
+  (dark, blur) = (60.0 + F64(part) / 10.0, F64(hundredths) / 100.0)
+  pixels = Target { dark, light: dark + F64(levels), degrees: F64(tilt) / 10.0, blur }.pixels()
+  photo = Photo { ..photo_of(pixels, 64), black_level: 0, white_level: 2000 }
+  found = measure_edge(photo, Area { x: 0, y: 0, width: 64, height: 64 })
+  error = found.curve_error(frequency => gaussian_contrast(frequency, blur))
+  expect error < if levels >= 400 { 0.015 } else { 0.04 }
+  expect found.mtf50_error(blur).abs() < 0.025
 }
 
 test "what isn't one clean edge gives a reason" {
