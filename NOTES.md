@@ -1,8 +1,12 @@
 # Notes
 
 ## Open questions
-- **Is rule 4's limit good enough?** A haze much wider than the region, or sharpening that leaves little fringe, flatters a lens and can't be seen in one edge. So a fogged lens can pass. The bench could catch fog by comparing each edge's `contrast` with earlier visits, but the library doesn't.
-- **Should a hazy or unevenly lit edge be rejected, or measured wrongly?** We reject it, so its lens is incomplete. The 2.5% and 6% below come from synthetic edges, and a real lens that glows wide open may exceed the first.
+- **Is rule 4's limit good enough?** Fog, a double image that's over 16 pixels away, or sharpening that leaves little fringe flatters a lens, so a faulty one can pass. The bench could catch fog by comparing each edge's `contrast` with earlier visits, if its light and exposure are fixed. Lowering the 15% below would catch more double images, and reject more vignetted corners.
+- **Should an optional edge that's too soft to measure block a pass?** It doesn't. In a 64-pixel region, an optional edge with a blur of sigma 4 fails its lens, and one of sigma 6 is `no_room` and lets it pass. Until that's decided, mark no region optional whose softness should count.
+- **Should a pass need every direction that the lens has passed in before?** It doesn't. A lens that fails against its past on vertical edges can pass on horizontal ones alone, and those become a standard. It could be incomplete instead, but then the bench couldn't change its regions without dropping the history.
+- **Should the library check a region's place and the white level?** It trusts both. One area given as all five places can pass a knocked lens, and a white level that's too high hides clipping. It could require each corner to lie in its quarter of the photograph, which would rule out tiled or cropped ones, and reject an edge with no noise on just its light side.
+- **Should corners be compared with the center's sharpest edge?** We use its softest, as for any place. So one more soft edge at the center can let soft corners pass.
+- **Should a hazy or unevenly lit edge be rejected, or measured wrongly?** We reject it, so its lens is incomplete. The 2.5%, the 6% and the limit for a blemish come from synthetic edges. A real lens that glows wide open may exceed the first, and a scuffed chart the last.
 - **What are the limits for a pass?** SPEC.md gives none. The bench passes its own, and the defaults are a guess that no real lens has confirmed.
 - **Can a lens pass with a corner left out?** SPEC.md doesn't say which regions are required. The bench marks the optional ones, but a pass always takes the center and all four corners, since a knock may show in only one.
 - **Which earlier result is the standard?** We take the best from a visit that passed, so that a lens can't decline in small steps. One result that was too good then counts until the bench drops it.
@@ -12,7 +16,7 @@
 2. I get exactly one record for each region, in the order that I supplied them.
 3. An edge that's clipped, too faint or too close to the pixel axes gives me a reason, and never a number.
 4. A contrast curve is the edge's true one, whichever way the edge faces and wherever it lies in its region. That's to within 0.015, up to half a cycle per pixel, for a clean, straight, evenly lit, unsharpened edge of at least 400 levels, whose blur has a sigma of at least 0.45 pixels and ends within half of what's read. README.md gives the error for other edges.
-5. A lens that's softer or more lopsided than my limits allow never passes, and one within them isn't failed.
+5. A lens whose measured edges are softer or more lopsided than my limits allow never passes, and one within them isn't failed.
 6. A knocked lens never becomes its own standard: no earlier result helps a lens to pass.
 7. No photograph or region crashes my bench program.
 
