@@ -1,6 +1,6 @@
 import random
 import ./judge/score { Verdict }
-import ./tests/chart { Target, gaussian_mtf50, photo_of }
+import ./tests/chart { Target, gaussian_mtf50, photo_of, rise }
 
 // The test photographs are a column of tiles, with one target in each.
 fn tile(number: Int) -> Area { Area { x: 0, y: 64 * number, width: 64, height: 64 } }
@@ -86,6 +86,52 @@ test "a rejected region keeps its place in the records, and blocks a pass unless
   report = inspect_tiles(sound_lens() + [target], regions)
   expect report.records.map(record => record.rejection()) == [none, none, reason, none, none, none]
   expect report.judgement.verdict == if is_optional { Verdict.passed } else { :incomplete }
+}
+
+// One region of a photograph, with its own pixels.
+data Shot { place: Place, pixels: List<u16>, is_optional: Bool = false }
+
+fn inspect_shots(shots: [Shot], earlier: [Earlier] = []) -> Report {
+  pixels = shots.flat_map(shot => shot.pixels)
+  regions = List.filled_by(shots.size, at => {
+    Region { area: tile(at), place: shots[at].place, is_optional: shots[at].is_optional }
+  })
+
+  inspect(photo_of(pixels, 64), regions, earlier, default_limits())
+}
+
+// Five required edges with no noise, which by default are vertical and pass.
+fn frame(degrees: F64 = 5.0, center: F64 = 0.8, corner: F64 = 1.0) -> List<Shot> {
+  Place.all.map(place => {
+    blur = if place is :center { center } else { corner }
+    Shot { place, pixels: Target { degrees, blur }.pixels() }
+  })
+}
+
+fn optional(place: Place, target: Target) -> Shot {
+  Shot { place, pixels: target.pixels(), is_optional: true }
+}
+
+test "an optional edge that's too soft to measure blocks a pass, and changes no score" {
+  too_soft = optional(:top_left, Target { blur: 6.0 })
+  report = inspect_shots(frame() + [too_soft])
+  expect report.records[5].rejection() == :no_room
+  expect report.judgement == Judgement { ..inspect_shots(frame()).judgement, verdict: :incomplete }
+
+  soft = optional(:top_left, Target { blur: 4.0 })
+  expect inspect_shots(frame() + [soft]).judgement.verdict == :failed
+  both = [too_soft, Shot { ..soft, place: :top_right }]
+  expect inspect_shots(frame() + both).judgement.verdict == :failed
+}
+
+test "an optional edge that's hazy blocks a pass, and one that's too close to an axis doesn't" {
+  pixels = Target {}.paint((across, _) => 0.8 * rise(across, 0.8) + 0.2 * rise(across, 12.0))
+  hazy = inspect_shots(frame() + [Shot { place: :top_left, pixels, is_optional: true }])
+  expect hazy.records[5].rejection() == :uneven_sides and hazy.judgement.verdict == :incomplete
+
+  upright = inspect_shots(frame() + [optional(:top_left, Target { degrees: 0.5 })])
+  expect upright.records[5].rejection() == :too_close_to_axis
+  expect upright.judgement.verdict == :passed
 }
 
 test "making a corner optional doesn't let a lens pass without it" {
