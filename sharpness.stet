@@ -69,6 +69,11 @@ export fn inspect(photo: Photo, regions: [Region], earlier: [Earlier], limits: L
     }
   }
 
+  // Nor does it pass with an edge that may be too soft or hazy to measure, even an optional one.
+  claim if succeeds and result.judgement.verdict is :passed {
+    every record in result.records { not record.may_hide_a_fault() }
+  }
+
   // It fails just when a measured edge breaks a limit, and passes whenever nothing is wrong.
   claim if succeeds {
     readings = result.records.filter_map(reading_of)
@@ -105,6 +110,10 @@ spec fn measures_all_required(records: [Record]) -> Bool {
   every record in records {
     if not record.region.is_optional { record.outcome is :measured(_) }
   }
+}
+
+spec fn Record.may_hide_a_fault(self) -> Bool {
+  @outcome is :rejected(:no_room) or @outcome is :rejected(:uneven_sides)
 }
 
 spec fn Outcome.describes_area(self, photo: Photo, area: Area) -> Bool {

@@ -134,6 +134,19 @@ test "an optional edge that's hazy blocks a pass, and one that's too close to an
   expect upright.judgement.verdict == :passed
 }
 
+type SoftTenths = Int where 17 <= it <= 400
+type TenthsOfDegree = Int where 30 <= it <= 120
+
+test "no optional edge is so soft that its lens passes" (
+  place: Place,
+  tenths: SoftTenths,
+  tilt: TenthsOfDegree,
+  noise: u8,
+) {
+  target = Target { blur: F64(tenths) / 10.0, degrees: F64(tilt) / 10.0, noise: F64(noise) }
+  expect inspect_shots(frame() + [optional(place, target)]).judgement.verdict != :passed
+}
+
 test "making a corner optional doesn't let a lens pass without it" {
   var regions = five_regions()
   regions[each(0..5)] = Region { area: tile(9), place: :top_left, is_optional: true }
