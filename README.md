@@ -54,10 +54,11 @@ A lens fails if an MTF50 breaks one of these limits. Pass your own as a fourth a
 ## What's proved
 
 - A lens never passes with a required region unmeasured, or without its center and four corners measured in one direction.
+- A lens never passes while any region, even an optional one, is rejected as `no_room` or `uneven_sides`. That a very soft or hazy edge gets one of those reasons is only tested.
 - There's exactly one record for each region, in the order supplied.
 - A region with a pixel at or beyond the levels that you give is never measured. Nor is an edge whose contrast is estimated at under 5% of the range, or whose angle is estimated at under 2° from either axis. Making those estimates is only tested.
 - A region is called too small, outside the photograph or clipped exactly when that's the first thing wrong with it.
-- A lens fails exactly when the measured MTF50s break a limit. It passes whenever they don't, and the required regions, the center and the corners were measured.
+- A lens fails exactly when the measured MTF50s break a limit. It passes whenever they don't, and none of the rules above forbids it.
 - There's one score for each place and direction that was measured, from its softest edge. Its percentages and faults follow exactly from the measured MTF50s and the history, and so does the worst of each kind.
 - Earlier visits that failed or were incomplete change no verdict.
 - Adding to a lens's history never makes a photograph pass that didn't. A new photograph of a lens that's near a limit may still fall on either side of it.

@@ -80,7 +80,10 @@ export fn inspect(photo: Photo, regions: [Region], earlier: [Earlier], limits: L
     is_sound = within_limits(readings, earlier, limits)
     (result.judgement.verdict is :failed) == not is_sound
       and (result.judgement.verdict is :passed)
-        == (is_sound and measures_all_required(result.records) and covers_frame(readings))
+        == (is_sound
+          and measures_all_required(result.records)
+          and not result.records.any(record => record.may_hide_a_fault())
+          and covers_frame(readings))
   }
 
   // The scores, which become the lens's history, and their percentages and faults are true.
@@ -90,10 +93,7 @@ export fn inspect(photo: Photo, regions: [Region], earlier: [Earlier], limits: L
 
   photo.check()
   records = regions.map(region => Record { region, outcome: outcome_of(photo, region.area) })
-  has_all_required =
-    records.all(record => { record.region.is_optional or record.outcome is :measured(_) })
-
-  judgement = judge(records.filter_map(reading_of), has_all_required, earlier, limits)
+  judgement = judge(records.filter_map(reading_of), records.any(blocks_a_pass), earlier, limits)
   Report { records, judgement }
 }
 
@@ -134,6 +134,15 @@ fn outcome_of(photo: Photo, area: Area) -> Outcome {
   claim result.describes_area(photo, area)
 
   :measured(measure_edge(photo, area) catch reason { return :rejected(reason) })
+}
+
+fn blocks_a_pass(record: Record) -> Bool {
+  match record.outcome {
+    :measured(_) => false
+    // The lens itself can cause these, so to excuse them would let a worse lens pass.
+    :rejected(:no_room) | :rejected(:uneven_sides) => true
+    :rejected(_) => not record.region.is_optional
+  }
 }
 
 fn reading_of(record: Record) -> Reading? {

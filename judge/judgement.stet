@@ -10,7 +10,8 @@ pub data Worst { percent: Percent, place: Place, direction: Direction }
 
 pub data Judgement {
   // A lens with any fault has failed. One with none is incomplete if a required region was
-  // rejected, or if the center and four corners weren't all measured in one direction.
+  // rejected, if any region was rejected as no_room or uneven_sides, or if the center and four
+  // corners weren't all measured in one direction.
   verdict: Verdict,
   // One for each place and direction that was measured, from its softest edge.
   scores: List<Score>,
@@ -22,22 +23,23 @@ pub data Judgement {
   loss: Worst?,
 }
 
+// `is_blocked` says that a region was rejected, and can't be excused.
 pub fn judge(
   readings: [Reading],
-  has_all_required: Bool,
+  is_blocked: Bool,
   earlier: [Earlier],
   limits: Limits,
 ) -> Judgement {
   claim (result.verdict is :failed) == not within_limits(readings, earlier, limits)
   claim (result.verdict is :passed)
-    == (within_limits(readings, earlier, limits) and has_all_required and covers_frame(readings))
+    == (within_limits(readings, earlier, limits) and not is_blocked and covers_frame(readings))
   claim result.reports_truly(readings, earlier, limits)
 
   frame = softest_of_each(readings)
   scores = frame.map(reading => score(reading, frame, earlier, limits))
   verdict: Verdict = if scores.any(scored => not scored.faults.is_empty()) {
     :failed
-  } else if has_all_required and covers_frame(readings) {
+  } else if not is_blocked and covers_frame(readings) {
     :passed
   } else {
     :incomplete

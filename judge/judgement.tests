@@ -6,11 +6,11 @@ fn frame_of(values: [Mtf50], direction: Direction = :vertical) -> List<Reading> 
 }
 
 fn verdict_of(readings: [Reading], earlier: [Earlier] = []) -> Verdict {
-  judge(readings, true, earlier, Limits {}).verdict
+  judge(readings, false, earlier, Limits {}).verdict
 }
 
 test "a sound lens passes, with its softness and lopsidedness reported" {
-  judgement = judge(frame_of([3000, 2000, 1800, 1900, 1800]), true, [], Limits {})
+  judgement = judge(frame_of([3000, 2000, 1800, 1900, 1800]), false, [], Limits {})
   expect judgement.verdict == :passed and judgement.scores.size == 5
   expect judgement.softness == Worst { percent: 40, place: :top_right, direction: :vertical }
   expect judgement.lopsidedness == Worst { percent: 10, place: :top_right, direction: :vertical }
@@ -19,13 +19,13 @@ test "a sound lens passes, with its softness and lopsidedness reported" {
 
 test "a lens is incomplete without a required region, a corner or any reading" {
   frame = frame_of([3000, 2000, 2000, 2000, 2000])
-  expect judge(frame, false, [], Limits {}).verdict == :incomplete
+  expect judge(frame, true, [], Limits {}).verdict == :incomplete
   expect verdict_of(frame[..each(0..5)]) == :incomplete
   expect verdict_of(frame[1..]) == :incomplete
 }
 
 test "a fault fails a lens even if something wasn't measured" {
-  expect judge(frame_of([3000, 1000]), false, [], Limits {}).verdict == :failed
+  expect judge(frame_of([3000, 1000]), true, [], Limits {}).verdict == :failed
 }
 
 test "an anamorphic lens passes, but not with a fault in its partly measured direction" {
@@ -41,7 +41,7 @@ test "a knocked lens fails every retest, and passes once it's repaired" {
 
   var earlier = sound.map(reading => Earlier { reading, verdict: :passed })
   for _ in 0..10 {
-    judgement = judge(knocked, true, earlier, Limits {})
+    judgement = judge(knocked, false, earlier, Limits {})
     expect judgement.verdict == :failed
     expect judgement.loss == Worst { percent: 18, place: :top_right, direction: :vertical }
     earlier += judgement.scores.map(scored => Earlier { reading: scored.reading, verdict: :failed })
