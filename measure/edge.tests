@@ -60,6 +60,11 @@ fn measure_dusty(target: Target, speck: Speck) -> Measurement {
   measure_pixels(pixels, target.width)
 }
 
+// Through a sensor that gives no value above `cap`.
+fn measure_capped(target: Target, cap: u16) -> Measurement {
+  measure_pixels(target.pixels().map(value => min(value, cap)), target.width)
+}
+
 fn measure_in_8_bits(target: Target) -> Measurement {
   pixels = target.pixels()
   photo = Photo { ..photo_of(pixels, 64), black_level: 0, white_level: 255 }
@@ -397,6 +402,17 @@ test "a distant double image and a sensor that saturates early give wrong number
 
   saturated = Target {}.paint((across, _) => min(0.8, rise(across, 1.0)))
   expect measure_pixels(saturated).mtf50_error(1.0).is_near(0.32, 0.01)
+}
+
+test "a sensor that saturates below the white level gives a reason" {
+  noisy = Target { noise: 100.0 }
+  expect measure_capped(noisy, each(34_000, 39_000)) fails :saturated
+  expect measure_capped(noisy, 41_000).mtf50_error(1.0).abs() < 0.02
+  expect measure(Target {}).mtf50_error(1.0).abs() < 0.02
+
+  pixels = noisy.pixels().map(value => min(value, 34_000))
+  photo = Photo { ..photo_of(pixels, 64), white_level: 34_000 }
+  expect measure_edge(photo, Area { x: 0, y: 0, width: 64, height: 64 }) fails :clipped
 }
 
 // A perfect lens's contrast, if diffraction cuts it off at 0.4 cycles per pixel.

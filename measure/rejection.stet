@@ -12,6 +12,7 @@ pub type Rejection =
   | uneven_sides
   | sharpened
   | blemished
+  | saturated
 
 pub Rejection is Shown {
   fn text(self) -> Text {
@@ -27,6 +28,7 @@ pub Rejection is Shown {
       :uneven_sides => "the sides aren't flat, from a second edge, uneven light or a wide haze"
       :sharpened => "the edge has more contrast than a lens can give"
       :blemished => "there's dust, a bad pixel or another mark near the edge"
+      :saturated => "the sensor saturates on the light side, below the white level"
     }
   }
 }
