@@ -415,6 +415,26 @@ test "a sensor that saturates below the white level gives a reason" {
   expect measure_edge(photo, Area { x: 0, y: 0, width: 64, height: 64 }) fails :clipped
 }
 
+type CapPercent = Int where 60 <= it <= 110  // Of the step.
+type NoiseLevels = Int where 3 <= it <= 150
+
+test "wherever a noisy sensor saturates, an edge has its true sharpness or a reason" (
+  percent: CapPercent,
+  noise: NoiseLevels,
+  turns: Turns,
+  hundredths: BlurHundredths,
+  seed: Int,
+) {
+  blur = F64(hundredths) / 100.0
+  target = Target { degrees: 5.0 + 90.0 * F64(turns), blur, noise: F64(noise), seed }
+  found = measure_capped(target, u16(10_000 + 300 * percent)) catch _ {
+    expect percent <= 100
+    return
+  }
+
+  expect found.mtf50_error(blur).abs() < 0.02
+}
+
 // A perfect lens's contrast, if diffraction cuts it off at 0.4 cycles per pixel.
 fn diffracted_contrast(frequency: F64) -> F64 {
   part = min(1.0, frequency / 0.4)
