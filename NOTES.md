@@ -33,6 +33,7 @@ Rejecting an edge. A region gets the first of these reasons that applies.
 - `blemished`: a pixel that's read is lighter or darker than the other rows are at that distance from the edge, by over a tenth of the step plus 6 times the noisier side's noise. That catches dust, hot pixels and the corner of a mark.
 - `uneven_sides`: the step near the edge is over 15% away from the step between the region's sides, or it still changes by over 2.5% between the last two quarters of what's read. That catches steeply uneven light, and a haze that's still rising there.
 - `sharpened`: the step just beside the edge overshoots by over 6%, counting both sides, or its contrast rises above 1.1, or never falls to a half.
+- `saturated`: over half of the pixels that give the light side's level, which are the outer 4 of each row, hold the region's highest value, while the dark side has at least 2 levels of noise.
 
 Measuring.
 - An edge is vertical or horizontal by the axis that it's nearest to, and either side may be the lighter.

@@ -40,7 +40,7 @@ bool check_in(const std::vector<uint16_t> &pixels, std::vector<sharpness_Earlier
 }
 ```
 
-The photograph is one channel, with no gamma, sharpening or Bayer pattern. Pass the sensor's own values, since scaling up 8-bit ones hides how coarse they are. Give the levels at which the sensor really clips, since a white level that's too high hides clipping. Tilt the edges by about 5°. Item k of a curve is the contrast at k / 200 cycles per pixel. The MTF50, where contrast falls to half, is in cycles per 10,000 pixels.
+The photograph is one channel, with no gamma, sharpening or Bayer pattern. Pass the sensor's own values, since scaling up 8-bit ones hides how coarse they are. Give the levels at which the sensor really clips, since only some saturation below the white level is noticed. Tilt the edges by about 5°. Item k of a curve is the contrast at k / 200 cycles per pixel. The MTF50, where contrast falls to half, is in cycles per 10,000 pixels.
 
 A lens fails if an MTF50 breaks one of these limits. Pass your own as a fourth argument, since the defaults are a guess. [NOTES.md](NOTES.md) has the finer rules.
 
@@ -71,7 +71,7 @@ The proofs take the measured MTF50s as given, and stop at the C interface. None 
 All of the test images are synthetic. No photograph through a real lens has been tried.
 
 - That a good edge is measured, and its curve is true, within the limits below.
-- That a noisy, ragged, dusty or cramped edge is rejected, as is one that hasn't leveled off where the reading stops or that overshoots by over 6%, and that each of those has the right reason.
+- That a noisy, ragged, dusty, cramped or saturated edge is rejected, as is one that hasn't leveled off where the reading stops or that overshoots by over 6%, and that each of those has the right reason.
 - That a lens with Gaussian blurs fails when its true sharpness is 2% beyond a limit, and passes when it's 2% within them all.
 - The default limits, the order of the scores, and which place is named when two tie for the worst.
 - The C++ wrapper: its verdict, limits and history, that it leaks nothing, and that it throws if any allocation fails.
@@ -100,7 +100,7 @@ These can give a wrong number with no rejection. All but the last flatter the le
 
 - **A haze that's much wider than the region,** as from fogged glass, only lowers the edge's step. With 30% of the light in a haze of sigma 200, an MTF50 is 41% too high.
 - **A double image or a haze beyond what's read,** with under 15% of the light, can't be told from uneven light. A tenth of the light, 18 pixels away, makes an MTF50 21% too high.
-- **A sensor that saturates below the white level that you give.** Losing the top fifth of the step makes it 32% too high.
+- **Saturation below the white level that you give** is noticed only when over half of the light side's outer 4 columns hold the region's highest value, and the dark side has 2 levels of noise. So it goes unseen in a cleaner image, if one pixel anywhere in the region is higher, if the top value differs from pixel to pixel (as after a flat-field correction), if the sensor rolls off gradually, or if half or less of that side saturates. Losing the top fifth of the step then makes an MTF50 32% too high.
 - **Sharpening that leaves little fringe** looks like a sharper lens. An unsharp mask of amount 1 and sigma 0.8, on a blur of sigma 0.8, makes it 33% too high. Turn sharpening off in the camera.
 - **A smudge that's too faint to reject.** Up to 10 pixels across, on 64 clean rows, it makes an MTF50 up to 6% too low or 3% too high. Noise hides darker ones, and fewer rows make each count for more.
 

@@ -45,6 +45,8 @@ pub fn measure_edge(photo: Photo, area: Area) -> Measurement fails Rejection {
   extent = blur_extent(samples, patch.noise / patch.step() / F64(patch.rows.size).sqrt())
   curve = contrast_curve(samples, Reach { least: max(blur_reach, 2.0 * extent), most })
   mtf50 = mtf50_of(curve)
+  if patch.is_saturated() { fail :saturated }
+
   direction = fit.course.direction(patch)
   Measurement { direction, degrees: fit.course.degrees(), contrast, mtf50, curve }
 }

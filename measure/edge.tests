@@ -396,7 +396,7 @@ test "a very wide haze and sharpening without fringes give wrong numbers" {
   expect measure_sharpened(Target { blur: 0.8 }, 1.0, 0.8).mtf50_error(0.8).is_near(0.33, 0.01)
 }
 
-test "a distant double image and a sensor that saturates early give wrong numbers too" {
+test "a distant double image and saturation with no noise give wrong numbers too" {
   doubled = Target {}.paint((across, _) => 0.9 * rise(across, 0.8) + 0.1 * rise(across - 18.0, 0.8))
   expect (F64(measure_pixels(doubled).mtf50) / 1932.0).is_near(1.21, 0.01)
 
@@ -413,6 +413,16 @@ test "a sensor that saturates below the white level gives a reason" {
   pixels = noisy.pixels().map(value => min(value, 34_000))
   photo = Photo { ..photo_of(pixels, 64), white_level: 34_000 }
   expect measure_edge(photo, Area { x: 0, y: 0, width: 64, height: 64 }) fails :clipped
+}
+
+// README.md gives these as the saturation that goes unseen.
+test "saturation is hidden by one higher pixel, or by a cap that differs from pixel to pixel" {
+  var pixels = Target { noise: 100.0 }.pixels().map(value => min(value, 34_000))
+  uneven = List.filled_by(pixels.size, at => min(pixels[at], u16(34_000 - at % 3)))
+  expect measure_pixels(uneven).mtf50_error(1.0).is_near(0.32, 0.01)
+
+  pixels[60] = 34_001
+  expect measure_pixels(pixels).mtf50_error(1.0).is_near(0.32, 0.01)
 }
 
 type CapPercent = Int where 60 <= it <= 110  // Of the step.
@@ -613,6 +623,13 @@ test "an edge with two things wrong gets the earlier reason" {
   expect measure_sharpened_stairs((0.5).atan().to_degrees()) fails :in_step_with_pixels
   expect measure_sharpened_stairs(5.0) fails :blemished
   expect measure_sharpened_stairs(5.0, has_hot_pixel: false) fails :uneven_sides
+
+  // Only its dark fringe is left, once the sensor saturates.
+  fringed = Target { noise: 100.0 }.paint((across, _) => {
+    2.5 * rise(across, 1.0) - 1.5 * rise(across, 2.0)
+  })
+
+  expect measure_pixels(fringed.map(value => min(value, 39_000))) fails :sharpened
 }
 
 fn measure_sharpened_stairs(degrees: F64, has_hot_pixel: Bool = true) -> Measurement {

@@ -22,6 +22,9 @@ export const min_row_signal_to_noise = 20.0
 const dithering_noise = 0.5
 const min_rounded_step = 100.0
 
+// With this much noise on its dark side, in levels, only saturation leaves a light side flat.
+const telltale_noise = 2.0
+
 // How many columns on each side give that side's level and noise.
 const margin = 4
 
@@ -59,6 +62,17 @@ pub fn Patch.contrast(self, range: u16) -> F64 fails Rejection {
   if not (contrast >= min_contrast and @step() >= needed_ratio * @noise) { fail :too_faint }
   if @noise < dithering_noise and @step() < min_rounded_step { fail :too_faint }
   contrast
+}
+
+// Whether over half of the pixels that give the light side's level hold the highest value of all,
+// though the dark side is noisy.
+pub fn Patch.is_saturated(self) -> Bool {
+  right_start = @rows[0].size - margin
+  (dark_start, light_start) = if @left < @right { (0, right_start) } else { (right_start, 0) }
+  highest = @rows.filter_map(row => row.max()).max()
+  light = @rows.flat_map(row => row[light_start..light_start + margin].list())
+  2 * light.count(value => value == highest) > light.size
+    and noise_in_margin(@rows, dark_start) >= telltale_noise
 }
 
 fn upright_patch(take rows: Rows, direction: Direction) -> Patch {

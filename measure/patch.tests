@@ -63,3 +63,27 @@ test "noise on just one side counts for half" {
   expect Patch(rows).noise.is_near(50.0 * pi.sqrt() / 2.0, 1e-9)
   expect Patch(rows).most_noise.is_near(100.0 * pi.sqrt() / 2.0, 1e-9)
 }
+
+// The dark side's rows differ by `flutter`. The first `flat` of the light margin's 128 pixels hold
+// 9000, and the others hold less.
+fn rows_with(flat: Int, flutter: Int) -> List<List<u16>> {
+  List.filled_by(32, y => {
+    List.filled_by(32, x => {
+      is_flat = x >= 28 and 4 * y + x - 28 < flat
+      u16(if x < 16 { 1000 + y % 2 * flutter } else if is_flat { 9000 } else { 8990 })
+    })
+  })
+}
+
+test "a patch is saturated if over half of its light margin holds its highest value" {
+  is_mirrored = each(false, true)
+  (flat, flutter, is_saturated) = each((65, 3, true), (64, 3, false), (128, 2, false))
+  rows = rows_with(flat, flutter).map(row => if is_mirrored { row.reversed() } else { row })
+  expect Patch(rows).is_saturated() == is_saturated
+}
+
+test "the highest value is the whole region's" {
+  var rows = rows_with(128, 3)
+  rows[5][20] = 9001
+  expect not Patch(rows).is_saturated()
+}

@@ -170,6 +170,19 @@ void a_rejected_region_keeps_its_place_and_blocks_a_pass() {
   EXPECT(Inspection(camera.photo(camera.capture(sound)), regions).passed());
 }
 
+void a_sensor_that_saturates_early_gives_the_last_reason() {
+  static_assert(sharpness_Rejection_blemished == 10 && sharpness_Rejection_saturated == 11);
+  const Camera camera;
+  auto pixels = camera.capture(sound);
+  for (auto &value : pixels) value = std::min<uint16_t>(value, 2200);
+  const Inspection inspection(camera.photo(pixels), camera.regions());
+  EXPECT(has_verdict(inspection, sharpness_Verdict_incomplete));
+  for (const auto &record : inspection.records()) {
+    EXPECT(record.outcome.kind == sharpness_Outcome_rejected);
+    EXPECT(record.outcome.rejected == sharpness_Rejection_saturated);
+  }
+}
+
 void bad_arguments_throw_and_the_program_carries_on() {
   const Camera camera;
   const auto pixels = camera.capture(sound);
@@ -240,6 +253,7 @@ int main() {
   a_visit_joins_the_history_with_its_own_verdict();
   one_result_counts_anywhere_in_a_long_history();
   a_rejected_region_keeps_its_place_and_blocks_a_pass();
+  a_sensor_that_saturates_early_gives_the_last_reason();
   bad_arguments_throw_and_the_program_carries_on();
   threads_can_share_a_photograph();
   a_12k_frame_with_many_regions_and_a_long_history();
