@@ -153,6 +153,31 @@ test "making a corner optional doesn't let a lens pass without it" {
   expect inspect_tiles(sound_lens(), regions).judgement.verdict == :incomplete
 }
 
+fn history_of(shots: [Shot], verdict: Verdict = :passed) -> List<Earlier> {
+  inspect_shots(shots).judgement.scores.map(scored => Earlier { reading: scored.reading, verdict })
+}
+
+test "a lens that passed on vertical edges can't pass on horizontal ones alone" {
+  (today, passed) = (frame(95.0, 1.1, 1.4), history_of(frame()))
+  afresh = inspect_shots(today).judgement
+  expect afresh.verdict == :passed
+  expect inspect_shots(today, passed).judgement == Judgement { ..afresh, verdict: :incomplete }
+  expect inspect_shots(today, history_of(frame(), :failed)).judgement.verdict == :passed
+  expect inspect_shots(today + frame(), passed).judgement.verdict == :passed
+
+  soft = inspect_shots(frame(95.0, 1.4, 1.4), passed).judgement
+  expect soft.verdict == :failed and soft.scores[0].faults == [:soft_center]
+}
+
+test "an optional edge is needed if all five places have passed in its direction" {
+  passed = history_of(frame() + frame(95.0))
+  today = frame() + frame(95.0)[..4] + [optional(:bottom_right, Target { degrees: 90.5 })]
+  expect inspect_shots(today, passed).judgement.verdict == :incomplete
+
+  without = passed.filter(past => not past.reading.is_at(:bottom_right, :horizontal))
+  expect inspect_shots(today, without).judgement.verdict == :passed
+}
+
 test "no regions give no records and no pass" {
   report = inspect_tiles(sound_lens(), [])
   expect report.records.is_empty() and report.judgement.verdict == :incomplete
