@@ -6,7 +6,7 @@ must not panic
 
 import ./judge/judgement { Judgement, judge }
 import ./judge/reading { Place, Reading, covers_frame }
-import ./judge/rules { within_limits }
+import ./judge/rules { has_passed_everywhere, within_limits }
 import ./judge/score { Earlier, Limits }
 import ./measure/edge { Measurement, measure_edge }
 import ./measure/patch { Direction }
@@ -72,6 +72,17 @@ export fn inspect(photo: Photo, regions: [Region], earlier: [Earlier], limits: L
   // Nor does it pass with an edge that may be too soft or hazy to measure, even an optional one.
   claim if succeeds and result.judgement.verdict is :passed {
     every record in result.records { not record.may_hide_a_fault() }
+  }
+
+  // Nor without its five places in each direction in which all five have passed before.
+  claim if succeeds and result.judgement.verdict is :passed {
+    every direction in Direction.all {
+      if has_passed_everywhere(earlier, direction) {
+        every place in Place.all {
+          any record in result.records { record.measures(place, direction) }
+        }
+      }
+    }
   }
 
   // It fails just when a measured edge breaks a limit, and passes whenever nothing is wrong.

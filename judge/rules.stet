@@ -1,7 +1,8 @@
 // What it means for a lens to be within its limits, and for its scores to be true, in exact
 // arithmetic. Only claims use this, and it shares no code with the scoring that it checks.
 
-import ./reading { Reading }
+import ../measure/patch { Direction }
+import ./reading { Place, Reading }
 import ./score { Earlier, Limits, Percent, Score }
 
 pub spec fn within_limits(readings: [Reading], earlier: [Earlier], limits: Limits) -> Bool {
@@ -53,6 +54,17 @@ pub spec fn keeps_up_with_past(reading: Reading, earlier: [Earlier], limits: Lim
   every past in earlier {
     if past.verdict is :passed and same_spot(reading, past.reading) {
       is_within(reading, past.reading, limits.max_loss)
+    }
+  }
+}
+
+// Each of the five places has passed in this direction, on one visit or another.
+pub spec fn has_passed_everywhere(earlier: [Earlier], direction: Direction) -> Bool {
+  every place in Place.all {
+    any past in earlier {
+      past.verdict is :passed
+        and past.reading.place == place
+        and past.reading.direction == direction
     }
   }
 }
