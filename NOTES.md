@@ -2,7 +2,6 @@
 
 ## Open questions
 - **Is rule 4's limit good enough?** Fog, a double image that's over 16 pixels away, or sharpening that leaves little fringe flatters a lens, so a faulty one can pass. The bench could catch fog by comparing each edge's `contrast` with earlier visits, if its light and exposure are fixed. Lowering the 15% below would catch more double images, and reject more vignetted corners.
-- **Should a pass need every direction that the lens has passed in before?** It doesn't. A lens that fails against its past on vertical edges can pass on horizontal ones alone, and those become a standard. It could be incomplete instead, but then the bench couldn't change its regions without dropping the history.
 - **Should the library check a region's place and the white level?** It trusts both. One area given as all five places can pass a knocked lens, and a white level that's too high hides clipping. It could require each corner to lie in its quarter of the photograph, which would rule out tiled or cropped ones, and reject an edge with no noise on just its light side.
 - **Should corners be compared with the center's sharpest edge?** We use its softest, as for any place. So one more soft edge at the center can let soft corners pass.
 - **Should a hazy or unevenly lit edge be rejected, or measured wrongly?** We reject it, so its lens is incomplete. The 2.5%, the 6% and the limit for a blemish come from synthetic edges. A real lens that glows wide open may exceed the first, and a scuffed chart the last.
@@ -19,6 +18,7 @@
 6. A knocked lens never becomes its own standard: no earlier result helps a lens to pass.
 7. No photograph or region crashes my bench program.
 8. A lens never passes while any region, optional or not, is rejected as `no_room` or `uneven_sides`. The lens itself can cause those.
+9. A lens never passes without its five places measured in each direction in which all five have passed before, on one visit or over several, even where their regions are optional.
 
 ## Other rules
 Rejecting an edge. A region gets the first of these reasons that applies.
@@ -47,5 +47,5 @@ Judging.
 - Vertical and horizontal edges are never compared with each other, so an anamorphic lens can pass.
 - A value that's exactly at its limit is allowed. Percentages are rounded up, and a tie for the worst goes to the first place measured.
 - An optional region that's rejected is excused, unless rule 8 names its reason.
-- A lens with a fault has failed, even if a rejected region blocks a pass. It's incomplete only if nothing that was measured is at fault.
-- A place that has no earlier pass in that direction has no loss, and the lens can still pass.
+- A lens with a fault has failed, even if something that a pass needs wasn't measured. It's incomplete only if nothing that was measured is at fault.
+- A place that has no earlier pass in that direction has no loss, and that doesn't block a pass.

@@ -42,6 +42,8 @@ bool check_in(const std::vector<uint16_t> &pixels, std::vector<sharpness_Earlier
 
 The photograph is one channel, with no gamma, sharpening or Bayer pattern. Pass the sensor's own values, since scaling up 8-bit ones hides how coarse they are. Give the levels at which the sensor really clips, since only some saturation below the white level is noticed. Tilt the edges by about 5°. Item k of a curve is the contrast at k / 200 cycles per pixel. The MTF50, where contrast falls to half, is in cycles per 10,000 pixels.
 
+Once all five places have passed in a direction, on one visit or over several, a lens is incomplete unless all five are measured that way again, even if their regions are optional. So a bench that drops a direction has to leave out that direction's history.
+
 A lens fails if an MTF50 breaks one of these limits. Pass your own as a fourth argument, since the defaults are a guess. [NOTES.md](NOTES.md) has the finer rules.
 
 | Limit | What it bounds | Default |
@@ -54,6 +56,7 @@ A lens fails if an MTF50 breaks one of these limits. Pass your own as a fourth a
 ## What's proved
 
 - A lens never passes with a required region unmeasured, or without its center and four corners measured in one direction.
+- A lens never passes without its five places measured in each direction in which all five have passed before.
 - A lens never passes while any region, even an optional one, is rejected as `no_room` or `uneven_sides`. That a very soft or hazy edge gets one of those reasons is only tested.
 - There's exactly one record for each region, in the order supplied.
 - A region with a pixel at or beyond the levels that you give is never measured. Nor is an edge whose contrast is estimated at under 5% of the range, or whose angle is estimated at under 2° from either axis. Making those estimates is only tested.

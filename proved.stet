@@ -1,6 +1,8 @@
 // Claims that compare two calls.
 
+import ./judge/rules { has_passed_everywhere }
 import ./judge/score { Earlier, Limits }
+import ./measure/patch { Direction }
 import ./measure/photo { Photo }
 import ./sharpness { Region, inspect }
 
@@ -15,6 +17,10 @@ pub proof fn retesting_never_helps(
   require photo.is_sound(), every past in history { longer.has(past) }
   claim if inspect(photo, regions, longer, limits).judgement.verdict is :passed {
     inspect(photo, regions, history, limits).judgement.verdict is :passed
+  }
+
+  prove every direction in Direction.all {
+    if has_passed_everywhere(history, direction) { has_passed_everywhere(longer, direction) }
   }
 }
 
@@ -31,4 +37,8 @@ pub proof fn only_passes_set_a_standard(
   require every past in longer { history.has(past) or past.verdict is not :passed }
   claim inspect(photo, regions, longer, limits).judgement.verdict
     == inspect(photo, regions, history, limits).judgement.verdict
+
+  prove every direction in Direction.all {
+    has_passed_everywhere(history, direction) == has_passed_everywhere(longer, direction)
+  }
 }

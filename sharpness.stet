@@ -6,7 +6,7 @@ must not panic
 
 import ./judge/judgement { Judgement, judge }
 import ./judge/reading { Place, Reading, covers_frame }
-import ./judge/rules { has_passed_everywhere, within_limits }
+import ./judge/rules { has_passed_everywhere, repeats_past_directions, within_limits }
 import ./judge/score { Earlier, Limits }
 import ./measure/edge { Measurement, measure_edge }
 import ./measure/patch { Direction }
@@ -94,7 +94,8 @@ export fn inspect(photo: Photo, regions: [Region], earlier: [Earlier], limits: L
         == (is_sound
           and measures_all_required(result.records)
           and not result.records.any(record => record.may_hide_a_fault())
-          and covers_frame(readings))
+          and covers_frame(readings)
+          and repeats_past_directions(readings, earlier))
   }
 
   // The scores, which become the lens's history, and their percentages and faults are true.

@@ -1,8 +1,8 @@
 // Decides whether a lens passes, from the readings of one visit.
 
 import ../measure/patch { Direction }
-import ./reading { Place, Reading, covers_frame, softest_of_each }
-import ./rules { is_softest, is_true_score, same_spot, within_limits }
+import ./reading { Place, Reading, covers_frame, covers_frame_in, softest_of_each }
+import ./rules { is_softest, is_true_score, repeats_past_directions, same_spot, within_limits }
 import ./score { Earlier, Limits, Percent, Score, Verdict, score }
 
 // The greatest of one kind of shortfall across the frame, and where it is.
@@ -11,7 +11,7 @@ pub data Worst { percent: Percent, place: Place, direction: Direction }
 pub data Judgement {
   // A lens with any fault has failed. One with none is incomplete if a required region was
   // rejected, if any region was rejected as no_room or uneven_sides, or if the center and four
-  // corners weren't all measured in one direction.
+  // corners weren't all measured in one direction, and in each in which all five have passed.
   verdict: Verdict,
   // One for each place and direction that was measured, from its softest edge.
   scores: List<Score>,
@@ -32,14 +32,17 @@ pub fn judge(
 ) -> Judgement {
   claim (result.verdict is :failed) == not within_limits(readings, earlier, limits)
   claim (result.verdict is :passed)
-    == (within_limits(readings, earlier, limits) and not is_blocked and covers_frame(readings))
+    == (within_limits(readings, earlier, limits)
+      and not is_blocked
+      and covers_frame(readings)
+      and repeats_past_directions(readings, earlier))
   claim result.reports_truly(readings, earlier, limits)
 
   frame = softest_of_each(readings)
   scores = frame.map(reading => score(reading, frame, earlier, limits))
   verdict: Verdict = if scores.any(scored => not scored.faults.is_empty()) {
     :failed
-  } else if not is_blocked and covers_frame(readings) {
+  } else if not is_blocked and covers_frame(readings) and not drops_a_direction(readings, earlier) {
     :passed
   } else {
     :incomplete
@@ -52,6 +55,16 @@ pub fn judge(
     loss: worst(scores, scored => scored.loss),
     scores,
   }
+}
+
+// A loss only shows in a direction that's measured again, so a lens could otherwise avoid its past.
+fn drops_a_direction(readings: [Reading], earlier: [Earlier]) -> Bool {
+  claim result == not repeats_past_directions(readings, earlier)
+
+  passes = earlier.filter(past => past.verdict is :passed).map(past => past.reading)
+  Direction.all.any(direction => {
+    covers_frame_in(direction, passes) and not covers_frame_in(direction, readings)
+  })
 }
 
 // There's one score for each place and direction that was read, from its softest edge. Each score

@@ -49,3 +49,19 @@ test "a knocked lens fails every retest, and passes once it's repaired" {
 
   expect verdict_of(sound, earlier) == :passed
 }
+
+test "a direction is needed once its five places have passed, even on different visits" {
+  upright = frame_of([3000, 2000, 2000, 2000, 2000])
+  across = frame_of([3000, 2000, 2000, 2000, 2000], :horizontal)
+  first = (upright + across[..3]).map(reading => Earlier { reading, verdict: :passed })
+  expect verdict_of(upright, first) == :passed
+
+  (verdict, expected) = each(
+    (Verdict.passed, Verdict.incomplete),
+    (Verdict.failed, Verdict.passed),
+    (Verdict.incomplete, Verdict.passed),
+  )
+  both = first + (upright + across[3..]).map(reading => Earlier { reading, verdict })
+  expect verdict_of(upright + across[..each(0..5)], both) == expected
+  expect verdict_of(upright + across, both) == :passed
+}

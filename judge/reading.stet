@@ -53,7 +53,9 @@ pub fn covers_frame(readings: [Reading]) -> Bool {
     }
   }
 
-  Direction.all.any(direction => {
-    Place.all.all(place => readings.any(reading => reading.is_at(place, direction)))
-  })
+  Direction.all.any(direction => covers_frame_in(direction, readings))
+}
+
+pub fn covers_frame_in(direction: Direction, readings: [Reading]) -> Bool {
+  Place.all.all(place => readings.any(reading => reading.is_at(place, direction)))
 }

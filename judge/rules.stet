@@ -58,8 +58,20 @@ pub spec fn keeps_up_with_past(reading: Reading, earlier: [Earlier], limits: Lim
   }
 }
 
+pub spec fn repeats_past_directions(readings: [Reading], earlier: [Earlier]) -> Bool {
+  every direction in Direction.all {
+    if has_passed_everywhere(earlier, direction) {
+      every place in Place.all {
+        any reading in readings { reading.place == place and reading.direction == direction }
+      }
+    }
+  }
+}
+
 // Each of the five places has passed in this direction, on one visit or another.
 pub spec fn has_passed_everywhere(earlier: [Earlier], direction: Direction) -> Bool {
+  opaque
+
   every place in Place.all {
     any past in earlier {
       past.verdict is :passed
