@@ -71,6 +71,12 @@ fn measure_in_8_bits(target: Target) -> Measurement {
   measure_edge(photo, Area { x: 0, y: 0, width: 64, height: 64 })
 }
 
+fn measure_in_10_bits(target: Target) -> Measurement {
+  pixels = target.pixels()
+  photo = Photo { ..photo_of(pixels, target.width), black_level: 0, white_level: 1023 }
+  measure_edge(photo, Area { x: 0, y: 0, width: target.width, height: target.height })
+}
+
 // The greatest difference between the curve and the true contrast. Item 100 is the sensor's limit.
 fn Measurement.curve_error(self, truth: fn(F64) -> F64, last_item: Int = 100) -> F64 {
   var worst = 0.0
@@ -571,6 +577,20 @@ test "an 8-bit edge is too faint if rounding would spoil it" {
   (blur, part) = (each(0.6, 2.0), each(-0.49, 0.0, 0.49))
   target = Target { dark: 60.0 + part, light: 60.0 + step - part, blur, noise }
   expect measure_in_8_bits(target).mtf50_error(blur).abs() < 0.025
+}
+
+test "a clean edge needs 400 levels, and a noisy one doesn't" {
+  clean = Target { degrees: 9.0, blur: 2.0, dark: 100.0, light: 500.0 }
+  expect measure_in_10_bits(Target { ..clean, light: each(200.0, 499.0) }) fails :too_faint
+  expect measure_in_10_bits(clean).curve_error(frequency => gaussian_contrast(frequency, 2.0))
+    < 0.015
+  expect measure_in_10_bits(Target { dark: 100.0, light: 300.0, noise: 1.0 }) succeeds
+}
+
+test "400 levels may be too few for a soft edge" {
+  soft = Target { width: 128, degrees: 18.435, blur: 8.0, dark: 100.0, light: 500.0 }
+  expect measure_in_10_bits(soft) fails :too_faint
+  expect measure_in_10_bits(Target { ..soft, degrees: 5.0 }) succeeds
 }
 
 type Levels = Int where 101 <= it <= 1000
