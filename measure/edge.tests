@@ -593,22 +593,48 @@ test "400 levels may be too few for a soft edge" {
   expect measure_in_10_bits(Target { ..soft, degrees: 5.0 }) succeeds
 }
 
-type Levels = Int where 101 <= it <= 1000
+type Levels = Int where 52 <= it <= 900
 type PartOfLevel = Int where 0 <= it <= 9  // In tenths.
 
-test "rounding moves a clean curve by under 0.04, or 0.015 if the step has 400 levels" (
+test "however few levels a clean edge has, its curve is true or it's too faint" (
   levels: Levels,
   part: PartOfLevel,
   tilt: TenthsOfDegree,
   hundredths: BlurHundredths,
 ) {
   (dark, blur) = (60.0 + F64(part) / 10.0, F64(hundredths) / 100.0)
-  pixels = Target { dark, light: dark + F64(levels), degrees: F64(tilt) / 10.0, blur }.pixels()
-  photo = Photo { ..photo_of(pixels, 64), black_level: 0, white_level: 2000 }
-  found = measure_edge(photo, Area { x: 0, y: 0, width: 64, height: 64 })
-  error = found.curve_error(frequency => gaussian_contrast(frequency, blur))
-  expect error < if levels >= 400 { 0.015 } else { 0.04 }
-  expect found.mtf50_error(blur).abs() < 0.025
+  target = Target { dark, light: dark + F64(levels), degrees: F64(tilt) / 10.0, blur }
+  found = measure_in_10_bits(target) catch :too_faint {
+    expect levels < 400
+    return
+  }
+
+  expect found.curve_error(frequency => gaussian_contrast(frequency, blur)) < 0.015
+  expect found.mtf50_error(blur).abs() < 0.015
+}
+
+type AmpleLevels = Int where 400 <= it <= 900
+type SoftTenths = Int where 20 <= it <= 200
+
+test "however soft a clean edge is, rounding leaves its curve true or makes it too faint" (
+  levels: AmpleLevels,
+  tilt: Tilt,
+  shift: TenthsOfPixel,
+  tenths: SoftTenths,
+) {
+  blur = F64(tenths) / 10.0
+  target = Target {
+    width: 280,
+    height: 32,
+    degrees: tilt.degrees(),
+    shift: F64(shift) / 10.0,
+    blur,
+    dark: 60.0,
+    light: 60.0 + F64(levels),
+  }
+
+  found = measure_in_10_bits(target) catch :too_faint { return }
+  expect found.curve_error(frequency => gaussian_contrast(frequency, blur)) <= 0.015
 }
 
 test "what isn't one clean edge gives a reason" {
