@@ -13,7 +13,7 @@
 1. A lens never passes with a required region unmeasured, or without its center and four corners compared.
 2. I get exactly one record for each region, in the order that I supplied them.
 3. An edge that's clipped, too faint or too close to the pixel axes gives me a reason, and never a number.
-4. A contrast curve is the edge's true one, whichever way the edge faces and wherever it lies in its region. That's to within 0.015, up to half a cycle per pixel, for a clean, straight, evenly lit, unsharpened edge of at least 400 levels, whose blur has a sigma of at least 0.45 pixels and ends within half of what's read. README.md gives the error for other edges.
+4. I get an edge's true contrast curve or a reason, whichever way the edge faces and wherever it lies in its region. That's to within 0.015, up to half a cycle per pixel, for a clean, straight, evenly lit, unsharpened edge, however few levels it has, whose blur has a sigma of at least 0.45 pixels and ends within half of what's read. README.md gives the error for other edges.
 5. A lens whose measured edges are softer or more lopsided than my limits allow never passes, and one within them isn't failed.
 6. A knocked lens never becomes its own standard: no earlier result helps a lens to pass.
 7. No photograph or region crashes my bench program.
@@ -25,7 +25,7 @@ Rejecting an edge. A region gets the first of these reasons that applies.
 - `too_small`: a side is under 32 pixels.
 - `outside_photo`: any of it is outside the photograph. It isn't trimmed to fit.
 - `clipped`: even one pixel is at or beyond the black or the white level, so the bench has to mend hot and dead pixels first.
-- `too_faint`: the step is under 5% of the range, under 20 times the noise, or under 300 times the noise once the rows are averaged. With under half a level of noise, as in a very clean 8-bit image, it also needs 100 levels.
+- `too_faint`: the step is under 5% of the range, under 20 times the noise, or under 300 times the noise once the rows are averaged. With under half a level of noise, as in a very clean 8-bit image, it also needs 400 levels. If such an edge has under 300 levels times the square root of its blur width, its curve also has to stay at or under 0.015 from 3 times its MTF50 to half a cycle per pixel, which is checked just before `saturated`.
 - `no_room`: some row has under 8 pixels, or under 4 blur widths, on a side of the edge. So a very soft lens needs larger regions.
 - `ragged`: the edge strays from a smooth curve by more than noise explains. A gentle bend from distortion is followed.
 - `too_close_to_axis`: it's under 2° from an axis.

@@ -573,10 +573,10 @@ test "an 8-bit edge is too faint if rounding would spoil it" {
   // This was measured 9% too soft.
   expect measure_in_8_bits(Target { dark: 60.3, light: 73.7, blur: 0.6 }) fails :too_faint
 
-  (step, noise) = each((101.0, 0.0), (60.0, 0.6))
   (blur, part) = (each(0.6, 2.0), each(-0.49, 0.0, 0.49))
-  target = Target { dark: 60.0 + part, light: 60.0 + step - part, blur, noise }
+  target = Target { dark: 60.0 + part, light: 120.0 - part, blur, noise: 0.6 }
   expect measure_in_8_bits(target).mtf50_error(blur).abs() < 0.025
+  expect measure_in_8_bits(Target { ..target, light: 161.0 - part, noise: 0.0 }) fails :too_faint
 }
 
 test "a clean edge needs 400 levels, and a noisy one doesn't" {
@@ -605,7 +605,8 @@ test "however few levels a clean edge has, its curve is true or it's too faint" 
   (dark, blur) = (60.0 + F64(part) / 10.0, F64(hundredths) / 100.0)
   target = Target { dark, light: dark + F64(levels), degrees: F64(tilt) / 10.0, blur }
   found = measure_in_10_bits(target) catch :too_faint {
-    expect levels < 400
+    // Sides that are halfway between two levels can round toward each other.
+    expect levels < if part == 5 { 401 } else { 400 }
     return
   }
 

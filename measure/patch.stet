@@ -18,9 +18,9 @@ export const min_signal_to_noise = 300.0
 export const min_row_signal_to_noise = 20.0
 
 // With less noise than this, in levels, every row rounds alike, so averaging doesn't remove the
-// error. The step then needs `min_rounded_step` levels, at which an MTF50 is off by about 2%.
+// error. The step then needs `min_rounded_step` levels, for a curve that's true to within 0.015.
 const dithering_noise = 0.5
-const min_rounded_step = 100.0
+const min_rounded_step = 400.0
 
 // With this much noise on its dark side, in levels, only saturation leaves a light side flat.
 const telltale_noise = 2.0
@@ -55,12 +55,14 @@ pub fn Patch.step(self) -> F64 { (@right - @left).abs() }
 // Returns 0 for the left side's value and 1 for the right side's.
 pub fn Patch.share(self, value: u16) -> F64 { (F64(value) - @left) / (@right - @left) }
 
+pub fn Patch.is_dithered(self) -> Bool { @noise >= dithering_noise }
+
 // Returns the edge's step as a share of `range`, if it's strong enough to measure.
 pub fn Patch.contrast(self, range: u16) -> F64 fails Rejection {
   contrast = @step() / F64(range)
   needed_ratio = max(min_row_signal_to_noise, min_signal_to_noise / F64(@rows.size).sqrt())
   if not (contrast >= min_contrast and @step() >= needed_ratio * @noise) { fail :too_faint }
-  if @noise < dithering_noise and @step() < min_rounded_step { fail :too_faint }
+  if not @is_dithered() and @step() < min_rounded_step { fail :too_faint }
   contrast
 }
 

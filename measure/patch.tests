@@ -47,11 +47,11 @@ test "a step needs 300 times the noise of the averaged rows, and 20 times a pixe
   expect Patch { ..patch, noise: most_noise + 1.0 }.contrast(60_000) fails :too_faint
 }
 
-test "with under half a level of noise, a step needs 100 levels" {
-  patch = Patch(Target { dark: 60.0, light: 159.0 }.rows())
-  expect Patch { ..patch, noise: each(0.0, 0.49) }.contrast(255) fails :too_faint
-  expect Patch { ..patch, noise: 0.5 }.contrast(255) succeeds
-  expect Patch { ..patch, right: 160.0 }.contrast(255) succeeds
+test "with under half a level of noise, a step needs 400 levels" {
+  patch = Patch(Target { dark: 60.0, light: 459.0 }.rows())
+  expect Patch { ..patch, noise: each(0.0, 0.49) }.contrast(1023) fails :too_faint
+  expect Patch { ..patch, noise: 0.5 }.contrast(1023) succeeds
+  expect Patch { ..patch, right: 460.0 }.contrast(1023) succeeds
 }
 
 test "noise on just one side counts for half" {

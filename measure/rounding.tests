@@ -1,0 +1,21 @@
+import ../tests/chart { Target }
+import ./curve { curve_size }
+
+// The blur is 4 pixels wide and the MTF50 is at item 12. The curve is 0 but for one item.
+fn shows(levels: F64, item: Int, contrast: F64, noise: F64 = 0.0) -> Bool {
+  patch = Patch(Target { dark: 100.0, light: 100.0 + levels }.rows())
+  var curve = [0.0; curve_size]
+  curve[item] = contrast
+  shows_rounding(Patch { ..patch, noise }, 4.0, curve, 600)
+}
+
+test "rounding shows as contrast over 0.015, from three times the MTF50 to the sensor's limit" {
+  expect shows(599.0, each(36, 100), 0.016)
+  expect not shows(599.0, each(36, 100), 0.015)
+  expect not shows(599.0, each(35, 101), 0.5)
+}
+
+test "with ample levels or half a level of noise, that contrast is taken as the lens's" {
+  expect not shows(600.0, 50, 0.1)
+  expect not shows(599.0, 50, 0.1, noise: 0.5)
+}
