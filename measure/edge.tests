@@ -535,6 +535,22 @@ test "the worst arcs that a sweep found are 1.7% too soft, and off by 0.016" {
   expect furthest.curve_error(frequency => gaussian_contrast(frequency, 0.45)).is_near(0.016, 0.001)
 }
 
+fn arc_error(target: Target, radius: F64) -> F64 {
+  measure_arc(target, radius).curve_error(frequency => gaussian_contrast(frequency, target.blur))
+}
+
+test "a long, tilted arc has its true curve, unless it's tight and so ragged" {
+  (target, side) = (Target { height: 96, degrees: 11.7, blur: 0.8 }, each(1.0, -1.0))
+  expect arc_error(target, side * 500.0) < 0.015
+  error = arc_error(target, side * 120.0) catch :ragged { return }
+  expect error < 0.015
+}
+
+test "a gentle arc has its true curve even where its slope passes one in two" {
+  target = Target { width: 127, height: 149, degrees: 26.886, shift: 0.593, blur: 0.469 }
+  expect arc_error(target, 523.0) < 0.015
+}
+
 test "a tight bend isn't counted as blur either" {
   expect measure_arc(Target { width: 96, blur: 0.8 }, 62.5).mtf50_error(0.8).abs() < 0.015
 }
