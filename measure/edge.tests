@@ -551,6 +551,32 @@ test "a gentle arc has its true curve even where its slope passes one in two" {
   expect arc_error(target, 523.0) < 0.015
 }
 
+type AnyRadius = Int where 30 <= it <= 1000
+type ArcRows = Int where 32 <= it <= 200
+type ArcTilt = Int where 25 <= it <= 400  // In tenths of a degree.
+
+test "any arc has its true curve or a reason, and a gentle one is measured" (
+  radius: AnyRadius,
+  bends_back: Bool,
+  height: ArcRows,
+  tilt: ArcTilt,
+  hundredths: BlurHundredths,
+) {
+  target = Target {
+    width: height + 48,
+    height,
+    degrees: F64(tilt) / 10.0,
+    blur: F64(hundredths) / 100.0,
+  }
+
+  error = arc_error(target, F64(if bends_back { -radius } else { radius })) catch _ {
+    expect radius < 500 or height > 160 or tilt > 200
+    return
+  }
+
+  expect error < 0.015
+}
+
 test "a tight bend isn't counted as blur either" {
   expect measure_arc(Target { width: 96, blur: 0.8 }, 62.5).mtf50_error(0.8).abs() < 0.015
 }
