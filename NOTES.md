@@ -13,7 +13,7 @@
 1. A lens never passes with a required region unmeasured, or without its center and four corners compared.
 2. I get exactly one record for each region, in the order that I supplied them.
 3. An edge that's clipped, too faint or too close to the pixel axes gives me a reason, and never a number.
-4. I get an edge's true contrast curve or a reason, whichever way the edge faces and wherever it lies in its region. That's to within 0.015, up to half a cycle per pixel, for a clean, straight, evenly lit, unsharpened edge, however few levels it has, whose blur has a sigma of at least 0.45 pixels and ends within half of what's read. README.md gives the error for other edges.
+4. I get an edge's true contrast curve or a reason, whichever way the edge faces and wherever it lies in its region. That's to within 0.015, up to half a cycle per pixel, for a clean, evenly lit, unsharpened edge, straight or an arc, however few levels it has, whose blur has a sigma of at least 0.45 pixels and ends within half of what's read. README.md gives the error for other edges.
 5. A lens whose measured edges are softer or more lopsided than my limits allow never passes, and one within them isn't failed.
 6. A knocked lens never becomes its own standard: no earlier result helps a lens to pass.
 7. No photograph or region crashes my bench program.
@@ -27,7 +27,7 @@ Rejecting an edge. A region gets the first of these reasons that applies.
 - `clipped`: even one pixel is at or beyond the black or the white level, so the bench has to mend hot and dead pixels first.
 - `too_faint`: the step is under 5% of the range, under 20 times the noise, or under 300 times the noise once the rows are averaged. With under half a level of noise, as in a very clean 8-bit image, it also needs 400 levels. If such an edge has under 300 levels times the square root of its blur width, its curve also has to stay at or under 0.015 from 3 times its MTF50 to half a cycle per pixel, which is checked just before `saturated`.
 - `no_room`: some row has under 8 pixels, or under 4 blur widths, on a side of the edge. So a very soft lens needs larger regions.
-- `ragged`: the edge strays from a smooth curve by more than noise explains. A gentle bend from distortion is followed.
+- `ragged`: the edge strays from a smooth curve by more than noise explains, or it's an arc with a radius under 100 pixels. A gentler bend from distortion is followed.
 - `too_close_to_axis`: it's under 2° from an axis.
 - `in_step_with_pixels`: its slope, such as 1 in 2 or 1 in 1, leaves gaps of over a third of a pixel in the profile.
 - `blemished`: a pixel that's read is lighter or darker than the other rows are at that distance from the edge, by over a tenth of the step plus 6 times the noisier side's noise. That catches dust, hot pixels and the corner of a mark.

@@ -40,7 +40,7 @@ bool check_in(const std::vector<uint16_t> &pixels, std::vector<sharpness_Earlier
 }
 ```
 
-The photograph is one channel, with no gamma, sharpening or Bayer pattern. Pass the sensor's own values, since scaling up 8-bit ones hides how coarse they are. With under half a level of noise, a step needs 400 levels, and a very soft edge may need more. Give the levels at which the sensor really clips, since only some saturation below the white level is noticed. Tilt the edges by about 5°. Item k of a curve is the contrast at k / 200 cycles per pixel. The MTF50, where contrast falls to half, is in cycles per 10,000 pixels.
+The photograph is one channel, with no gamma, sharpening or Bayer pattern. Pass the sensor's own values, since scaling up 8-bit ones hides how coarse they are. With under half a level of noise, a step needs 400 levels, and a very soft edge may need more. Give the levels at which the sensor really clips, since only some saturation below the white level is noticed. Tilt the edges by about 5°. An edge may bend, but an arc with a radius under 100 pixels is `ragged`. Item k of a curve is the contrast at k / 200 cycles per pixel. The MTF50, where contrast falls to half, is in cycles per 10,000 pixels.
 
 Once all five places have passed in a direction, on one visit or over several, a lens is incomplete unless all five are measured that way again, even if their regions are optional. So a bench that drops a direction has to leave out that direction's history.
 
@@ -92,7 +92,8 @@ These errors are without noise, up to half a cycle per pixel. Beyond that, a cur
 | The first of those, with a step of only 400 levels | Within 0.015 | Within 1.5% |
 | A sigma of 2 to 20, with 400 levels or more, if it isn't rejected | Within 0.015 | |
 | A double image up to 6 pixels away, with 16 pixels of room | Within 0.015 | Where the curve only just dips to a half, it can jump to the next dip |
-| An arc of radius 90 pixels or more, over 64 rows, at up to 10° | Within 0.017 | Within 2% |
+| An arc at any tilt, if it isn't rejected | Within 0.015 | |
+| An arc of radius over 100 pixels, over 64 rows, at up to 10° | Within 0.005 | Within 0.5% |
 | A disc of radius 0.5 to 8 pixels, at 5° | Within 0.01 | Where the true contrast is within 0.005 of a half |
 | Light that changes by 10% in 64 pixels in any direction, on a 4:1 chart | Within 0.05 | Within 3.5% |
 | A lamp that flickers by 3%, in bands that cross the edge | Within 0.015 | Within 1.5% |

@@ -38,7 +38,7 @@ pub fn measure_edge(photo: Photo, area: Area) -> Measurement fails Rejection {
   fit = fit_edge(patch)
   blur_reach = blurs_in_reach * fit.blur_width
   most = min(fit.room, max(haze_reach, blur_reach))
-  points = points_near(patch, fit.course, most)
+  points = points_near(patch, fit.arc, most)
   samples = profile_across(points, patch.rows[0].size)
   if has_blemish(points, samples, patch.most_noise / patch.step()) { fail :blemished }
 

@@ -520,19 +520,20 @@ test "an arc has the same curve as a straight edge, whichever way it bends" (
 ) {
   blur = F64(hundredths) / 100.0
   target = Target { width: 96, degrees: F64(tilt) / 10.0, blur }
-  found = measure_arc(target, F64(if bends_back { -radius } else { radius }))
+  found = measure_arc(target, F64(if bends_back { -radius } else { radius })) catch :ragged {
+    expect radius <= 100
+    return
+  }
 
-  // A tilted arc strays a little from a parabola, and may lose 2% to that before it's ragged.
-  expect found.curve_error(frequency => gaussian_contrast(frequency, blur)) < 0.017
-  expect found.mtf50_error(blur).abs() < 0.02
+  expect found.curve_error(frequency => gaussian_contrast(frequency, blur)) < 0.005
+  expect found.mtf50_error(blur).abs() < 0.005
 }
 
-test "the worst arcs that a sweep found are 1.7% too soft, and off by 0.016" {
-  softest = measure_arc(Target { width: 96, degrees: 8.9, blur: 0.45 }, 90.0)
-  expect softest.mtf50_error(0.45).is_near(-0.017, 0.001)
-
-  furthest = measure_arc(Target { width: 96, degrees: 8.3, blur: 0.45 }, 91.0)
-  expect furthest.curve_error(frequency => gaussian_contrast(frequency, 0.45)).is_near(0.016, 0.001)
+test "an arc is ragged if its radius is under 100 pixels" {
+  (degrees, blur) = each((5.0, 0.8), (8.3, 0.45), (8.9, 0.45))
+  (target, side) = (Target { width: 96, degrees, blur }, each(1.0, -1.0))
+  expect measure_arc(target, side * each(62.5, 90.0, 91.0, 99.0)) fails :ragged
+  expect measure_arc(Target { width: 96, blur }, side * 101.0).mtf50_error(blur).abs() < 0.005
 }
 
 fn arc_error(target: Target, radius: F64) -> F64 {
@@ -575,10 +576,6 @@ test "any arc has its true curve or a reason, and a gentle one is measured" (
   }
 
   expect error < 0.015
-}
-
-test "a tight bend isn't counted as blur either" {
-  expect measure_arc(Target { width: 96, blur: 0.8 }, 62.5).mtf50_error(0.8).abs() < 0.015
 }
 
 test "vignetting of 3% across the region moves the MTF50 by under 2%" {

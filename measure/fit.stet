@@ -1,5 +1,6 @@
 // Finds where an edge crosses each row of a patch, to a small part of a pixel.
 
+import ./arc { Arc }
 import ./patch { Direction, Patch }
 import ./rejection { Rejection }
 import ./window
@@ -10,16 +11,21 @@ export const min_degrees = 2.0
 // An edge needs this many pixels on each side of it, in every row.
 export const min_room = 8.0
 
+// Beside a tighter arc, in pixels, a row can curve back toward the edge before it clears the blur.
+const min_radius = 100.0
+
 // This many blur widths hold the whole of a Gaussian blur, on one side of the edge.
 const blurs_to_settle = 4.0
 
 // An edge's course down a patch. It's a parabola, since a lens's distortion bends the edges in the
-// corners, and a straight line would count that as blur.
+// corners.
 pub data Course { middle_row: F64, middle_column: F64, slope: F64, bend: F64 }
 
 // Its lengths are in pixels, at right angles to the edge.
 pub data Fit {
   course: Course,
+  // The same edge, closely enough to take distances from.
+  arc: Arc,
   // How far the edge takes to rise from a quarter of its step to three quarters.
   blur_width: F64,
   // The least distance from the edge to the end of a row.
@@ -38,15 +44,17 @@ pub fn fit_edge(patch: Patch) -> Fit fails Rejection {
   course = Course.through(fine_crossings(patch, course, reach))
   crossings = fine_crossings(patch, course, reach)
   course = Course.through(crossings)
+  arc = Arc.through(crossings)
 
   // Apart from what noise explains, a scatter this large would take 2% off the MTF50.
   allowed_scatter = 0.15 * blur_width + 2.0 * patch.noise / patch.step() * reach.sqrt()
   if not (course.scatter(crossings) <= allowed_scatter) { fail :ragged }
+  if not (arc.radius() >= min_radius) { fail :ragged }
   if not (course.degrees() >= min_degrees) { fail :too_close_to_axis }
-  Fit { course, blur_width, room: room_around(course, patch) }
+  Fit { course, arc, blur_width, room: room_around(course, patch) }
 }
 
-pub fn Course.column_at(self, row: Int) -> F64 {
+fn Course.column_at(self, row: Int) -> F64 {
   down = F64(row) - @middle_row
   @middle_column + @slope * down + @bend * down * down
 }
@@ -67,7 +75,7 @@ pub fn Course.direction(self, patch: Patch) -> Direction {
 }
 
 // Turns a distance along a row into one at right angles to the edge.
-pub fn Course.cosine_at(self, row: F64) -> F64 {
+fn Course.cosine_at(self, row: F64) -> F64 {
   1.0 / (@slope + 2.0 * @bend * (row - @middle_row)).hypot(1.0)
 }
 

@@ -1,6 +1,6 @@
 // The pixels near an edge, each at its distance from it, with the light evened out between rows.
 
-import ./fit { Course }
+import ./arc { Arc }
 import ./patch { Patch }
 import ./window
 
@@ -16,8 +16,8 @@ data Levels { left: F64, right: F64 }
 
 // Returns the pixels that are within `reach` of the edge, as if every row had the same light. Each
 // row samples the edge at its own part of a pixel, so a lighter row would pass for fine detail.
-pub fn points_near(patch: Patch, course: Course, reach: F64) -> List<Point> {
-  rows = List.filled_by(patch.rows.size, y => points_in_row(patch, course, y, reach))
+pub fn points_near(patch: Patch, arc: Arc, reach: F64) -> List<Point> {
+  rows = List.filled_by(patch.rows.size, y => points_in_row(patch, arc, y, reach))
   levels = rows.map(row => levels_of(row, reach))
   usual = Levels {
     left: levels.sum(own => own.left) / F64(levels.size),
@@ -36,13 +36,12 @@ pub fn points_near(patch: Patch, course: Course, reach: F64) -> List<Point> {
   points
 }
 
-fn points_in_row(patch: Patch, course: Course, y: Int, reach: F64) -> List<Point> {
+fn points_in_row(patch: Patch, arc: Arc, y: Int, reach: F64) -> List<Point> {
   require 0 <= y < patch.rows.size
 
-  (crossing, cosine) = (course.column_at(y), course.cosine_at(F64(y)))
   var points = List<Point>()
   for x, value in patch.rows[y] {
-    distance = (F64(x) - crossing) * cosine
+    distance = arc.distance_to(x, y)
     if distance.abs() <= reach { points.push(Point { distance, share: patch.share(value) }) }
   }
 

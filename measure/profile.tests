@@ -1,15 +1,16 @@
 import ../tests/chart { Target, rise }
-import ./fit { Course }
+import ./arc { Arc }
+import ./fit
 import ./patch { Patch }
 import ./points { points_near }
 
-fn profile_along(patch: Patch, course: Course, reach: F64) -> List<Sample> {
-  profile_across(points_near(patch, course, reach), patch.rows[0].size)
+fn profile_along(patch: Patch, arc: Arc, reach: F64) -> List<Sample> {
+  profile_across(points_near(patch, arc, reach), patch.rows[0].size)
 }
 
 fn profile_of(target: Target) -> List<Sample> {
   patch = Patch(target.rows())
-  profile_along(patch, fit.fit_edge(patch).course, 8.0)
+  profile_along(patch, fit.fit_edge(patch).arc, 8.0)
 }
 
 test "the profile has eight samples to a pixel, and follows the true edge" {
@@ -31,14 +32,14 @@ test "a slope of one in two samples the edge too coarsely" {
 
 test "near that slope, a gap of 0.37 pixels is too wide and one of 0.30 isn't" {
   patch = Patch(Target {}.rows())
-  course = Course { middle_row: 31.5, middle_column: 31.5, slope: 0.5036, bend: 0.0 }
-  expect profile_along(patch, course, 8.0) fails :in_step_with_pixels
-  expect profile_along(patch, Course { ..course, slope: 0.5038 }, 8.0) succeeds
+  arc = Arc { origin_column: 31.5, origin_row: 31.5, offset: 0.0, slope: 0.5036, bend: 0.0 }
+  expect profile_along(patch, arc, 8.0) fails :in_step_with_pixels
+  expect profile_along(patch, Arc { ..arc, slope: 0.5038 }, 8.0) succeeds
 }
 
 test "the profile goes as far to each side as the region has room for" {
   patch = Patch(Target {}.rows())
-  samples = profile_along(patch, fit.fit_edge(patch).course, 28.0)
+  samples = profile_along(patch, fit.fit_edge(patch).arc, 28.0)
   expect samples[0].distance < -27.9 and samples[samples.size - 1].distance > 27.9
   expect (samples.sum(sample => sample.spread) / F64(samples.size)).is_near(0.125, 0.005)
 }
