@@ -632,6 +632,15 @@ test "400 levels may be too few for a soft edge" {
   expect measure_in_10_bits(Target { ..soft, degrees: 5.0 }) succeeds
 }
 
+test "400 levels are too few near a slope of two in three, where the sampling is at its worst" {
+  target = Target { width: 57, height: 36, degrees: 33.5195, shift: -0.2196, blur: 0.457 }
+  expect measure_in_10_bits(Target { ..target, dark: 100.4825, light: 501.5125 }) fails :too_faint
+
+  ample = measure_in_10_bits(Target { ..target, dark: 10.4825, light: 1011.5125 })
+  expect ample.curve_error(frequency => gaussian_contrast(frequency, 0.457)) < 0.015
+  expect measure_in_10_bits(Target { ..target, degrees: 33.0, dark: 100.0, light: 500.0 }) succeeds
+}
+
 type Levels = Int where 52 <= it <= 900
 type PartOfLevel = Int where 0 <= it <= 9  // In tenths.
 
