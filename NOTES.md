@@ -25,7 +25,7 @@ Rejecting an edge. A region gets the first of these reasons that applies.
 - `too_small`: a side is under 32 pixels.
 - `outside_photo`: any of it is outside the photograph. It isn't trimmed to fit.
 - `clipped`: even one pixel is at or beyond the black or the white level, so the bench has to mend hot and dead pixels first.
-- `too_faint`: the step is under 5% of the range, under 20 times the noise, or under 300 times the noise once the rows are averaged. With under half a level of noise, as in a very clean 8-bit image, it also needs 400 levels. If such an edge has under 300 levels times the square root of its blur width, its curve also has to stay at or under 0.015 from 3 times its MTF50 to half a cycle per pixel, which is checked just before `saturated`.
+- `too_faint`: the step is under 5% of the range, under 20 times the noise, or under 300 times the noise once the rows are averaged. With under half a level of noise, as in a very clean 8-bit image, it also needs 400 levels.
 - `no_room`: some row has under 8 pixels, or under 4 blur widths, on a side of the edge. So a very soft lens needs larger regions.
 - `ragged`: the edge strays from a smooth curve by more than noise explains, or it's an arc with a radius under 100 pixels. A gentler bend from distortion is followed.
 - `too_close_to_axis`: it's under 2° from an axis.
@@ -33,6 +33,7 @@ Rejecting an edge. A region gets the first of these reasons that applies.
 - `blemished`: a pixel that's read is lighter or darker than the other rows are at that distance from the edge, by over a tenth of the step plus 6 times the noisier side's noise. That catches dust, hot pixels and the corner of a mark.
 - `uneven_sides`: the step near the edge is over 15% away from the step between the region's sides, or it still changes by over 2.5% between the last two quarters of what's read. That catches steeply uneven light, and a haze that's still rising there.
 - `sharpened`: the step just beside the edge overshoots by over 6%, counting both sides, or its contrast rises above 1.1, or never falls to a half.
+- `too_faint` again, for the edges with under half a level of noise whose curves 400 levels don't keep true. One that's within 0.25° of a slope of 2 in 3 needs 1,000 levels. A soft one needs 300 levels times the square root of its blur width, unless its curve stays within 0.015 of zero from 3 times its MTF50 to half a cycle per pixel.
 - `saturated`: over half of the pixels that give the light side's level, which are the outer 4 of each row, hold the region's highest value, while the dark side has at least 2 levels of noise.
 
 Measuring.

@@ -8,7 +8,7 @@ import ./photo { Area, Photo }
 import ./points { points_near }
 import ./profile { blur_extent, profile_across }
 import ./rejection { Rejection }
-import ./rounding { shows_rounding }
+import ./rounding { is_spoiled_by_rounding }
 
 // A window is flat for half of its reach, so at this many blur widths it leaves the blur whole.
 const blurs_in_reach = 8.0
@@ -46,7 +46,7 @@ pub fn measure_edge(photo: Photo, area: Area) -> Measurement fails Rejection {
   extent = blur_extent(samples, patch.noise / patch.step() / F64(patch.rows.size).sqrt())
   curve = contrast_curve(samples, Reach { least: max(blur_reach, 2.0 * extent), most })
   mtf50 = mtf50_of(curve)
-  if shows_rounding(patch, fit.blur_width, curve, mtf50) { fail :too_faint }
+  if is_spoiled_by_rounding(patch, fit, curve, mtf50) { fail :too_faint }
   if patch.is_saturated() { fail :saturated }
 
   direction = fit.course.direction(patch)

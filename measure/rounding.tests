@@ -1,12 +1,18 @@
 import ../tests/chart { Target }
 import ./curve { curve_size }
+import ./fit { fit_edge }
 
 // The blur is 4 pixels wide and the MTF50 is at item 12. The curve is 0 but for one item.
 fn shows(levels: F64, item: Int, contrast: F64, noise: F64 = 0.0) -> Bool {
   patch = Patch(Target { dark: 100.0, light: 100.0 + levels }.rows())
   var curve = [0.0; curve_size]
   curve[item] = contrast
-  shows_rounding(Patch { ..patch, noise }, 4.0, curve, 600)
+  is_spoiled_by_rounding(
+    Patch { ..patch, noise },
+    Fit { ..fit_edge(patch), blur_width: 4.0 },
+    curve,
+    600,
+  )
 }
 
 test "rounding shows as contrast over 0.015, from three times the MTF50 to the sensor's limit" {
