@@ -33,6 +33,18 @@ bool is_refused(Call call) {
   return false;
 }
 
+// Whether the call throws std::invalid_argument, with a text that begins with this name.
+template <class Call>
+bool is_refused_for(const std::string &name, Call call) {
+  try {
+    call();
+  } catch (const std::invalid_argument &refusal) {
+    if (std::string(refusal.what()).starts_with(name + " ")) return true;
+    std::fprintf(stderr, "expected %s, but it said: %s\n", name.c_str(), refusal.what());
+  }
+  return false;
+}
+
 // A bench may ask either way, so the two have to agree.
 bool has_verdict(const Inspection &inspection, sharpness_Verdict verdict) {
   return inspection.judgement().verdict == verdict &&
@@ -199,6 +211,31 @@ void bad_arguments_throw_and_the_program_carries_on() {
   EXPECT(Inspection(photo, camera.regions()).passed());
 }
 
+// Sound arguments, whose regions are too small to take any time.
+struct Arguments {
+  static constexpr uint16_t pixel = 100;
+  sharpness_Photo photo = {{&pixel, 1}, 1, 1, 1, 0, 4095};
+  std::vector<sharpness_Region> regions{3};
+  std::vector<sharpness_Earlier> earlier{4, {{0, 0, 2000}, sharpness_Verdict_passed}};
+  sharpness_Limits limits = sharpness_default_limits();
+
+  void operator()() const { Inspection(photo, regions, earlier, limits); }
+};
+
+void a_refusal_names_the_first_value_out_of_range() {
+  Arguments arguments;
+  arguments.limits.max_loss = 101;
+  EXPECT(is_refused_for("limits.max_loss", arguments));
+  arguments.earlier[3].reading.mtf50 = 0;
+  EXPECT(is_refused_for("earlier[3].reading.mtf50", arguments));
+  arguments.earlier[1].verdict = 3;
+  EXPECT(is_refused_for("earlier[1].verdict", arguments));
+  arguments.regions[2].place = 7;
+  EXPECT(is_refused_for("regions[2].place", arguments));
+  arguments.regions[1].place = 7;
+  EXPECT(is_refused_for("regions[1].place", arguments));
+}
+
 void threads_can_share_a_photograph() {
   const Camera camera;
   const auto pixels = camera.capture(sound);
@@ -255,6 +292,7 @@ int main() {
   a_rejected_region_keeps_its_place_and_blocks_a_pass();
   a_sensor_that_saturates_early_gives_the_last_reason();
   bad_arguments_throw_and_the_program_carries_on();
+  a_refusal_names_the_first_value_out_of_range();
   threads_can_share_a_photograph();
   a_12k_frame_with_many_regions_and_a_long_history();
   one_region_that_fills_a_12k_frame();
