@@ -236,6 +236,54 @@ void a_refusal_names_the_first_value_out_of_range() {
   EXPECT(is_refused_for("regions[1].place", arguments));
 }
 
+// Asks the library itself, without the wrapper.
+bool library_accepts(const Arguments &arguments) {
+  sharpness::detail::Heap memory;
+  sharpness_ReportOrBadPhoto result;
+  return sharpness_try_inspect(&memory.heap, &arguments.photo,
+                               {arguments.regions.data(), arguments.regions.size()},
+                               {arguments.earlier.data(), arguments.earlier.size()},
+                               &arguments.limits, &result) == sharpness_RETURNED;
+}
+
+void each_field_is_named_just_when_the_library_would_refuse_it() {
+  std::vector<int64_t> values = {INT64_MIN, -1, 9'999, 10'000, 10'001, INT64_MAX};
+  for (int byte = 0; byte < 256; byte++) values.push_back(byte);
+
+  Arguments arguments;
+  auto try_values = [&](const std::string &name, auto &field) {
+    const auto sound_value = field;
+    for (int64_t value : values) {
+      field = value;
+      EXPECT(library_accepts(arguments) ? !is_refused(arguments) : is_refused_for(name, arguments));
+    }
+    field = sound_value;
+  };
+
+  try_values("regions[0].area.x", arguments.regions[0].area.x);
+  try_values("regions[0].area.y", arguments.regions[0].area.y);
+  try_values("regions[0].area.width", arguments.regions[0].area.width);
+  try_values("regions[0].area.height", arguments.regions[0].area.height);
+  try_values("regions[0].place", arguments.regions[0].place);
+  try_values("earlier[0].reading.place", arguments.earlier[0].reading.place);
+  try_values("earlier[1].reading.direction", arguments.earlier[1].reading.direction);
+  try_values("earlier[2].reading.mtf50", arguments.earlier[2].reading.mtf50);
+  try_values("earlier[3].verdict", arguments.earlier[3].verdict);
+  try_values("limits.min_center", arguments.limits.min_center);
+  try_values("limits.max_softness", arguments.limits.max_softness);
+  try_values("limits.max_lopsidedness", arguments.limits.max_lopsidedness);
+  try_values("limits.max_loss", arguments.limits.max_loss);
+
+  for (int byte = 0; byte < 256; byte++) {
+    sharpness::detail::Heap memory;
+    sharpness_Text text;
+    auto describe = [&] { sharpness::describe_rejection(byte); };
+    const auto status = sharpness_try_describe_rejection(&memory.heap, byte, &text);
+    EXPECT(status == sharpness_RETURNED ? !is_refused(describe)
+                                        : is_refused_for("rejection", describe));
+  }
+}
+
 void threads_can_share_a_photograph() {
   const Camera camera;
   const auto pixels = camera.capture(sound);
@@ -292,6 +340,7 @@ int main() {
   a_rejected_region_keeps_its_place_and_blocks_a_pass();
   a_sensor_that_saturates_early_gives_the_last_reason();
   bad_arguments_throw_and_the_program_carries_on();
+  each_field_is_named_just_when_the_library_would_refuse_it();
   a_refusal_names_the_first_value_out_of_range();
   threads_can_share_a_photograph();
   a_12k_frame_with_many_regions_and_a_long_history();
