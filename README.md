@@ -77,7 +77,7 @@ All of the test images are synthetic. No photograph through a real lens has been
 - That a noisy, ragged, dusty, cramped or saturated edge is rejected, as is one that hasn't leveled off where the reading stops or that overshoots by over 6%, and that each of those has the right reason.
 - That a lens with Gaussian blurs fails when its true sharpness is 2% beyond a limit, and passes when it's 2% within them all.
 - The default limits, the order of the scores, and which place is named when two tie for the worst.
-- The C++ wrapper: its verdict, limits and history, that it leaks nothing, and that it throws if any allocation fails.
+- The C++ wrapper: its verdict, limits and history, which value it names as out of range, that it leaks nothing, and that it throws if any allocation fails.
 - Calls from several threads at once, and a 12K frame with 1,000 regions.
 
 ### How true a curve is
@@ -111,4 +111,4 @@ These can give a wrong number with no rejection. All but the last flatter the le
 
 ## What's checked at run time
 
-A place, a limit or an earlier result that's outside its range is caught on the way in. The wrapper throws `std::invalid_argument` for it, as it does for a photograph that's described wrongly, and throws `std::bad_alloc` if memory runs out. The plain C function `sharpness_inspect` aborts on a value out of range or a lack of memory. Nothing can check that a pointer leads to as many items as its size says.
+A place, a limit or an earlier result that's outside its range is caught on the way in. The wrapper throws `std::invalid_argument` for it, with a text such as "regions[2].place is 7, but has to be from 0 to 4". If several are wrong it names the first, taking regions, then earlier results, then limits. It throws the same type for a photograph that's described wrongly, and `std::bad_alloc` if memory runs out. The plain C function `sharpness_inspect` aborts on a value out of range or a lack of memory. Nothing can check that a pointer leads to as many items as its size says.

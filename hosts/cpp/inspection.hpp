@@ -36,6 +36,49 @@ inline void check(sharpness_TryStatus status) {
   }
 }
 
+// The library refuses a value that's out of range too, but can't say which one it was.
+struct Range {
+  int64_t low, high;
+
+  void require(int64_t value, const char *name) const {
+    if (value < low || value > high) refuse(value, name);
+  }
+
+  void require(int64_t value, const char *list, size_t at, const char *field) const {
+    if (value < low || value > high) {
+      refuse(value, std::string(list) + "[" + std::to_string(at) + "]." + field);
+    }
+  }
+
+  [[noreturn]] void refuse(int64_t value, const std::string &name) const {
+    throw std::invalid_argument(name + " is " + std::to_string(value) + ", but has to be from " +
+                                std::to_string(low) + " to " + std::to_string(high));
+  }
+};
+
+inline void check_ranges(std::span<const sharpness_Region> regions,
+                         std::span<const sharpness_Earlier> earlier,
+                         const sharpness_Limits &limits) {
+  constexpr Range place{0, sharpness_Place_bottom_right};
+  constexpr Range direction{0, sharpness_Direction_horizontal};
+  constexpr Range verdict{0, sharpness_Verdict_passed};
+  constexpr Range mtf50{1, 10'000}, percent{0, 100};
+
+  for (size_t at = 0; at < regions.size(); at++) {
+    place.require(regions[at].place, "regions", at, "place");
+  }
+  for (size_t at = 0; at < earlier.size(); at++) {
+    place.require(earlier[at].reading.place, "earlier", at, "reading.place");
+    direction.require(earlier[at].reading.direction, "earlier", at, "reading.direction");
+    mtf50.require(earlier[at].reading.mtf50, "earlier", at, "reading.mtf50");
+    verdict.require(earlier[at].verdict, "earlier", at, "verdict");
+  }
+  mtf50.require(limits.min_center, "limits.min_center");
+  percent.require(limits.max_softness, "limits.max_softness");
+  percent.require(limits.max_lopsidedness, "limits.max_lopsidedness");
+  percent.require(limits.max_loss, "limits.max_loss");
+}
+
 template <class Describe, class Value>
 std::string text_of(Describe describe, Value value) {
   Heap memory;
@@ -47,6 +90,7 @@ std::string text_of(Describe describe, Value value) {
 }  // namespace detail
 
 inline std::string describe_rejection(sharpness_Rejection rejection) {
+  detail::Range{0, sharpness_Rejection_saturated}.require(rejection, "rejection");
   return detail::text_of(sharpness_try_describe_rejection, rejection);
 }
 
@@ -55,10 +99,12 @@ inline std::string describe_rejection(sharpness_Rejection rejection) {
 class Inspection {
  public:
   // Throws std::invalid_argument if the photograph is described wrongly, or a place, a limit or an
-  // earlier result is out of range. A region that can't be measured just gets a rejected record.
+  // earlier result is out of range. The text names the first such value, as in `regions[2].place`.
+  // A region that can't be measured just gets a rejected record.
   Inspection(const sharpness_Photo &photo, std::span<const sharpness_Region> regions,
              std::span<const sharpness_Earlier> earlier = {},
              const sharpness_Limits &limits = sharpness_default_limits()) {
+    detail::check_ranges(regions, earlier, limits);
     sharpness_ReportOrBadPhoto result;
     detail::check(sharpness_try_inspect(&memory_.heap, &photo, {regions.data(), regions.size()},
                                         {earlier.data(), earlier.size()}, &limits, &result));
