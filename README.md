@@ -101,13 +101,15 @@ These errors are without noise, up to half a cycle per pixel. Beyond that, a cur
 | A haze of sigma up to 4, with 16 pixels of room | Within 0.01 | |
 | A wider haze, if it isn't rejected | Too high, by up to about the haze's share of the light | Too high |
 
-These can give a wrong number with no rejection. All but the last flatter the lens, so they could let a soft one pass.
+These can give a wrong number with no rejection. The first four flatter the lens, and the rest can err either way, so any could let a soft one pass.
 
 - **A haze that's much wider than the region,** as from fogged glass, only lowers the edge's step. With 30% of the light in a haze of sigma 200, an MTF50 is 41% too high.
 - **A double image or a haze beyond what's read,** with under 15% of the light, can't be told from uneven light. A tenth of the light, 18 pixels away, makes an MTF50 21% too high.
 - **Saturation below the white level that you give** is noticed only when over half of the light side's outer 4 columns hold the region's highest value, and the dark side has 2 levels of noise. So it goes unseen in a cleaner image, if one pixel anywhere in the region is higher, if the top value differs from pixel to pixel (as after a flat-field correction), if the sensor rolls off gradually, or if half or less of that side saturates. Losing the top fifth of the step then makes an MTF50 32% too high.
 - **Sharpening that leaves little fringe** looks like a sharper lens. An unsharp mask of amount 1 and sigma 0.8, on a blur of sigma 0.8, makes it 33% too high. Turn sharpening off in the camera.
 - **A smudge that's too faint to reject.** Up to 10 pixels across, on 64 clean rows, it makes an MTF50 up to 6% too low or 3% too high. Noise hides darker ones, and fewer rows make each count for more.
+- **A sensor's fixed column pattern** isn't counted as noise. Columns whose gains scatter by 0.5% move an MTF50 by up to about 4%.
+- **A wavy edge that isn't wavy enough to be ragged,** which is up to about 0.3 of the blur's sigma to each side. Near 14° its curve can be off by 0.13, and its MTF50 can be 4% too low or 2% too high. At 5°, the worst curve found was off by 0.02.
 
 ## What's checked at run time
 

@@ -410,6 +410,31 @@ test "a distant double image and saturation with no noise give wrong numbers too
   expect measure_pixels(saturated).mtf50_error(1.0).is_near(0.32, 0.01)
 }
 
+test "a sensor's fixed column pattern isn't counted as noise, and moves the MTF50" {
+  var rng = random.new(287)  // The worst of 1,000 patterns.
+  gains = List.filled_by(64, _ => 1.0 + 0.005 * rng.normal())
+  var pixels = Target { blur: 2.0 }.pixels()
+  for at, edit value in pixels {
+    value = u16((F64(value) * gains[at % 64]).round().to_int_clamped(0, 65535))
+  }
+
+  expect measure_pixels(pixels).mtf50_error(2.0).is_near(0.035, 0.002)
+}
+
+// The edge swings `amplitude` pixels to each side, by `rate` radians for each pixel along it.
+fn measure_wavy(blur: F64, amplitude: F64, rate: F64) -> Measurement {
+  measure_pixels(Target { degrees: 14.1 }.paint((across, along) => {
+    rise(across + amplitude * (rate * along).sin(), blur)
+  }))
+}
+
+test "the worst waves that a sweep found to go unnoticed move the curve and the MTF50" {
+  soft = measure_wavy(3.2009, 0.8332, 1.2704)
+  expect soft.curve_error(frequency => gaussian_contrast(frequency, 3.2009)).is_near(0.125, 0.005)
+  expect measure_wavy(0.701, 0.2053, 1.5024).mtf50_error(0.701).is_near(-0.043, 0.002)
+  expect measure_wavy(0.6404, 0.1152, 1.3326).mtf50_error(0.6404).is_near(0.02, 0.002)
+}
+
 test "a sensor that saturates below the white level gives a reason" {
   noisy = Target { noise: 100.0 }
   expect measure_capped(noisy, each(34_000, 39_000)) fails :saturated
