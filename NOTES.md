@@ -1,13 +1,8 @@
 # Notes
 
 ## Open questions
-- **Is rule 4's limit good enough?** Fog, a double image that's over 16 pixels away, or sharpening that leaves little fringe flatters a lens, so a faulty one can pass. The bench could catch fog by comparing each edge's `contrast` with earlier visits, if its light and exposure are fixed. Lowering the 15% below would catch more double images, and reject more vignetted corners.
-- **Should the library check a region's place and the white level?** It trusts both. One area given as all five places can pass a knocked lens, and a white level that's too high hides clipping. It could require each corner to lie in its quarter of the photograph, which would rule out tiled or cropped ones, and reject an edge with no noise on just its light side.
-- **Should corners be compared with the center's sharpest edge?** We use its softest, as for any place. So one more soft edge at the center can let soft corners pass.
-- **Should a hazy or unevenly lit edge be rejected, or measured wrongly?** We reject it, so its lens is incomplete. The 2.5%, the 6% and the limit for a blemish come from synthetic edges. A real lens that glows wide open may exceed the first, and a scuffed chart the last.
-- **What are the limits for a pass?** SPEC.md gives none. The bench passes its own, and the defaults are a guess that no real lens has confirmed.
-- **Can a lens pass with a corner left out?** SPEC.md doesn't say which regions are required. The bench marks the optional ones, but a pass always takes the center and all four corners, since a knock may show in only one.
-- **Which earlier result is the standard?** We take the best from a visit that passed, so that a lens can't decline in small steps. One result that was too good then counts until the bench drops it.
+- **Should an optional edge that's `too_faint` still be excused?** It is, but the lens can cause that reason too. In a 64-pixel region, a blur of sigma 40 or more on a noisy image flattens the step until it's `too_faint`, which comes before `no_room`, and the lens can then pass. So can a soft optional edge in a noiseless image with too few levels.
+- **Is it right to ask more than 400 levels of some clean edges?** With just 400, a soft edge's curve was off by up to 0.05, and a sharp one's near a slope of 2 in 3 by 0.016. We keep rule 4, and call those `too_faint`, as below.
 
 ## Rules that must always hold
 1. A lens never passes with a required region unmeasured, or without its center and four corners compared.
@@ -36,15 +31,21 @@ Rejecting an edge. A region gets the first of these reasons that applies.
 - `too_faint` again, for the edges with under half a level of noise whose curves 400 levels don't keep true. One that's within 0.25° of a slope of 2 in 3 needs 1,000 levels. A soft one needs 300 levels times the square root of its blur width, unless its curve stays within 0.015 of zero from 3 times its MTF50 to half a cycle per pixel.
 - `saturated`: over half of the pixels that give the light side's level, which are the outer 4 of each row, hold the region's highest value, while the dark side has at least 2 levels of noise.
 
+A hazy, unevenly lit or blemished edge is rejected at those thresholds, rather than measured wrongly.
+
 Measuring.
 - An edge is vertical or horizontal by the axis that it's nearest to, and either side may be the lighter.
 - Light is read out to 16 pixels or 8 blur widths from the edge, whichever is more, if the region has room. It counts in full for half of that, though the finest detail is only read as far out as the profile changes by more than noise explains. A wider haze isn't counted.
 - Light that changes along the edge is evened out. Light that changes across it isn't, since it looks like a haze.
 - The curve includes the blur of the sensor's pixels, so results from different cameras can't be compared.
-- Regions may overlap or repeat. A region's place is taken on trust, wherever it lies.
+- Regions may overlap or repeat. A region's place is taken on trust, wherever it lies, so one area can be given as all five places.
+- Fog, a distant double image and mild sharpening aren't noticed. README.md gives their sizes.
 
 Judging.
-- A place with several edges in one direction is judged by its softest, even if that one is optional.
+- The default limits are a starting point, and the bench may pass its own.
+- A pass always takes the center and all four corners, even if their regions are optional.
+- The standard for a place is its best result from a visit that passed. One that was too good counts until the bench drops it.
+- A place with several edges in one direction is judged by its softest, even if that one is optional. So corners are compared with the center's softest edge.
 - Vertical and horizontal edges are never compared with each other, so an anamorphic lens can pass.
 - A value that's exactly at its limit is allowed. Percentages are rounded up, and a tie for the worst goes to the first place measured.
 - An optional region that's rejected is excused, unless rule 8 names its reason.

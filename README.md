@@ -44,7 +44,7 @@ The photograph is one channel, with no gamma, sharpening or Bayer pattern. Pass 
 
 Once all five places have passed in a direction, on one visit or over several, a lens is incomplete unless all five are measured that way again, even if their regions are optional. So a bench that drops a direction has to leave out that direction's history.
 
-A lens fails if an MTF50 breaks one of these limits. Pass your own as a fourth argument, since the defaults are a guess. [NOTES.md](NOTES.md) has the finer rules.
+A lens fails if an MTF50 breaks one of these limits. Pass your own as a fourth argument, since the defaults are only a starting point. [NOTES.md](NOTES.md) has the finer rules.
 
 | Limit | What it bounds | Default |
 |---|---|---|
