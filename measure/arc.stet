@@ -26,13 +26,24 @@ pub fn Arc.through(columns: [F64]) -> Arc {
 
 // How far a pixel is to the right of the arc, at right angles to it.
 pub fn Arc.distance_to(self, column: Int, row: Int) -> F64 {
-  (across, down) = (F64(column) - @origin_column, F64(row) - @origin_row)
-  excess = across - @offset - @slope * down - @bend * (across * across + down * down)
+  excess = @excess_at(column, row)
   2.0 * excess / (@gradient(0.0) + @gradient(excess))
+}
+
+// Whether a pixel is within `reach` of the arc, which is quicker to tell than its distance. A reach
+// that passes the center of the circle leaves out as much around that center.
+pub fn Arc.is_within(self, reach: F64, column: Int, row: Int) -> Bool {
+  (@excess_at(column, row) + @bend * reach * reach).abs() <= @gradient(0.0) * reach
 }
 
 // In pixels. A straight edge's is infinite.
 pub fn Arc.radius(self) -> F64 { @gradient(0.0) / (2.0 * @bend.abs()) }
+
+// How far the left side of the arc's equation is above its right, at a pixel.
+fn Arc.excess_at(self, column: Int, row: Int) -> F64 {
+  (across, down) = (F64(column) - @origin_column, F64(row) - @origin_row)
+  across - @offset - @slope * down - @bend * (across * across + down * down)
+}
 
 // How fast the two sides of the arc's equation part, at a point where they differ by `excess`.
 fn Arc.gradient(self, excess: F64) -> F64 {

@@ -13,6 +13,10 @@ test "a circle is fitted exactly, and gives each pixel's distance from it" {
   (column, row) = each((0, 0), (31, 40), (63, 63))
   from_center = (F64(column) - 30.0 - radius).hypot(F64(row) - center_row)
   expect arc.distance_to(column, row).is_near(radius - radius.sign() * from_center, 1e-9)
+
+  distance = arc.distance_to(column, row).abs()
+  expect arc.is_within(distance + 1e-6, column, row)
+  expect not arc.is_within(distance - 1e-6, column, row)
 }
 
 test "a straight edge is an arc too" {

@@ -41,8 +41,8 @@ fn points_in_row(patch: Patch, arc: Arc, y: Int, reach: F64) -> List<Point> {
 
   var points = List<Point>()
   for x, value in patch.rows[y] {
-    distance = arc.distance_to(x, y)
-    if distance.abs() <= reach { points.push(Point { distance, share: patch.share(value) }) }
+    if not arc.is_within(reach, x, y) { continue }
+    points.push(Point { distance: arc.distance_to(x, y), share: patch.share(value) })
   }
 
   points
