@@ -89,7 +89,7 @@ These errors are without noise, up to half a cycle per pixel. Beyond that, a cur
 | A Gaussian blur of sigma 0.45 to 2 pixels, at any tilt and position | Within 0.015 | Within 1.5% |
 | The same near the region's middle, at up to 13° | Within 0.005 | Within 0.5% |
 | A sigma of 0.3, about as sharp as pixels allow | Off by 0.03 in the worst case found | Off by 6% there |
-| The first of those, with a step of only 400 levels | Within 0.015 | Within 1.5% |
+| The first of those, at up to 25°, with a step of only 400 levels | Within 0.015 | Within 1.5% |
 | A sigma of 2 to 20, with 400 levels or more, if it isn't rejected | Within 0.015 | |
 | A double image up to 6 pixels away, with 16 pixels of room | Within 0.015 | Where the curve only just dips to a half, it can jump to the next dip |
 | An arc at any tilt, if it isn't rejected | Within 0.015 | |

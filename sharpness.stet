@@ -14,7 +14,8 @@ import ./measure/photo { Area, BadPhoto, Photo }
 import ./measure/rejection { Rejection }
 
 // An area with one edge across it, and the part of the frame that it stands for. It's required
-// unless it says otherwise, so a field that a C++ caller leaves zero is the safe choice.
+// unless it says otherwise, so a field that a C++ caller leaves zero is the safe choice. Even an
+// optional one blocks a pass if it's rejected as no_room or uneven_sides.
 pub data Region { area: Area, place: Place, is_optional: Bool = false }
 
 pub type Outcome = rejected(Rejection) | measured(Measurement)
