@@ -30,10 +30,10 @@ pub fn Arc.distance_to(self, column: Int, row: Int) -> F64 {
   2.0 * excess / (@gradient(0.0) + @gradient(excess))
 }
 
-// Whether a pixel is within `reach` of the arc, which is quicker to tell than its distance. A reach
-// that passes the center of the circle leaves out as much around that center.
+// Whether a pixel is within `reach` of the arc. A bound rules out most without their distances.
 pub fn Arc.is_within(self, reach: F64, column: Int, row: Int) -> Bool {
-  (@excess_at(column, row) + @bend * reach * reach).abs() <= @gradient(0.0) * reach
+  @excess_at(column, row).abs() <= (@gradient(0.0) + @bend.abs() * reach) * reach
+    and @distance_to(column, row).abs() <= reach
 }
 
 // In pixels. A straight edge's is infinite.

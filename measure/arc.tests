@@ -15,7 +15,7 @@ test "a circle is fitted exactly, and gives each pixel's distance from it" {
   expect arc.distance_to(column, row).is_near(radius - radius.sign() * from_center, 1e-9)
 
   distance = arc.distance_to(column, row).abs()
-  expect arc.is_within(distance + 1e-6, column, row)
+  expect arc.is_within(distance + each(1e-6, 300.0), column, row)
   expect not arc.is_within(distance - 1e-6, column, row)
 }
 
