@@ -92,7 +92,8 @@ These errors are without noise, up to half a cycle per pixel. Beyond that, a cur
 | The first of those, at up to 25°, with a step of only 400 levels | Within 0.015 | Within 1.5% |
 | A sigma of 2 to 20, with 400 levels or more, if it isn't rejected | Within 0.015 | |
 | A double image up to 6 pixels away, with 16 pixels of room | Within 0.015 | Where the curve only just dips to a half, it can jump to the next dip |
-| An arc at any tilt, if it isn't rejected | Within 0.015 | |
+| An arc with a sigma of 0.45 to 2, at any tilt, if it isn't rejected | Within 0.015 | |
+| An arc so soft that its rows curve back before they clear the blur, as with sigma 37 on a radius of 236 | Off by 0.016 in the worst case found | |
 | An arc of radius over 100 pixels, over 64 rows, at up to 10° | Within 0.005 | Within 0.5% |
 | A disc of radius 0.5 to 8 pixels, at 5° | Within 0.01 | Where the true contrast is within 0.005 of a half |
 | Light that changes by 10% in 64 pixels in any direction, on a 4:1 chart | Within 0.05 | Within 3.5% |
