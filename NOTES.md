@@ -1,8 +1,7 @@
 # Notes
 
 ## Open questions
-- **Should an optional edge that's `too_faint` still be excused?** It is, but the lens can cause that reason too. In a 64-pixel region, a blur of sigma 40 or more on a noisy image flattens the step until it's `too_faint`, which comes before `no_room`, and the lens can then pass. So can a soft optional edge in a noiseless image with too few levels.
-- **Is it right to ask more than 400 levels of some clean edges?** With just 400, a soft edge's curve was off by up to 0.05, and a sharp one's near a slope of 2 in 3 by 0.016. We keep rule 4, and call those `too_faint`, as below.
+None.
 
 ## Rules that must always hold
 1. A lens never passes with a required region unmeasured, or without its center and four corners compared.
@@ -14,6 +13,11 @@
 7. No photograph or region crashes my bench program.
 8. A lens never passes while any region, optional or not, is rejected as `no_room` or `uneven_sides`. The lens itself can cause those.
 9. A lens never passes without its five places measured in each direction in which all five have passed before, on one visit or over several, even where their regions are optional.
+10. A run never passes unless its judged photograph would pass alone, every edge measured there was seen to fall on both sides of its peak, and no tilt is over my limit.
+11. The order in which I hand over a run's photographs changes nothing.
+12. A run that didn't pass sets no standard, and no earlier result helps a run to pass.
+
+In a run through focus, rules 1, 5, 8 and 9 apply to the judged photograph only, since the others are out of focus on purpose. A tilt over my limit fails a run too.
 
 ## Other rules
 Rejecting an edge. A region gets the first of these reasons that applies.
@@ -48,6 +52,21 @@ Judging.
 - A place with several edges in one direction is judged by its softest, even if that one is optional. So corners are compared with the center's softest edge.
 - Vertical and horizontal edges are never compared with each other, so an anamorphic lens can pass.
 - A value that's exactly at its limit is allowed. Percentages are rounded up, and a tie for the worst goes to the first place measured.
-- An optional region that's rejected is excused, unless rule 8 names its reason.
+- An optional region that's rejected is excused, unless rule 8 names its reason. That includes `too_faint`, though the lens can cause it, as with a blur of sigma 40 or more in a noisy 64-pixel region.
 - A lens with a fault has failed, even if something that a pass needs wasn't measured. It's incomplete only if nothing that was measured is at fault.
 - A place that has no earlier pass in that direction has no loss, and that doesn't block a pass.
+
+A run through focus.
+- A region's peak is its highest MTF50, at the lowest position on a tie, and its direction is the one that it has there.
+- Its fall on each side of the peak is the first photograph that reads 80% of the peak or less. A straight line from each fall to its neighbor toward the peak gives the position that crosses 80%. The best focus is midway between the two, to the nearest micrometer, a half going lower. Nothing is rounded before that.
+- A region with no best focus gets the first of these reasons that applies.
+  - `never_measured`: no photograph measured it.
+  - `interrupted`: going either way, a rejection comes before the fall, or before the run's end if there's no fall.
+  - `needs_lower`, then `needs_higher`: the run ends on that side before the fall.
+  - `too_coarse`: fewer than three photographs lie between the falls, not counting the falls.
+- A tilt, for each direction and diagonal, is the bottom corner's best focus minus the top corner's, or none if either has none. With several regions at a corner, optional or not, it's the difference of greatest size, the positive one on a tie.
+- The judged photograph is the one nearest the exact mean of the center regions' best focuses, in both directions together, the lower on a tie. None is judged if no center region has a best focus.
+- A run fails if the judged photograph fails, or if a tilt's size is over `max_tilt`, even when none is judged. Otherwise it passes if that photograph passes, and every region measured in it, even an optional one, has a best focus in that same direction. Otherwise it's incomplete.
+- A run adds the judged photograph's readings to the history under the run's verdict, and nothing if none is judged.
+- A run copies its regions, earlier results and limits when it starts, so later changes to the history don't reach it.
+- A photograph is refused for a position out of range, then for a repeated one, and then for its description. A refusal leaves the run as it was.
