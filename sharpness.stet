@@ -4,6 +4,12 @@
 // A panic would end a bench program that calls the C functions directly.
 must not panic
 
+part run
+
+import ./focus/best {
+  BestFocus, Peak, Position, Sharpness, Step, best_focus_of, max_position, peak_of,
+}
+import ./focus/frame { MaxTilt }
 import ./judge/judgement { Judgement, judge }
 import ./judge/reading { Place, Reading, covers_frame }
 import ./judge/rules { has_passed_everywhere, repeats_past_directions, within_limits }
@@ -105,9 +111,7 @@ export fn inspect(photo: Photo, regions: [Region], earlier: [Earlier], limits: L
   }
 
   photo.check()
-  records = regions.map(region => Record { region, outcome: outcome_of(photo, region.area) })
-  judgement = judge(records.filter_map(reading_of), records.any(blocks_a_pass), earlier, limits)
-  Report { records, judgement }
+  report_on(records_of(photo, regions), earlier, limits)
 }
 
 // Limits to start from, until the rental house has its own for each kind of lens.
@@ -139,6 +143,17 @@ spec fn Outcome.describes_area(self, photo: Photo, area: Area) -> Bool {
 
 spec fn Record.measures(self, place: Place, direction: Direction) -> Bool {
   @region.place == place and @outcome is :measured(found) and found.direction == direction
+}
+
+fn records_of(photo: Photo, regions: [Region]) -> List<Record> {
+  proved require photo.is_sound()
+
+  regions.map(region => Record { region, outcome: outcome_of(photo, region.area) })
+}
+
+fn report_on(take records: List<Record>, earlier: [Earlier], limits: Limits) -> Report {
+  judgement = judge(records.filter_map(reading_of), records.any(blocks_a_pass), earlier, limits)
+  Report { records, judgement }
 }
 
 fn outcome_of(photo: Photo, area: Area) -> Outcome {
