@@ -39,9 +39,23 @@ pub data FocusRecord {
   best_focus: BestFocus,
 }
 
+// The photograph that's nearest the mean of the center's best focuses, the lower on a tie. Its
+// report is all that it would give alone, so the verdict in there isn't the run's.
+pub data Judged { position: Position, report: Report }
+
 pub data RunReport {
+  // A run fails if the judged photograph fails or a tilt is over the limit. Otherwise it passes if
+  // that photograph passes, and each region measured in it has a best focus in the same direction.
+  verdict: Verdict,
   // One for each region, in the order that they were supplied.
   records: List<FocusRecord>,
+  // There are always four: vertical and then horizontal, each from top left and then from top
+  // right.
+  tilts: List<Tilt>,
+  // It's none if no center region has a best focus.
+  judged: Judged?,
+  // What to add to the lens's history: the judged photograph's readings, under the run's verdict.
+  for_history: List<Earlier>,
 }
 
 // Starts a run, with its own copy of the regions and the earlier results.
@@ -62,7 +76,12 @@ export fn Run.add(edit self, position: Int, photo: Photo) fails Refusal {
 
 // Reports on the photographs so far. More can be added afterward.
 export fn Run.report(self) -> RunReport {
-  RunReport { records: List.filled_by(@regions.size, at => @focus_record(at)) }
+  records = List.filled_by(@regions.size, at => @focus_record(at))
+  focuses = records.filter_map(focus_of)
+  tilts = tilts_of(focuses, @max_tilt)
+  judged = @judged(focuses)
+  verdict = verdict_on(judged, records, tilts)
+  RunReport { verdict, for_history: history_from(judged, verdict), records, tilts, judged }
 }
 
 // Explains why a run didn't take a photograph.
@@ -76,6 +95,36 @@ fn Run.focus_record(self, at: Int) -> FocusRecord {
     best_focus: best_focus_of(steps),
     steps,
   }
+}
+
+fn Run.judged(self, focuses: [Focus]) -> Judged? {
+  at = try nearest_to_center(@exposures.map(exposure => exposure.position), focuses)
+  exposure = @exposures[at]
+  Judged { position: exposure.position, report: report_on(exposure.records, @earlier, @limits) }
+}
+
+fn verdict_on(judged: Judged?, records: [FocusRecord], tilts: [Tilt]) -> Verdict {
+  if tilts.any(tilt => tilt.is_over_limit) { return :failed }
+  alone = judged?.report else return :incomplete
+  if alone.judgement.verdict is not :passed { return alone.judgement.verdict }
+
+  // An edge with no best focus is in no tilt, so it could hide one.
+  for at, record in alone.records {
+    :measured(edge) = record.outcome else continue
+    if focus_of(records[at])?.direction != edge.direction { return :incomplete }
+  }
+
+  :passed
+}
+
+fn history_from(judged: Judged?, verdict: Verdict) -> List<Earlier> {
+  alone = judged?.report else return []
+  alone.judgement.scores.map(scored => Earlier { reading: scored.reading, verdict })
+}
+
+fn focus_of(record: FocusRecord) -> Focus? {
+  :found(position) = record.best_focus else return none
+  Focus { place: record.region.place, direction: (try record.peak).direction, position }
 }
 
 fn step_of(position: Position, outcome: Outcome) -> Step {

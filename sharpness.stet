@@ -9,11 +9,11 @@ part run
 import ./focus/best {
   BestFocus, Peak, Position, Sharpness, Step, best_focus_of, max_position, peak_of,
 }
-import ./focus/frame { MaxTilt }
+import ./focus/frame { Focus, MaxTilt, Tilt, nearest_to_center, tilts_of }
 import ./judge/judgement { Judgement, judge }
 import ./judge/reading { Place, Reading, covers_frame }
 import ./judge/rules { has_passed_everywhere, repeats_past_directions, within_limits }
-import ./judge/score { Earlier, Limits }
+import ./judge/score { Earlier, Limits, Verdict }
 import ./measure/edge { Measurement, measure_edge }
 import ./measure/patch { Direction }
 import ./measure/photo { Area, BadPhoto, Photo }

@@ -3,9 +3,9 @@
 import random
 import ../focus/best { BestFocus }
 import ../judge/reading { Place }
-import ../judge/score { Earlier }
+import ../judge/score { Earlier, Verdict }
 import ../measure/photo { Area, Photo }
-import ../sharpness { Region, Run, RunReport, default_limits, describe_refusal }
+import ../sharpness { Region, Report, Run, RunReport, default_limits, describe_refusal, inspect }
 import ./chart { Target, photo_of }
 
 // An edge that's sharpest at the position `focus`. Each has a tile of its own in the photograph.
@@ -68,6 +68,18 @@ fn peaks(report: RunReport) -> List<Int> {
   report.records.filter_map(record => record.peak.map(peak => Int(peak.mtf50)))
 }
 
+fn scores(report: RunReport) -> List<Int> {
+  report.for_history.map(past => Int(past.reading.mtf50))
+}
+
+fn tilts(report: RunReport) -> List<Int?> { report.tilts.map(tilt => tilt.micrometers) }
+
+fn marks(report: RunReport) -> List<Bool> { report.tilts.map(tilt => tilt.is_over_limit) }
+
+fn alone_at(position: Int, edges: [Edge], earlier: [Earlier] = []) -> Report {
+  inspect(photo_of(pixels_at(position, edges), 64), regions_of(edges), earlier, default_limits())
+}
+
 test "each region has a record of its steps, its peak and its best focus" {
   report = run_of(five_edges()).report()
   expect report.records.map(record => record.region) == regions_of(five_edges())
@@ -109,4 +121,163 @@ test "a refusal says what's wrong, and leaves the run as it was" {
   expect describe_refusal(:position_out_of_range(1_000_001))
     == "position is 1000001, but has to be from -1000000 to 1000000"
   expect describe_refusal(:bad_photo(:bad_dimensions)).contains("stride")
+}
+
+test "a sound lens passes though its focus has moved, when one photograph would fail it" {
+  first = run_of(five_edges()).report()
+  expect first.verdict == :passed and first.judged?.position == 0
+  expect tilts(first) == [0, 0, none, none] and not marks(first).has(true)
+  expect first.for_history.map(past => past.verdict) == List.filled(5, Verdict.passed)
+
+  (edges, history) = (five_edges([23, 23, 23, 23, 23]), first.for_history)
+  missed = alone_at(0, edges, history).judgement
+  expect missed.verdict == :failed and missed.loss?.percent == 19
+
+  second = run_of(edges, earlier: history).report()
+  expect second.verdict == :passed and second.judged?.position == 20
+  expect second.judged?.report == alone_at(20, edges, history)
+  expect second.judged?.report.judgement.loss?.percent == 1
+}
+
+test "a tilt that one photograph passes fails a run, which then sets no standard" {
+  edges = five_edges([0, -40, 40, -40, 40])
+  alone = alone_at(0, edges)
+  expect alone.judgement.verdict == :passed and alone.judgement.softness?.percent == 44
+  expect alone.judgement.lopsidedness?.percent == 0
+
+  report = run_of(edges).report()
+  expect report.verdict == :failed and report.judged?.position == 0
+  expect report.judged?.report == alone
+  expect tilts(report) == [80, -80, none, none] and marks(report) == [true, true, false, false]
+  expect are_near(scores(report), [2343, 1326, 1326, 1326, 1326])
+  expect report.for_history.all(past => past.verdict == :failed)
+
+  expect run_of(edges, max_tilt: 79).report().verdict == :failed
+  expect run_of(edges, max_tilt: 80).report().verdict == :passed
+}
+
+test "a curved field isn't a tilt, and fails only if the corners are too soft" {
+  gentle = run_of(five_edges([0, 30, 30, 30, 30])).report()
+  expect gentle.verdict == :passed and tilts(gentle) == [0, 0, none, none]
+  expect are_near(scores(gentle)[1..], [1500, 1500, 1500, 1500])
+
+  strong = run_of(five_edges([0, 60, 60, 60, 60])).report()
+  expect strong.verdict == :failed and tilts(strong) == [0, 0, none, none]
+  expect are_near(peaks(strong)[1..], [1874, 1874, 1874, 1874])
+  expect are_near(scores(strong)[1..], [1040, 1040, 1040, 1040])
+  judgement = strong.judged?.report.judgement else panic("a photograph is judged")
+  expect judgement.softness?.percent == 56
+  expect judgement.scores[1..].all(scored => scored.faults == [:soft_corner])
+}
+
+test "a run that's too short is incomplete until it's extended" {
+  edges = five_edges([0, 0, 20, 0, 0])
+  var run = run_of(edges, positions(-40, 40))
+  short = run.report()
+  expect short.records[2].best_focus == :missing(:needs_higher)
+  expect short.verdict == :incomplete and tilts(short) == [0, none, none, none]
+  expect short.judged?.position == 0 and short.judged?.report.judgement.verdict == :passed
+  expect short.for_history.map(past => past.verdict) == List.filled(5, Verdict.incomplete)
+
+  photograph(edit run, edges, positions(50, 100))
+  longer = run.report()
+  expect longer.records[2].best_focus == :found(20)
+  expect longer.verdict == :passed and tilts(longer) == [0, -20, none, none]
+}
+
+test "an optional edge needs a best focus only if the judged photograph measured it" {
+  measured = Edge { place: :top_right, focus: 20, is_optional: true }
+  expect run_of(five_edges() + [measured], positions(-40, 40)).report().verdict == :incomplete
+
+  upright = Edge { ..measured, degrees: 0.5 }
+  expect run_of(five_edges() + [upright], positions(-40, 40)).report().verdict == :passed
+}
+
+test "an edge's best focus has to be in the direction that it has in the judged photograph" {
+  edges = five_edges() + [Edge { place: :top_left, focus: 10, is_optional: true }]
+  turned = five_edges() + [Edge { ..edges[5], degrees: 95.0 }]
+  var run = run_of(edges, positions().filter(position => position != 10))
+  expect run.report().verdict == :passed
+
+  photograph(edit run, turned, [10])
+  report = run.report()
+  expect report.records[5].best_focus == :found(10)
+  expect report.records[5].peak?.direction == :horizontal and report.verdict == :incomplete
+}
+
+test "with no best focus at the center none is judged, and only a tilt can fail the run" {
+  late = run_of(five_edges(), positions(10, 100)).report()
+  expect best_focuses(late) == all_five(:missing(:needs_lower))
+  expect late.verdict == :incomplete and late.judged is none and late.for_history.is_empty()
+
+  tilted = run_of(five_edges([100, -40, 40, -40, 40])).report()
+  expect tilted.verdict == :failed and tilted.judged is none and tilted.for_history.is_empty()
+}
+
+// Adds a photograph of the five usual edges, with one pixel of the top left region clipped.
+fn with_bad_pixel(take run: Run, position: Int) -> Run {
+  var pixels = pixels_at(position, five_edges())
+  pixels[64 * 64 + 100] = 65_000
+  run.add(position, photo_of(pixels, 64))
+  run
+}
+
+test "a rejection matters only if it comes before the fall" {
+  without = run_of(five_edges(), positions().filter(position => position != 10))
+  expect without.report().verdict == :passed
+
+  report = with_bad_pixel(without, 10).report()
+  expect report.records[1].steps[11].outcome == :rejected(:clipped)
+  expect report.records[1].best_focus == :missing(:interrupted) and report.verdict == :incomplete
+
+  far = with_bad_pixel(run_of(five_edges(), positions().filter(position => position != 80)), 80)
+  expect far.report().verdict == :passed
+
+  wide = run_of(five_edges(), positions() + [-300, 300]).report()
+  expect wide.verdict == :passed
+  for record in wide.records {
+    expect [0, 22].all(at => record.steps[at].outcome == :rejected(:no_room))
+  }
+}
+
+test "a run that measures nothing is incomplete" {
+  report = run_of(five_edges(), [-300, 300][..each(0, 2)]).report()
+  expect best_focuses(report) == all_five(:missing(:never_measured)) and peaks(report).is_empty()
+  expect report.verdict == :incomplete and report.judged is none
+
+  var empty = run_of([], [])
+  empty.add(0, photo_of([1000], 1))
+  expect empty.report().verdict == :incomplete and empty.report().records.is_empty()
+}
+
+test "steps that are too coarse give no best focus" {
+  coarse = run_of(five_edges(), positions(-80, 80, 40)).report()
+  expect best_focuses(coarse) == all_five(:missing(:too_coarse)) and coarse.verdict == :incomplete
+  expect run_of(five_edges(), positions(-80, 80, 20)).report().verdict == :passed
+}
+
+test "astigmatism isn't a tilt, and the judged photograph lies between its two focuses" {
+  edges = five_edges([-10, -10, -10, -10, -10]) + five_edges([20, 20, 20, 20, 20], 95.0)
+  report = run_of(edges).report()
+  expect tilts(report) == [0, 0, 0, 0]
+  expect report.judged?.position == 0 and report.verdict == :passed
+}
+
+test "an optional edge can show a tilt" {
+  extra = Edge { place: :bottom_right, focus: -30, is_optional: true }
+  report = run_of(five_edges() + [extra]).report()
+  expect tilts(report) == [-30, 0, none, none] and marks(report) == [true, false, false, false]
+  expect report.verdict == :failed
+}
+
+test "a run needs each direction that has passed before, as one photograph does" {
+  across = run_of(five_edges(degrees: 95.0)).report()
+  expect across.verdict == :passed and tilts(across) == [none, none, 0, 0]
+  expect run_of(five_edges(), earlier: across.for_history).report().verdict == :incomplete
+}
+
+test "wherever an edge focuses between two steps, its best focus is within a micrometer" {
+  edge = Edge { place: each(Place.center, Place.top_left), focus: each(-10..=10) }
+  report = run_of([edge], positions(-60, 60, each(10, 15))).report()
+  expect report.records[0].best_focus is :found(position) and (position - edge.focus).abs() <= 1
 }
