@@ -15,6 +15,9 @@ build() {
 build tests
 dist/tests
 
+build run_tests
+dist/run_tests
+
 build memory_tests -Wl,--wrap=malloc,--wrap=calloc,--wrap=realloc,--wrap=free
 dist/memory_tests
 

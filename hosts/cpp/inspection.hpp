@@ -1,4 +1,4 @@
-// The library for C++20: a report that frees itself, and exceptions in place of aborts.
+// The library for C++20: reports and runs that free themselves, and exceptions in place of aborts.
 #pragma once
 
 #include <new>
@@ -16,7 +16,7 @@ namespace sharpness {
 
 namespace detail {
 
-// Owns all that the library allocates for one call.
+// Owns all that the library allocates for one call, or for one run.
 struct Heap {
   sharpness_Heap heap{};
 
@@ -135,6 +135,90 @@ class Inspection {
  private:
   detail::Heap memory_;
   sharpness_Report report_;
+};
+
+// The result of a run so far. It doesn't depend on the run once it's made, and what its methods
+// return lasts as long as it does.
+class RunReport {
+ public:
+  bool passed() const { return report_.verdict == sharpness_Verdict_passed; }
+  sharpness_Verdict verdict() const { return report_.verdict; }
+
+  std::span<const sharpness_FocusRecord> records() const {
+    return {report_.records.data, report_.records.size};
+  }
+
+  std::span<const sharpness_Tilt> tilts() const { return {report_.tilts.data, report_.tilts.size}; }
+
+  // The judged photograph's position and all that it would give alone, or null if none is judged.
+  // The verdict in there is that photograph's, and not the run's.
+  const sharpness_Judged *judged() const {
+    return report_.judged.is_some ? &report_.judged.value : nullptr;
+  }
+
+  // Adds this visit to a lens's history. Call it on a run's last report only, since more
+  // photographs can change the verdict.
+  void add_to(std::vector<sharpness_Earlier> &history) const {
+    const auto &added = report_.for_history;
+    history.insert(history.end(), added.data, added.data + added.size);
+  }
+
+ private:
+  friend class Run;
+
+  explicit RunReport(const sharpness_Run &run) {
+    detail::check(sharpness_try_Run_report(&memory_.heap, &run, &report_));
+  }
+
+  detail::Heap memory_;
+  sharpness_RunReport report_;
+};
+
+// A run of photographs through focus. It copies its other arguments, but keeps no pixels.
+// Several threads may ask for its report at once, but nothing else may use it during an `add`.
+class Run {
+ public:
+  // Throws std::invalid_argument for a value that's out of range, and names it as Inspection does.
+  // `max_tilt` is in micrometers.
+  Run(std::span<const sharpness_Region> regions, int64_t max_tilt,
+      std::span<const sharpness_Earlier> earlier = {},
+      const sharpness_Limits &limits = sharpness_default_limits()) {
+    detail::check_ranges(regions, earlier, limits);
+    detail::Range{0, 1'000'000}.require(max_tilt, "max_tilt");
+    detail::check(sharpness_try_Run_new(&memory_.heap, {regions.data(), regions.size()},
+                                        {earlier.data(), earlier.size()}, &limits, max_tilt,
+                                        &run_));
+  }
+
+  // Throws std::invalid_argument, and leaves the run as it was, if the position is out of range or
+  // already used, or the photograph is described wrongly. If memory runs out while it's measuring,
+  // the run is lost, and each later call throws std::runtime_error.
+  void add(int64_t position, const sharpness_Photo &photo) {
+    require_not_lost();
+    sharpness_NothingOrRefusal result;
+    const auto status = sharpness_try_Run_add(&memory_.heap, &run_, position, &photo, &result);
+    is_lost_ = status != sharpness_RETURNED;
+    detail::check(status);
+    if (result.kind == sharpness_NothingOrRefusal_failed) {
+      throw std::invalid_argument(detail::text_of(sharpness_try_describe_refusal, &result.failed));
+    }
+  }
+
+  RunReport report() const {
+    require_not_lost();
+    return RunReport(run_);
+  }
+
+ private:
+  // A call that stops frees its whole heap. A report has a heap of its own, so the library wouldn't
+  // notice that it was reading freed memory.
+  void require_not_lost() const {
+    if (is_lost_) throw std::runtime_error("the run was lost when memory ran out");
+  }
+
+  detail::Heap memory_;
+  sharpness_Run run_;
+  bool is_lost_ = false;
 };
 
 }  // namespace sharpness

@@ -2,12 +2,14 @@
 // with --wrap, which sends the library's allocations through the functions here.
 #include <cstdint>
 #include <cstdio>
+#include <optional>
 
 #include "camera.hpp"
 #include "expect.hpp"
 #include "inspection.hpp"
 
 using sharpness::Inspection;
+using sharpness::Run;
 
 namespace {
 
@@ -87,6 +89,54 @@ void memory_can_run_out_at_any_allocation(const sharpness_Photo &photo) {
   }
 }
 
+template <class Call>
+bool is_lost(Call call) {
+  try {
+    call();
+  } catch (const std::runtime_error &error) {
+    return std::string(error.what()) == "the run was lost when memory ran out";
+  }
+  return false;
+}
+
+void a_run_can_run_out_of_memory_at_any_allocation() {
+  const sharpness_Region region[] = {camera.regions()[0]};
+  std::vector<std::vector<uint16_t>> captures;
+  for (double blur : {2.0, 1.3, 1.2, 1.3, 2.0}) {
+    captures.push_back(camera.capture({blur, 2, 2, 2, 2}));
+  }
+
+  int64_t times_lost = 0, times_kept = 0;
+  for (int64_t allowed = 0;; allowed++) {
+    EXPECT(blocks_held == 0);
+    allocations_left = allowed;
+    std::optional<Run> run;
+    size_t added = 0;
+    try {
+      run.emplace(region, 20);
+      for (; added < 5; added++) run->add(10 * added, camera.photo(captures[added]));
+      EXPECT(run->report().judged()->position == 20);
+      break;
+    } catch (const std::bad_alloc &) {
+      allocations_left = INT64_MAX;
+    }
+    if (!run) continue;
+
+    // A report that fails leaves the run whole. An add that fails loses it, and it then says so.
+    if (added == 5) {
+      EXPECT(run->report().judged()->position == 20);
+      times_kept++;
+    } else {
+      EXPECT(is_lost([&] { run->report(); }));
+      EXPECT(is_lost([&] { run->add(99, camera.photo(captures[0])); }));
+      times_lost++;
+    }
+  }
+
+  allocations_left = INT64_MAX;
+  EXPECT(blocks_held == 0 && times_lost > 0 && times_kept > 0);
+}
+
 }  // namespace
 
 int main() {
@@ -94,5 +144,6 @@ int main() {
   a_report_holds_its_memory_until_it_ends(camera.photo(pixels));
   a_refusal_leaks_nothing();
   memory_can_run_out_at_any_allocation(camera.photo(pixels));
+  a_run_can_run_out_of_memory_at_any_allocation();
   std::puts("The C++ memory tests passed.");
 }

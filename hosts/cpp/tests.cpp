@@ -23,28 +23,6 @@ double true_contrast(double frequency, double radius) {
                   sinc(frequency * std::sin(Camera::tilt)));
 }
 
-template <class Call>
-bool is_refused(Call call) {
-  try {
-    call();
-  } catch (const std::invalid_argument &) {
-    return true;
-  }
-  return false;
-}
-
-// Whether the call throws std::invalid_argument, with a text that begins with this name.
-template <class Call>
-bool is_refused_for(const std::string &name, Call call) {
-  try {
-    call();
-  } catch (const std::invalid_argument &refusal) {
-    if (std::string(refusal.what()).starts_with(name + " ")) return true;
-    std::fprintf(stderr, "expected %s, but it said: %s\n", name.c_str(), refusal.what());
-  }
-  return false;
-}
-
 // A bench may ask either way, so the two have to agree.
 bool has_verdict(const Inspection &inspection, sharpness_Verdict verdict) {
   return inspection.judgement().verdict == verdict &&
