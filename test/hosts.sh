@@ -29,5 +29,8 @@ New: PASSED
 Back from a shoot, overexposed: INCOMPLETE
 Photographed again: FAILED
 Repaired: PASSED
+A run, after the focus has moved: PASSED
+A run, after a tilt: FAILED
 END
 grep -q 'fault: bottom right, vertical edge, lopsided' dist/bench.txt
+grep -q 'tilt from top left to bottom right, vertical edges: 40 um, over the limit' dist/bench.txt

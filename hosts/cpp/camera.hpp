@@ -14,6 +14,17 @@
 // The radius of the blur in pixels, for each sharpness_Place.
 using Lens = std::array<double, 5>;
 
+// The position in micrometers at which each sharpness_Place is in focus.
+using Focuses = std::array<int, 5>;
+
+// The blurs with the camera at a position. Each 25 micrometers out of focus blurs by a pixel.
+inline Lens defocused(Lens lens, const Focuses &focuses, int position) {
+  for (size_t place = 0; place < 5; place++) {
+    lens[place] = std::hypot(lens[place], (position - focuses[place]) / 25.0);
+  }
+  return lens;
+}
+
 struct Camera {
   int width = 1920, height = 1080;
   double exposure = 1;
