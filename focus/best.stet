@@ -3,6 +3,7 @@
 import ../measure/curve { Mtf50 }
 import ../measure/patch { Direction }
 import ../measure/rejection { Rejection }
+import ./rules
 
 export const max_position = 1_000_000
 
@@ -39,6 +40,12 @@ const min_steps_between_falls = 3
 
 // A position that isn't whole. It's kept exact, so that a best focus is rounded only once.
 data Crossing { numerator: Int, denominator: Int }
+  where 0 < denominator <= 2 * max_margin
+    and -max_position * denominator <= numerator <= max_position * denominator
+
+// A distance from the level of a fall, in hundredths of an MTF50's unit.
+const max_margin = 100 * 10_000
+type Margin = Int where 0 <= it <= max_margin
 
 type Way = lower | higher
 
@@ -46,10 +53,21 @@ type Way = lower | higher
 type Side = falls(Int, Crossing) | interrupted | ends
 
 // Here and below, the steps are in order of position.
-pub fn peak_of(steps: [Step]) -> Peak? { find_peak(steps).map(((_, peak)) => peak) }
+pub fn peak_of(steps: [Step]) -> Peak? {
+  claim rules.is_true_peak(result, steps)
+
+  find_peak(steps).map(((_, peak)) => peak)
+}
 
 // A curve is flat at its top, so its two slopes give the focus more exactly than its peak does.
 pub fn best_focus_of(steps: [Step]) -> BestFocus {
+  claim rules.is_true_focus(result, steps)
+
+  // A run that never passed through this region's focus doesn't give it one.
+  claim if result is :found(_) and rules.is_in_order(steps) {
+    peak_of(steps) is some(peak) and rules.falls_on_both_sides(peak, steps)
+  }
+
   (top, peak) = find_peak(steps) else return :missing(:never_measured)
   match (walk(steps, top, peak, :lower), walk(steps, top, peak, :higher)) {
     (:interrupted, _) | (_, :interrupted) => :missing(:interrupted)
@@ -65,6 +83,12 @@ pub fn best_focus_of(steps: [Step]) -> BestFocus {
 
 // Returns the peak with its index.
 fn find_peak(steps: [Step]) -> (Int, Peak)? {
+  claim if result is some((top, peak)) {
+    rules.is_top(steps, top) and rules.is_read_at(peak, steps[top])
+  } else {
+    every step in steps { step.outcome is :rejected(_) }
+  }
+
   var highest: (Int, Peak)? = none
   for at, step in steps {
     :measured(found) = step.outcome else continue
@@ -76,8 +100,34 @@ fn find_peak(steps: [Step]) -> (Int, Peak)? {
 }
 
 fn walk(steps: [Step], top: Int, peak: Peak, way: Way) -> Side {
+  proved require 0 <= top < steps.size and rules.is_read_at(peak, steps[top])
+
+  spec stop = if way is :lower {
+    rules.stop_below(steps, top)
+  } else {
+    rules.stop_above(steps, top)
+  }
+
+  spec back = if way is :lower { 1 } else { -1 }
+
+  claim match result {
+    :ends => stop == if way is :lower { -1 } else { steps.size }
+    :interrupted => rules.is_rejected_at(steps, stop)
+    :falls(at, line) => at == stop
+      and 0 <= at < steps.size
+      and 0 <= at + back < steps.size
+      and rules.has_fallen(steps[at], peak)
+      and exact(line) == rules.line_between(steps[at], steps[at + back], peak.mtf50)
+  }
+
   var neighbor = peak.position, above = margin(peak.mtf50, peak)
   for distance in 1..if way is :lower { top + 1 } else { steps.size - top } {
+    spec last = top - back * (distance - 1)
+
+    invariant 0 <= last < steps.size and neighbor == steps[last].position
+    invariant above == 100 * rules.height(steps[last]) - 80 * peak.mtf50 and above > 0
+    invariant every i in min(top, last)..=max(top, last) { rules.is_high(steps[i], peak.mtf50) }
+
     at = if way is :lower { top - distance } else { top + distance }
     :measured(found) = steps[at].outcome else return :interrupted
     left = margin(found.mtf50, peak)
@@ -95,13 +145,21 @@ fn walk(steps: [Step], top: Int, peak: Peak, way: Way) -> Side {
 fn margin(mtf50: Mtf50, peak: Peak) -> Int { 100 * mtf50 - fall_percent * peak.mtf50 }
 
 // Where a straight line meets a level, from `above` it at the neighbor to `below` it at the fall.
-fn crossing(neighbor: Position, above: Int, fall: Position, below: Int) -> Crossing {
+fn crossing(neighbor: Position, above: Margin, fall: Position, below: Margin) -> Crossing {
+  proved require above > 0
+
   Crossing { numerator: neighbor * below + fall * above, denominator: above + below }
 }
 
 // To the nearest micrometer, a half going lower.
 fn midway(from: Crossing, to: Crossing) -> Position {
+  claim rules.is_midway(result, exact(from), exact(to))
+
   denominator = from.denominator * to.denominator
   sum = from.numerator * to.denominator + to.numerator * from.denominator
   (sum - denominator).ceil_div(2 * denominator)
+}
+
+spec fn exact(crossing: Crossing) -> rules.Fraction {
+  rules.Fraction { over: crossing.numerator, under: crossing.denominator }
 }

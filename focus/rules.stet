@@ -1,0 +1,108 @@
+// What a peak and a best focus are, in exact arithmetic. Only claims use this, and it shares no
+// code with the search that it checks.
+
+import ./best { BestFocus, Peak, Step }
+
+// It's none just when nothing was measured.
+pub spec fn is_true_peak(peak: Peak?, steps: [Step]) -> Bool {
+  named = peak else return every step in steps { step.outcome is :rejected(_) }
+  any top in 0..steps.size { is_top(steps, top) and is_read_at(named, steps[top]) }
+}
+
+pub spec fn is_read_at(peak: Peak, step: Step) -> Bool {
+  step.position == peak.position
+    and step.outcome is :measured(found)
+    and found.mtf50 == peak.mtf50
+    and found.direction == peak.direction
+}
+
+// No step reads higher, and no earlier one reads as high.
+pub spec fn is_top(steps: [Step], top: Int) -> Bool {
+  0 <= top < steps.size
+    and steps[top].outcome is :measured(_)
+    and (every step in steps { height(step) <= height(steps[top]) })
+    and every at in 0..top { height(steps[at]) < height(steps[top]) }
+}
+
+pub spec fn is_true_focus(focus: BestFocus, steps: [Step]) -> Bool {
+  (focus is :missing(:never_measured)) == (every step in steps { step.outcome is :rejected(_) })
+    and every top in 0..steps.size {
+      if is_top(steps, top) { follows_from_top(focus, steps, top) }
+    }
+}
+
+pub spec fn follows_from_top(focus: BestFocus, steps: [Step], top: Int) -> Bool {
+  if not (0 <= top < steps.size) { return false }
+  peak = height(steps[top])
+  (low, high) = (stop_below(steps, top), stop_above(steps, top))
+  if is_rejected_at(steps, low) or is_rejected_at(steps, high) {
+    return focus is :missing(:interrupted)
+  }
+
+  if low < 0 { return focus is :missing(:needs_lower) }
+  if high == steps.size { return focus is :missing(:needs_higher) }
+  if high - low - 1 < 3 { return focus is :missing(:too_coarse) }
+  focus is :found(position)
+    and is_midway(
+      position,
+      line_between(steps[low], steps[low + 1], peak),
+      line_between(steps[high], steps[high - 1], peak),
+    )
+}
+
+// The index of the first step on each side of the top that isn't high, or else just past that end.
+pub spec fn stop_below(steps: [Step], top: Int) -> Int {
+  if not (0 <= top < steps.size) { return -1 }
+  steps[..top].find_last_where(step => not is_high(step, height(steps[top]))) else -1
+}
+
+pub spec fn stop_above(steps: [Step], top: Int) -> Int {
+  if not (0 <= top < steps.size) { return steps.size }
+  beyond = steps[top..].find_where(step => not is_high(step, height(steps[top])))
+  top + (beyond else steps.size - top)
+}
+
+// A step's MTF50, or 0 for a rejection, so that a rejection also stops the way to a fall.
+pub spec fn height(step: Step) -> Int {
+  if step.outcome is :measured(found) { found.mtf50 } else { 0 }
+}
+
+pub spec fn is_high(step: Step, peak: Int) -> Bool { 100 * height(step) > 80 * peak }
+
+pub spec fn is_rejected_at(steps: [Step], at: Int) -> Bool {
+  0 <= at < steps.size and steps[at].outcome is :rejected(_)
+}
+
+pub spec data Fraction { over: Int, under: Int }
+
+// The position at which the line from a fall to its neighbor reaches 80% of the peak.
+pub spec fn line_between(fall: Step, neighbor: Step, peak: Int) -> Fraction {
+  rise = 100 * (height(neighbor) - height(fall))
+  needed = 80 * peak - 100 * height(fall)
+  Fraction {
+    over: fall.position * rise + (neighbor.position - fall.position) * needed,
+    under: rise,
+  }
+}
+
+// The two's mean is less than half a micrometer below the position, or at most half above it.
+pub spec fn is_midway(position: Int, a: Fraction, b: Fraction) -> Bool {
+  (sum, under) = (a.over * b.under + b.over * a.under, a.under * b.under)
+  (2 * position - 1) * under < sum <= (2 * position + 1) * under
+}
+
+// Some photograph on each side of the peak was measured at 80% of it or less.
+pub spec fn falls_on_both_sides(peak: Peak, steps: [Step]) -> Bool {
+  (any step in steps { step.position < peak.position and has_fallen(step, peak) })
+    and any step in steps { step.position > peak.position and has_fallen(step, peak) }
+}
+
+pub spec fn has_fallen(step: Step, peak: Peak) -> Bool {
+  step.outcome is :measured(found) and 5 * found.mtf50 <= 4 * peak.mtf50
+}
+
+pub spec fn is_in_order(steps: [Step]) -> Bool {
+  every i in 0..steps.size {
+    every j in 0..i { steps[j].position < steps[i].position }
+  }
+}
