@@ -3,6 +3,7 @@
 import ../judge/reading { Place }
 import ../measure/patch { Direction }
 import ./best { Position }
+import ./rules
 
 // The best focus of one region, with its direction at its peak.
 pub data Focus { place: Place, direction: Direction, position: Position }
@@ -23,6 +24,9 @@ pub data Tilt {
 }
 
 pub fn tilts_of(focuses: [Focus], max_tilt: MaxTilt) -> List<Tilt> {
+  claim rules.are_true_tilts(result, focuses, max_tilt)
+  claim result.any(tilt => tilt.is_over_limit) == not rules.is_level(focuses, max_tilt)
+
   [
     tilt(focuses, :vertical, :top_left, :bottom_right, max_tilt),
     tilt(focuses, :vertical, :top_right, :bottom_left, max_tilt),
@@ -34,6 +38,10 @@ pub fn tilts_of(focuses: [Focus], max_tilt: MaxTilt) -> List<Tilt> {
 // Returns the index of the position that's nearest the mean of the center's best focuses, the first
 // on a tie. It's none if the center has no best focus.
 pub fn nearest_to_center(positions: [Position], focuses: [Focus]) -> Int? {
+  claim (result is none)
+    == (positions.is_empty() or focuses.all(focus => focus.place is not :center))
+  claim if result is some(at) { rules.is_nearest(at, positions, focuses) }
+
   centers = focuses.filter(focus => focus.place is :center)
   if centers.is_empty() { return none }
 
@@ -49,6 +57,9 @@ fn tilt(
   bottom: Place,
   max_tilt: MaxTilt,
 ) -> Tilt {
+  claim result.direction == direction and result.top == top and result.bottom == bottom
+  claim rules.is_true_tilt(result, focuses, max_tilt)
+
   micrometers =
     greatest_difference(focuses_at(focuses, top, direction), focuses_at(focuses, bottom, direction))
   is_over_limit = micrometers is some(difference) and difference.abs() > max_tilt

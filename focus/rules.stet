@@ -1,7 +1,9 @@
-// What a peak and a best focus are, in exact arithmetic. Only claims use this, and it shares no
-// code with the search that it checks.
+// What a peak, a best focus, a tilt and the nearest position are, in exact arithmetic. Only claims
+// use this, and it shares no code with the searches that it checks.
 
-import ./best { BestFocus, Peak, Step }
+import ../judge/reading { Place }
+import ./best { BestFocus, Peak, Position, Step }
+import ./frame { Focus, Tilt }
 
 // It's none just when nothing was measured.
 pub spec fn is_true_peak(peak: Peak?, steps: [Step]) -> Bool {
@@ -104,5 +106,81 @@ pub spec fn has_fallen(step: Step, peak: Peak) -> Bool {
 pub spec fn is_in_order(steps: [Step]) -> Bool {
   every i in 0..steps.size {
     every j in 0..i { steps[j].position < steps[i].position }
+  }
+}
+
+// One region is at each end of the tilt's diagonal, and both are in its direction.
+pub spec fn spans(tilt: Tilt, top: Focus, bottom: Focus) -> Bool {
+  top.place == tilt.top
+    and bottom.place == tilt.bottom
+    and top.direction == tilt.direction
+    and bottom.direction == tilt.direction
+}
+
+pub spec fn is_true_tilt(tilt: Tilt, focuses: [Focus], max_tilt: Int) -> Bool {
+  greatest = tilt.micrometers
+    else return not tilt.is_over_limit and every top in focuses {
+      every bottom in focuses { not spans(tilt, top, bottom) }
+    }
+
+  tilt.is_over_limit == (greatest > max_tilt or greatest < -max_tilt)
+    and (any top in focuses {
+      any bottom in focuses {
+        spans(tilt, top, bottom) and bottom.position - top.position == greatest
+      }
+    })
+    and every top in focuses {
+      every bottom in focuses {
+        if spans(tilt, top, bottom) { gives_way_to(bottom.position - top.position, greatest) }
+      }
+    }
+}
+
+// A negative difference has to be strictly the greater in size, so a tie goes to the positive one.
+pub spec fn gives_way_to(difference: Int, greatest: Int) -> Bool {
+  if greatest >= 0 {
+    -greatest <= difference <= greatest
+  } else {
+    greatest <= difference < -greatest
+  }
+}
+
+pub spec fn are_true_tilts(tilts: [Tilt], focuses: [Focus], max_tilt: Int) -> Bool {
+  tilts.size == 4 and every at, tilt in tilts {
+    (tilt.direction is :vertical) == (at < 2)
+      and tilt.top == (if at % 2 == 0 { Place.top_left } else { :top_right })
+      and are_opposite(tilt.top, tilt.bottom)
+      and is_true_tilt(tilt, focuses, max_tilt)
+  }
+}
+
+pub spec fn are_opposite(top: Place, bottom: Place) -> Bool {
+  (top is :top_left and bottom is :bottom_right) or (top is :top_right and bottom is :bottom_left)
+}
+
+// No two edges of one direction, at opposite corners, focus further apart than the limit.
+pub spec fn is_level(focuses: [Focus], max_tilt: Int) -> Bool {
+  every top in focuses {
+    every bottom in focuses {
+      if are_opposite(top.place, bottom.place) and top.direction == bottom.direction {
+        -max_tilt <= bottom.position - top.position <= max_tilt
+      }
+    }
+  }
+}
+
+// How far a position is from the mean of the center's best focuses, times their count.
+pub spec fn distance_from_center(position: Int, focuses: [Focus]) -> Int {
+  centers = focuses.filter(focus => focus.place is :center)
+  offset = position * centers.size - centers.sum(focus => focus.position)
+  max(offset, -offset)
+}
+
+// No position is nearer to that mean, and no earlier one is as near.
+pub spec fn is_nearest(at: Int, positions: [Position], focuses: [Focus]) -> Bool {
+  0 <= at < positions.size and every other, position in positions {
+    (least, distance) =
+      (distance_from_center(positions[at], focuses), distance_from_center(position, focuses))
+    least < distance or (least == distance and at <= other)
   }
 }
