@@ -10,6 +10,7 @@ import ./focus/best {
   BestFocus, Peak, Position, Sharpness, Step, best_focus_of, max_position, peak_of,
 }
 import ./focus/frame { Focus, MaxTilt, Tilt, nearest_to_center, tilts_of }
+import ./focus/rules as focus_rules
 import ./judge/judgement { Judgement, judge }
 import ./judge/reading { Place, Reading, covers_frame }
 import ./judge/rules { has_passed_everywhere, repeats_past_directions, within_limits }
