@@ -169,6 +169,8 @@ spec fn Run.is_true_record(self, record: FocusRecord, at: Int) -> Bool {
     and record.region == @regions[at]
     and record.steps.size == @exposures.size
     and (every number, step in record.steps { @exposures[number].gives(step, at) })
+    and record.peak == peak_of(record.steps)
+    and record.best_focus == best_focus_of(record.steps)
     and focus_rules.is_true_peak(record.peak, record.steps)
     and focus_rules.is_true_focus(record.best_focus, record.steps)
 }

@@ -146,7 +146,7 @@ spec fn Record.measures(self, place: Place, direction: Direction) -> Bool {
   @region.place == place and @outcome is :measured(found) and found.direction == direction
 }
 
-fn records_of(photo: Photo, regions: [Region]) -> List<Record> {
+pub fn records_of(photo: Photo, regions: [Region]) -> List<Record> {
   proved require photo.is_sound()
 
   regions.map(region => Record { region, outcome: outcome_of(photo, region.area) })
