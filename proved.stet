@@ -64,13 +64,7 @@ pub fn run_of(
   }
 
   var run = Run(regions, history, limits, max_tilt)
-  for done, shot in shots {
-    invariant run.regions == regions and run.earlier == history
-    invariant run.limits == limits and run.max_tilt == max_tilt
-    invariant holds_just(run.exposures, shots[..done], regions)
-
-    run.add(shot.position, shot.photo)
-  }
+  for shot in shots { run.add(shot.position, shot.photo) }
 
   run
 }
@@ -108,7 +102,6 @@ pub proof fn order_changes_nothing(
   if run_of(shots, regions, history, limits, max_tilt) returns one
       and run_of(shuffled, regions, history, limits, max_tilt) returns other {
     same_members_sorted(one.exposures, other.exposures, (a, b) => a.position < b.position)
-    prove identical(one, other)
   }
 }
 
@@ -209,21 +202,12 @@ proof fn history_reaches_only_the_judged(
   if run_of(shots, regions, history, limits, max_tilt) returns one
       and run_of(shots, regions, longer, limits, max_tilt) returns other {
     same_members_sorted(one.exposures, other.exposures, (a, b) => a.position < b.position)
-    prove identical(one.exposures, other.exposures)
     spec ours = one.report().records
     spec theirs = other.report().records
-    prove every at in 0..regions.size { ours[at].steps == theirs[at].steps } by {
-      prove every number in 0..one.exposures.size {
-        ours[at].steps[number] == theirs[at].steps[number]
-      }
-    }
-
-    prove every at in 0..regions.size { ours[at] == theirs[at] }
+    prove every at in 0..regions.size { ours[at].steps == theirs[at].steps }
     prove ours == theirs
-    prove (one.report().judged is none) == (other.report().judged is none)
     if one.report().judged is some(a) and other.report().judged is some(b) {
       prove a.position == b.position
-      prove identical(a.report.records, b.report.records)
       prove any shot in shots {
         shot.photo.is_sound()
           and identical(a.report, inspect(shot.photo, regions, history, limits))

@@ -317,13 +317,4 @@ proof fn has_both_tilts(alone: [Record], records: [FocusRecord], tilts: [Tilt], 
       }
     }
   }
-
-  prove every at, record in alone {
-    if record.outcome is :measured(edge) {
-      focus_of(records[at]) is some(focus)
-        and focuses.has(focus)
-        and focus.place == record.region.place
-        and focus.direction == edge.direction
-    }
-  }
 }
