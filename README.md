@@ -1,6 +1,6 @@
 # sharpness
 
-A library that tells a C++ bench program whether a lens has been knocked out of alignment. Give it a linear photograph of a chart, some regions that each hold one tilted edge, and the lens's earlier results. It returns a record for each region, with a contrast curve (the MTF) or the reason that there's none. It also returns the frame's softness, lopsidedness and loss since earlier visits, and a verdict: passed, failed or incomplete.
+A library that tells a C++ bench program whether a lens has been knocked out of alignment. Give it a linear photograph of a chart, some regions that each hold one tilted edge, and the lens's earlier results. It returns a record for each region, with a contrast curve (the MTF) or the reason that there's none. It also returns the frame's softness, lopsidedness and loss since earlier visits, and a verdict: passed, failed or incomplete. Give it [a run of photographs through focus](#a-run-through-focus), and it also tells a tilted lens from one that's only out of focus.
 
 ## Run the demo
 
@@ -10,7 +10,7 @@ A library that tells a C++ bench program whether a lens has been knocked out of 
     c++ -std=c++20 -O2 -Idist/c hosts/cpp/bench.cpp dist/rt.o dist/try.o dist/c/libsharpness.a -pthread -o dist/bench
     dist/bench
 
-[The demo](hosts/cpp/bench.cpp) checks one lens in four times, with a simulated camera: new, overexposed, knocked and repaired. `test/hosts.sh` runs it and the C++ tests.
+[The demo](hosts/cpp/bench.cpp) checks one lens in four times, with a simulated camera: new, overexposed, knocked and repaired. It then makes two runs through focus, one after the focus has moved and one after a tilt. `test/hosts.sh` runs it and the C++ tests.
 
 ## Call it
 
@@ -53,7 +53,44 @@ A lens fails if an MTF50 breaks one of these limits. Pass your own as a fourth a
 | `max_lopsidedness` | How far a corner is below the sharpest other corner | 25% |
 | `max_loss` | How far a place is below its best on a visit that passed | 15% |
 
+## A run through focus
+
+One photograph can pass a lens that's tilted about its center, and fail a sound one that's slightly out of focus. A run finds the position at which each region is in focus, compares opposite corners, and judges the photograph that's nearest the center's focus.
+
+```cpp
+const int64_t max_tilt = 20;  // In micrometers, from 0 to 1,000,000. It has no default.
+sharpness::Run run(regions, max_tilt, history);  // Your own limits can be a fourth argument.
+for (int64_t position = -100; position <= 100; position += 10) {
+  run.add(position, photograph_at(position));  // In any order, and the buffer can be reused.
+}
+
+const sharpness::RunReport report = run.report();
+report.add_to(history);
+return report.passed();
+```
+
+- `records()` has each region's MTF50 or rejection at each position, its peak, and its best focus or the reason that it has none. The best focus is midway between the two positions at which the MTF50 crosses 80% of the peak.
+- `tilts()` has four: vertical and then horizontal edges, each from top left and then from top right. Each is the bottom corner's best focus minus the top corner's, if both have one, and is marked if its size is over `max_tilt`.
+- `judged()` has the judged photograph's position and all that it would give alone, or is null if no center region has a best focus. The verdict in there is that photograph's, and `verdict()` is the run's.
+
+A run fails if the judged photograph fails or a tilt is marked. Otherwise it passes if that photograph passes, and every region measured in it, even an optional one, has a best focus in the same direction. Otherwise it's incomplete. You can ask for a report at any time and then add more, but add only the last one to the history. A run keeps under 2 KB for each region of each photograph.
+
+**A chart or a sensor that isn't square to the lens's axis reads as tilt,** and can as easily cancel a real one. So can a mount that isn't seated. Square the bench with a lens that you trust, and leave room in `max_tilt` for what remains.
+
+### Choosing the steps
+
+Make one long run in fine steps with a sound lens of each kind, at the aperture that you'll test. Find the narrowest span of positions over which any region reads above 80% of its peak, which is usually the center's. Step by a quarter of that span or less, since three photographs have to lie within it. Go on each way until every region, even an optional one, has fallen to 80%, and further by as much as a lens's focus may have moved or tilted. Steps needn't be even, and it does no harm to go so far that the edges are rejected.
+
+| A region has no best focus, as | What to do |
+|---|---|
+| `needs_lower` or `needs_higher` | Add photographs beyond that end of the run. |
+| `too_coarse` | Add photographs between those around its peak. |
+| `interrupted` | Mend the rejection that its record shows before the fall, and start a new run, since a photograph can't be replaced. If you only stepped from above 80% straight to a blur with `no_room`, add a photograph between the two. |
+| `never_measured` | Look at its rejections. The run may be far from focus, or the region may be off its edge. |
+
 ## What's proved
+
+Of one photograph:
 
 - A lens never passes with a required region unmeasured, or without its center and four corners measured in one direction.
 - A lens never passes without its five places measured in each direction in which all five have passed before.
@@ -67,6 +104,17 @@ A lens fails if an MTF50 breaks one of these limits. Pass your own as a fourth a
 - Adding to a lens's history never makes a photograph pass that didn't. A new photograph of a lens that's near a limit may still fall on either side of it.
 - No photograph or region makes the library panic or loop forever. That doesn't cover running out of memory.
 
+Of a run:
+
+- A run never passes unless its judged photograph would pass alone, every edge measured there was read at 80% of its peak or less on both sides of it, and no two edges of one direction at opposite corners have best focuses more than `max_tilt` apart. A run that passes has both tilts in some direction.
+- A run fails exactly when the judged photograph fails or a tilt is over the limit. Otherwise it passes exactly when that photograph passes, and each region measured there has a best focus in the same direction.
+- There's exactly one record for each region, in the order supplied, with what it read at each position, lowest first. Its peak, its best focus or reason, the tilts and their marks, and the choice of the judged photograph follow exactly from those readings.
+- The judged photograph's report is just what inspecting it alone would give.
+- A photograph is refused exactly when its position is out of range or already used, or it's described wrongly, and the run is then as it was.
+- Photographs that are all accepted give the same report in any order.
+- What a run gives for the history is the judged photograph's readings under the run's verdict. Visits that didn't pass change no run's verdict, and adding to the history never makes a run pass that didn't.
+- Starting a run, adding to it and reporting on it never panic or loop forever, apart from running out of memory.
+
 The proofs take the measured MTF50s as given, and stop at the C interface. None says that a good edge is measured, that its number is right, or that the C++ wrapper hands things on faithfully.
 
 ## What's only tested
@@ -79,6 +127,8 @@ All of the test images are synthetic. No photograph through a real lens has been
 - The default limits, the order of the scores, and which place is named when two tie for the worst.
 - The C++ wrapper: its verdict, limits and history, which value it names as out of range, that it leaks nothing, and that it throws if any allocation fails.
 - Calls from several threads at once, and a 12K frame with 1,000 regions.
+- That a best focus is within a micrometer of the truth, for a noiseless Gaussian blur that grows alike on both sides, in steps of under a third of the span. If a lens blurs faster on one side, its best focus won't be at its peak.
+- Which reason a run gives for refusing a photograph, and its text. That the C++ wrapper hands on a run's limits and history, and that a run of 1,000 photographs keeps no pixels.
 
 ### How true a curve is
 
@@ -115,3 +165,5 @@ These can give a wrong number with no rejection. The first four flatter the lens
 ## What's checked at run time
 
 A place, a limit or an earlier result that's outside its range is caught on the way in. The wrapper throws `std::invalid_argument` for it, with a text such as "regions[2].place is 7, but has to be from 0 to 4". If several are wrong it names the first, taking regions, then earlier results, then limits. It throws the same type for a photograph that's described wrongly, and `std::bad_alloc` if memory runs out. The plain C function `sharpness_inspect` aborts on a value out of range or a lack of memory. Nothing can check that a pointer leads to as many items as its size says.
+
+A run checks the same values when it starts, and then `max_tilt`. `add` throws `std::invalid_argument` for a position that's out of range or already used, or a photograph that's described wrongly, and the run carries on. If memory runs out while `add` is measuring, it throws `std::bad_alloc` and the run is lost, so each later call on it throws `std::runtime_error`. If it runs out in `report`, the run is unharmed. Several threads may ask for one run's report at once, but nothing checks that none is using it during an `add`.

@@ -281,3 +281,11 @@ test "wherever an edge focuses between two steps, its best focus is within a mic
   report = run_of([edge], positions(-60, 60, each(10, 15))).report()
   expect report.records[0].best_focus is :found(position) and (position - edge.focus).abs() <= 1
 }
+
+test "a fall can be added between a sharp photograph and one that's too blurred to measure" {
+  var run = run_of(five_edges(), [-300, -10, 0, 10, 300])
+  expect best_focuses(run.report()) == all_five(:missing(:interrupted))
+
+  photograph(edit run, five_edges(), [-50, 50])
+  expect best_focuses(run.report()) == all_five(:found(0)) and run.report().verdict == :passed
+}
