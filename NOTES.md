@@ -1,7 +1,7 @@
 # Notes
 
 ## Open questions
-None.
+**Should a retake that's itself spoiled always be accepted?** The ticket on retakes says that it is, but that breaks rule 11, which the ticket doesn't name. With a glint at top left in one photograph and at bottom right in another at the same position, each would replace the other, and the report would depend on which came last. So rule 11 is kept: a retake is refused unless it has fewer rejected regions than the photograph that's there, or reads exactly the same. A retake with every region measured is always accepted. The cost is that you can't swap one spoiled photograph for another that's as spoiled, as when an optional region is rejected in both and you only distrust the old one's numbers. If the last one should always win, rule 11 needs an exception for retakes.
 
 ## Rules that must always hold
 1. A lens never passes with a required region unmeasured, or without its center and four corners compared.
@@ -16,6 +16,9 @@ None.
 10. A run never passes unless its judged photograph would pass alone, every edge measured there was seen to fall on both sides of its peak, and no tilt is over my limit.
 11. The order in which I hand over a run's photographs changes nothing.
 12. A run that didn't pass sets no standard, and no earlier result helps a run to pass.
+13. Once a retake is accepted, the report is just what it would be if I had handed that one over in the first place.
+14. A photograph in which every region was measured is never replaced.
+15. A refusal leaves the run as it was.
 
 In a run through focus, rules 1, 5, 8 and 9 apply to the judged photograph only, since the others are out of focus on purpose. A tilt over my limit fails a run too.
 
@@ -69,4 +72,6 @@ A run through focus.
 - A run fails if the judged photograph fails, or if a tilt's size is over `max_tilt`, even when none is judged. Otherwise it passes if that photograph passes, and every region measured in it, even an optional one, has a best focus in that same direction. Otherwise it's incomplete.
 - A run adds the judged photograph's readings to the history under the run's verdict, and nothing if none is judged.
 - A run copies its regions, earlier results and limits when it starts, so later changes to the history don't reach it.
-- A photograph is refused for a position out of range, then for a repeated one, and then for its description. A refusal leaves the run as it was.
+- A photograph is a retake if the one at its position has a rejected region, for any reason, optional or not. It takes the old one's place whole, and can itself be retaken if it has a rejected region.
+- A retake has to have fewer rejected regions than the old one, or exactly the same records. Optional regions count like the others, and it doesn't matter which regions they are.
+- A photograph is refused for a position out of range, then for a position whose photograph had every region measured, then for its description, and then for being a retake that's no better.
