@@ -24,7 +24,13 @@ pub type Run {
 pub data Exposure { position: Position, records: List<Record> }
 
 // Why a run didn't take a photograph.
-pub type Refusal = position_out_of_range(Int) | repeated_position(Position) | bad_photo(BadPhoto)
+pub type Refusal =
+  | position_out_of_range(Int)
+  // The photograph at that position had every region measured.
+  | repeated_position(Position)
+  | bad_photo(BadPhoto)
+  // A retake has no fewer rejected regions than the old photograph, and doesn't read the same.
+  | no_better(Position)
 
 pub Refusal is Shown {
   fn text(self) -> Text {
@@ -33,6 +39,7 @@ pub Refusal is Shown {
         "position is {position}, but has to be from {-max_position} to {max_position}"
       :repeated_position(position) => "position {position} already has a photograph"
       :bad_photo(problem) => "{problem}"
+      :no_better(position) => "position {position} needs a retake with fewer rejected regions"
     }
   }
 }
@@ -76,8 +83,9 @@ export fn Run.new(regions: [Region], earlier: [Earlier], limits: Limits, max_til
   Run { regions: regions.list(), earlier: earlier.list(), limits, max_tilt, exposures: [] }
 }
 
-// Measures a photograph that was taken at this position, in micrometers. A refusal leaves the run
-// as it was.
+// Measures a photograph that was taken at this position, in micrometers. If the one that's already
+// there has a rejected region, this is a retake, and takes its place whole. A refusal leaves the
+// run as it was.
 export fn Run.add(edit self, position: Int, photo: Photo) fails Refusal {
   claim never panics
   claim terminates
@@ -100,9 +108,17 @@ export fn Run.add(edit self, position: Int, photo: Photo) fails Refusal {
   // A Position parameter would stop the call for a value out of range, and that loses the run.
   known = Position.of(position) else fail :position_out_of_range(position)
   at = @exposures.partition_point(exposure => exposure.position < known)
-  if @exposures.get(at)?.position == known { fail :repeated_position(known) }
+  is_used = @exposures.get(at)?.position == known
+  if is_used and @exposures[at].rejections() == 0 { fail :repeated_position(known) }
   photo.check() catch problem { fail :bad_photo(problem) }
-  @exposures.insert(at, Exposure { position: known, records: records_of(photo, @regions) })
+
+  taken = Exposure { position: known, records: records_of(photo, @regions) }
+  if is_used {
+    if not taken.may_replace(@exposures[at]) { fail :no_better(known) }
+    @exposures[at] = taken
+  } else {
+    @exposures.insert(at, taken)
+  }
 }
 
 // Reports on the photographs so far. More can be added afterward.
@@ -209,6 +225,33 @@ spec fn is_history_of(history: [Earlier], judged: Judged?, verdict: Verdict) -> 
   scores = chosen.report.judgement.scores
   history.size == scores.size and every at, past in history {
     past.reading == scores[at].reading and past.verdict == verdict
+  }
+}
+
+fn Exposure.rejections(self) -> Int { @records.count(record => record.outcome is :rejected(_)) }
+
+// If two photographs that differ could each replace the other, their order would change the report.
+fn Exposure.may_replace(self, spoiled: Exposure) -> Bool {
+  proved require @records.size == spoiled.records.size
+
+  if @rejections() < spoiled.rejections() { return true }
+  for at, record in @records {
+    if not record.outcome.is_same_as(spoiled.records[at].outcome) { return false }
+  }
+
+  true
+}
+
+// Floats are compared by their bits, since == takes 0 for -0, and a NaN for unlike itself.
+fn Outcome.is_same_as(self, other: Outcome) -> Bool {
+  match (self, other) {
+    (:rejected(a), :rejected(b)) => a == b
+    (:measured(a), :measured(b)) => a.direction == b.direction
+      and a.mtf50 == b.mtf50
+      and a.degrees.bits() == b.degrees.bits()
+      and a.contrast.bits() == b.contrast.bits()
+      and arrays.map(a.curve, x => x.bits()) == arrays.map(b.curve, x => x.bits())
+    else => false
   }
 }
 

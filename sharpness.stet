@@ -6,6 +6,7 @@ must not panic
 
 part run
 
+import arrays
 import ./focus/best {
   BestFocus, Peak, Position, Sharpness, Step, best_focus_of, max_position, peak_of,
 }

@@ -5,6 +5,7 @@ import ../focus/best { BestFocus }
 import ../judge/reading { Place }
 import ../judge/score { Earlier, Verdict }
 import ../measure/photo { Area, Photo }
+import ../measure/rejection { Rejection }
 import ../sharpness { Region, Report, Run, RunReport, default_limits, describe_refusal, inspect }
 import ./chart { Target, photo_of }
 
@@ -288,4 +289,177 @@ test "a fall can be added between a sharp photograph and one that's too blurred 
 
   photograph(edit run, five_edges(), [-50, 50])
   expect best_focuses(run.report()) == all_five(:found(0)) and run.report().verdict == :passed
+}
+
+// The photograph of these edges, with one clipped pixel in each of the regions at these indexes.
+fn glinting(position: Int, spoiled: [Int], edges: [Edge] = five_edges()) -> List<u16> {
+  var pixels = pixels_at(position, edges)
+  for at in spoiled { pixels[at * 64 * 64 + 100] = 65_000 }
+
+  pixels
+}
+
+fn run_without(skipped: [Int], edges: [Edge] = five_edges()) -> Run {
+  run_of(edges, positions().filter(position => not skipped.has(position)))
+}
+
+fn reads_near(report: RunReport, region: Int, position: Int, expected: Int) -> Bool {
+  step = report.records[region].steps.first_where(each => each.position == position)
+  step?.outcome is some(:measured(found)) and are_near([found.mtf50], [expected])
+}
+
+test "a retake mends a glint, whether it's handed over at once or later" {
+  edges = five_edges()
+  var run = run_of(edges, positions(-100, 0))
+  run.add(10, photo_of(glinting(10, [1]), 64))
+  var at_once = copy run
+  photograph(edit run, edges, positions(20, 100))
+  spoiled = run.report()
+  expect spoiled.records[1].steps[11].outcome == :rejected(:clipped)
+  expect spoiled.records[1].best_focus == :missing(:interrupted) and spoiled.verdict == :incomplete
+
+  photograph(edit run, edges, [10])
+  report = run.report()
+  expect report.verdict == :passed and report.records.all(record => record.steps.size == 21)
+  expect reads_near(report, 1, 10, 1818) and best_focuses(report) == all_five(:found(0))
+  expect report == run_of(edges).report()
+
+  photograph(edit at_once, edges, positions(10, 100))
+  expect at_once.report() == report
+}
+
+test "each spoiled photograph needs its own retake" {
+  var run = run_without([-10, 10])
+  run.add(10, photo_of(glinting(10, [1]), 64))
+  run.add(-10, photo_of(glinting(-10, [4]), 64))
+  photograph(edit run, five_edges(), [10])
+  report = run.report()
+  expect report.records[1].best_focus == :found(0)
+  expect report.records[4].best_focus == :missing(:interrupted) and report.verdict == :incomplete
+
+  photograph(edit run, five_edges(), [-10])
+  expect run.report().verdict == :passed
+}
+
+test "a retake can show a tilt" {
+  edges = five_edges([0, -40, 40, -40, 40])
+  var run = run_without([10], edges)
+  run.add(10, photo_of(List.filled(5 * 64 * 64, u16(256)), 64))
+  dark = run.report()
+  expect [0, 2, 4].all(at => dark.records[at].best_focus == :missing(:interrupted))
+  expect tilts(dark) == [none, none, none, none]
+  expect dark.judged is none and dark.verdict == :incomplete
+
+  photograph(edit run, edges, [10])
+  report = run.report()
+  expect report.verdict == :failed and report.judged?.position == 0
+  expect tilts(report) == [80, -80, none, none] and marks(report) == [true, true, false, false]
+}
+
+test "nothing of the old photograph stays, even where it was measured" {
+  var run = run_without([0])
+  run.add(0, photo_of(Target { blur: 0.7 }.pixels() + glinting(0, [1])[64 * 64..], 64))
+  before = run.report()
+  photograph(edit run, five_edges(), [0])
+  expect are_near(peaks(before)[..1], [2677])
+  expect before.judged?.position == 0 and before.verdict == :incomplete
+
+  report = run.report()
+  expect are_near(peaks(report)[..1], [2343]) and report.verdict == :passed
+  expect are_near(scores(report), [2343, 1874, 1874, 1874, 1874])
+  expect report.for_history.all(past => past.verdict == :passed)
+}
+
+test "an optional region that's rejected far from focus allows a retake" {
+  edges = five_edges() + [Edge { place: :top_right, is_optional: true }]
+  var run = run_without([80], edges)
+  run.add(80, photo_of(glinting(80, [5], edges), 64))
+  expect run.report().verdict == :passed
+
+  photograph(edit run, edges, [80])
+  expect reads_near(run.report(), 5, 80, 839) and run.report().verdict == :passed
+}
+
+test "a rejection for any reason allows a retake" {
+  (target, reason) = each(
+    (Target { blur: 8.0 }, Rejection.no_room),
+    (Target { light: 10_500.0 }, Rejection.too_faint),
+    (Target { degrees: 0.5 }, Rejection.too_close_to_axis),
+  )
+  edges = [Edge { place: :center }]
+  var run = run_of(edges, [])
+  run.add(0, photo_of(target.pixels(), 64))
+  expect run.report().records[0].steps[0].outcome == :rejected(reason)
+
+  photograph(edit run, edges, [0])
+  expect run.report() == run_of(edges, [0]).report()
+}
+
+test "a retake that's described wrongly can be tried again, and a whole photograph stays" {
+  var run = with_bad_pixel(run_without([10]), 10)
+  spoiled = run.report()
+  pixels = pixels_at(10, five_edges())
+  narrow = Photo { ..photo_of(pixels, 64), stride: 63 }
+  expect run.add(10, narrow) fails :bad_photo(:bad_dimensions)
+  expect run.report() == spoiled and spoiled.records[1].steps[11].outcome == :rejected(:clipped)
+
+  run.add(10, photo_of(pixels, 64))
+  for position in [10, 20] {
+    for another in [glinting(position, []), glinting(position, [1])] {
+      expect run.add(position, photo_of(another, 64)) fails :repeated_position(used)
+        and used == position
+    }
+  }
+
+  expect run.add(10, narrow) fails :repeated_position(10)
+  expect run.report() == run_of(five_edges()).report()
+}
+
+test "a run with no regions has no rejected one, so it takes no retake" {
+  var run = run_of([], [])
+  run.add(0, photo_of([1000], 1))
+  expect run.add(0, photo_of([1000], 1)) fails :repeated_position(0)
+}
+
+test "a region that's always rejected doesn't keep a glint from being retaken" {
+  edges = five_edges() + [Edge { place: :top_right, degrees: 0.5, is_optional: true }]
+  var run = run_without([10], edges)
+  run.add(10, photo_of(glinting(10, [1], edges), 64))
+  photograph(edit run, edges, [10])
+  expect run.report() == run_of(edges).report() and run.report().verdict == :passed
+}
+
+test "a spoiled retake has to have fewer rejected regions or read the same, and can be retaken" {
+  var run = run_of(five_edges(), [])
+  run.add(10, photo_of(glinting(10, [1, 2]), 64))
+  before = run.report()
+  expect run.add(10, photo_of(glinting(10, [1, 2]), 64)) succeeds
+  for worse in [glinting(10, [1, 3]), glinting(10, [1, 2, 3]), glinting(0, [1, 2])] {
+    expect run.add(10, photo_of(worse, 64)) fails :no_better(10)
+  }
+
+  expect run.report() == before
+  expect describe_refusal(:no_better(10))
+    == "position 10 needs a retake with fewer rejected regions"
+
+  // It loses a region that the old one measured.
+  run.add(10, photo_of(glinting(10, [4]), 64))
+  expect run.report().records.map(record => record.peak is none)
+    == [false, false, false, false, true]
+
+  photograph(edit run, five_edges(), [10])
+  expect run.report() == run_of(five_edges(), [10]).report()
+}
+
+test "two photographs at one position give the same report in any order that accepts both" {
+  edges = [Edge { place: :center }, Edge { place: :top_left }]
+  glints: List<List<Int>> = [[], [0], [1], [0, 1]]
+  shots = glints.flat_map(spoiled => [0, 30].map(position => glinting(position, spoiled, edges)))
+  (a, b) = (photo_of(shots[each(0..8)], 64), photo_of(shots[each(0..8)], 64))
+  var one = run_of(edges, []), other = run_of(edges, [])
+  one.add(0, a)
+  other.add(0, b)
+  one.add(0, b) catch _ { return }
+  other.add(0, a) catch _ { return }
+  expect one.report() == other.report()
 }
