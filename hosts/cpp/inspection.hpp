@@ -190,9 +190,13 @@ class Run {
                                         &run_));
   }
 
+  // If the photograph that's already at this position has a rejected region, this is a retake, and
+  // takes its place whole. It has to have fewer rejected regions, or read just the same.
+  //
   // Throws std::invalid_argument, and leaves the run as it was, if the position is out of range or
-  // already used, or the photograph is described wrongly. If memory runs out while it's measuring,
-  // the run is lost, and each later call throws std::runtime_error.
+  // its photograph had every region measured, or if this one is described wrongly or is a retake
+  // that's no better. If memory runs out while it's measuring, the run is lost, and each later call
+  // throws std::runtime_error.
   void add(int64_t position, const sharpness_Photo &photo) {
     require_not_lost();
     sharpness_NothingOrRefusal result;

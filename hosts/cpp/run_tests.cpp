@@ -45,6 +45,13 @@ struct Bench {
     return {{buffer.data(), buffer.size()}, 64, 5 * 64, 64, 256, 65'000};
   }
 
+  // A level lens, with one clipped pixel at a place.
+  sharpness_Photo glinting(int position, sharpness_Place place) {
+    const sharpness_Photo photo = capture(level, position);
+    buffer[place * 64 * 64 + 100] = 65'000;
+    return photo;
+  }
+
   void step(Run &run, const Focuses &focuses, int first = -100, int last = 100) {
     for (int position = first; position <= last; position += 10) {
       run.add(position, capture(focuses, position));
@@ -171,6 +178,55 @@ void a_run_carries_on_after_a_refusal() {
   EXPECT(passes_in_focus_at(run.report(), 0, 22));
 }
 
+bool is_clipped(const sharpness_Step &step) {
+  return step.outcome.kind == sharpness_StepOutcome_rejected &&
+         step.outcome.rejected == sharpness_Rejection_clipped;
+}
+
+void a_spoiled_photograph_can_be_retaken() {
+  Bench bench;
+  Run run(five_regions(), 20);
+  bench.step(run, level, -100, 0);
+  run.add(10, bench.glinting(10, sharpness_Place_top_left));
+  bench.step(run, level, 20, 100);
+  const RunReport before = run.report();
+
+  sharpness_Photo narrow = bench.capture(level, 10);
+  narrow.stride = 63;
+  EXPECT(is_refused_for("the width and height", [&] { run.add(10, narrow); }));
+  EXPECT(is_refused_for("position 10 needs a retake",
+                        [&] { run.add(10, bench.glinting(10, sharpness_Place_center)); }));
+  EXPECT(is_clipped(run.report().records()[1].steps.data[11]));
+
+  run.add(10, bench.capture(level, 10));
+  EXPECT(passes_in_focus_at(run.report(), 0));
+  EXPECT(has_verdict(before, sharpness_Verdict_incomplete));
+  EXPECT(is_clipped(before.records()[1].steps.data[11]));
+
+  for (int position : {10, 20}) {
+    EXPECT(is_refused_for("position", [&] { run.add(position, bench.capture(level, position)); }));
+    EXPECT(is_refused_for(
+        "position", [&] { run.add(position, bench.glinting(position, sharpness_Place_center)); }));
+  }
+  EXPECT(passes_in_focus_at(run.report(), 0));
+}
+
+// The judged photograph's curves are the run's own until a report copies them.
+void a_report_keeps_a_judged_photograph_that_was_retaken() {
+  Bench bench;
+  Run run(five_regions(), 20);
+  run.add(0, bench.glinting(0, sharpness_Place_top_left));
+  bench.step(run, level, -100, -10);
+  bench.step(run, level, 10, 100);
+  const RunReport before = run.report();
+  bench.step(run, level, 0, 0);
+  EXPECT(passes_in_focus_at(run.report(), 0) && before.judged()->position == 0);
+
+  const auto &records = before.judged()->report.records;
+  EXPECT(records.data[1].outcome.kind == sharpness_Outcome_rejected);
+  EXPECT(records.data[0].outcome.measured.mtf50 == before.records()[0].peak.value.mtf50);
+}
+
 void threads_can_share_a_runs_report_and_have_runs_of_their_own() {
   Run shared(five_regions(), 20);
   Bench().step(shared, level);
@@ -198,6 +254,22 @@ void a_long_run_keeps_no_pixels() {
   EXPECT(bytes_held() - before < 1000 * 5 * 4096);
 }
 
+void retakes_that_are_replaced_or_refused_are_freed() {
+  Bench bench, other;
+  Run run(five_regions(), 20);
+  const sharpness_Photo spoiled = bench.glinting(0, sharpness_Place_top_left);
+  const sharpness_Photo no_better = other.glinting(0, sharpness_Place_center);
+  run.add(0, spoiled);
+  const size_t before = bytes_held();
+  for (int count = 0; count < 200; count++) {
+    run.add(0, spoiled);
+    EXPECT(is_refused([&] { run.add(0, no_better); }));
+  }
+
+  // Keeping either kind would take 200 times 8 KB.
+  EXPECT(bytes_held() < before + 200 * 1024);
+}
+
 }  // namespace
 
 int main() {
@@ -207,7 +279,10 @@ int main() {
   a_run_keeps_its_own_history_and_a_report_stays_as_it_was();
   a_run_names_a_value_out_of_range();
   a_run_carries_on_after_a_refusal();
+  a_spoiled_photograph_can_be_retaken();
+  a_report_keeps_a_judged_photograph_that_was_retaken();
   threads_can_share_a_runs_report_and_have_runs_of_their_own();
   a_long_run_keeps_no_pixels();
+  retakes_that_are_replaced_or_refused_are_freed();
   std::puts("The C++ tests of runs passed.");
 }
