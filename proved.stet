@@ -5,7 +5,7 @@ import ./judge/rules { has_passed_everywhere }
 import ./judge/score { Earlier, Limits }
 import ./measure/patch { Direction }
 import ./measure/photo { Photo }
-import ./sharpness { Exposure, Region, Run, inspect, records_of }
+import ./sharpness { Exposure, Region, Run, inspect, is_better_or_same, records_of }
 
 // Whatever is added to a lens's history, in any order, a photograph that didn't pass still doesn't.
 pub proof fn retesting_never_helps(
@@ -69,12 +69,16 @@ pub fn run_of(
   run
 }
 
+// Each is from one of the shots, and each shot is there unless a better one has replaced it.
 pub spec fn holds_just(exposures: [Exposure], shots: [Shot], regions: [Region]) -> Bool {
   (every exposure in exposures {
     any shot in shots { comes_from(exposure, shot, regions) }
   })
     and every shot in shots {
-      any exposure in exposures { comes_from(exposure, shot, regions) }
+      shot.photo.is_sound() and any exposure in exposures {
+        exposure.position == shot.position
+          and is_better_or_same(exposure.records, records_of(shot.photo, regions))
+      }
     }
 }
 

@@ -91,17 +91,41 @@ export fn Run.add(edit self, position: Int, photo: Photo) fails Refusal {
   claim terminates
   claim succeeds
     == (-1_000_000 <= position <= 1_000_000
-      and (every exposure in old @exposures { exposure.position != position })
-      and photo.is_sound())
+      and photo.is_sound()
+      and every exposure in old @exposures {
+        if exposure.position == position {
+          allows_retake(exposure.records, records_of(photo, @regions))
+        }
+      })
+
   claim if fails { identical(self, old self) }
 
-  // It keeps the records that the photograph would have alone, and changes nothing else.
+  // A photograph in which every region was measured is never replaced.
+  claim every exposure in old @exposures {
+    if are_all_measured(exposure.records) {
+      any kept in @exposures { identical(kept, exposure) }
+    }
+  }
+
+  // One in which a region was rejected can always be replaced by one in which none is.
+  claim if photo.is_sound() and are_all_measured(records_of(photo, @regions)) {
+    every exposure in old @exposures {
+      if exposure.position == position and not are_all_measured(exposure.records) { succeeds }
+    }
+  }
+
+  // It keeps the records that the photograph would have alone, in place of any at that position,
+  // and changes nothing else.
   claim identical(self, Run { ..old self, exposures: @exposures })
   claim if succeeds {
     any at, added in @exposures {
       added.position == position
         and identical(added.records, inspect(photo, @regions, @earlier, @limits).records)
-        and identical(@exposures.without(at), old @exposures)
+        and if (old @exposures).get(at)?.position == position {
+          identical(@exposures.without(at), (old @exposures).without(at))
+        } else {
+          identical(@exposures.without(at), old @exposures)
+        }
     }
   }
 
@@ -180,6 +204,20 @@ export fn Run.report(self) -> RunReport {
 // Explains why a run didn't take a photograph.
 export fn describe_refusal(refusal: Refusal) -> Text { "{refusal}" }
 
+spec fn allows_retake(spoiled: [Record], retake: [Record]) -> Bool {
+  not are_all_measured(spoiled) and is_better_or_same(retake, spoiled)
+}
+
+pub spec fn is_better_or_same(records: [Record], others: [Record]) -> Bool {
+  records.count(record => record.outcome is :rejected(_))
+      < others.count(record => record.outcome is :rejected(_))
+    or identical(records, others)
+}
+
+spec fn are_all_measured(records: [Record]) -> Bool {
+  every record in records { record.outcome is :measured(_) }
+}
+
 spec fn Run.is_true_record(self, record: FocusRecord, at: Int) -> Bool {
   0 <= at < @regions.size
     and record.region == @regions[at]
@@ -233,6 +271,9 @@ fn Exposure.rejections(self) -> Int { @records.count(record => record.outcome is
 // If two photographs that differ could each replace the other, their order would change the report.
 fn Exposure.may_replace(self, spoiled: Exposure) -> Bool {
   proved require @records.size == spoiled.records.size
+  proved require every at, record in @records { record.region == spoiled.records[at].region }
+
+  claim result == is_better_or_same(@records, spoiled.records)
 
   if @rejections() < spoiled.rejections() { return true }
   for at, record in @records {
@@ -244,6 +285,8 @@ fn Exposure.may_replace(self, spoiled: Exposure) -> Bool {
 
 // Floats are compared by their bits, since == takes 0 for -0, and a NaN for unlike itself.
 fn Outcome.is_same_as(self, other: Outcome) -> Bool {
+  claim result == identical(self, other)
+
   match (self, other) {
     (:rejected(a), :rejected(b)) => a == b
     (:measured(a), :measured(b)) => a.direction == b.direction
