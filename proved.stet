@@ -63,8 +63,34 @@ pub fn run_of(
       and holds_just(result.exposures, shots, regions)
   }
 
+  // It keeps the last one at each position.
+  claim if succeeds {
+    every at, shot in shots {
+      -1_000_000 <= shot.position <= 1_000_000
+        and if is_last_there(shots, at) {
+          any exposure in result.exposures { comes_from(exposure, shot, regions) }
+        }
+    }
+  }
+
+  // Sound photographs at different positions are all accepted.
+  claim if every at, shot in shots {
+    -1_000_000 <= shot.position <= 1_000_000 and shot.photo.is_sound() and is_last_there(shots, at)
+  } {
+    succeeds
+  }
+
   var run = Run(regions, history, limits, max_tilt)
-  for shot in shots { run.add(shot.position, shot.photo) }
+  for at, shot in shots {
+    invariant every exposure in run.exposures {
+      any before in 0..at {
+        comes_from(exposure, shots[before], regions)
+          and every later in before + 1..at { shots[later].position != exposure.position }
+      }
+    }
+
+    run.add(shot.position, shot.photo)
+  }
 
   run
 }
@@ -86,6 +112,42 @@ pub spec fn comes_from(exposure: Exposure, shot: Shot, regions: [Region]) -> Boo
   exposure.position == shot.position
     and shot.photo.is_sound()
     and identical(exposure.records, records_of(shot.photo, regions))
+}
+
+// No later shot has this one's position.
+pub spec fn is_last_there(shots: [Shot], at: Int) -> Bool {
+  0 <= at < shots.size
+    and every later in at + 1..shots.size { shots[later].position != shots[at].position }
+}
+
+// However many retakes a run accepted, and whenever they came, its report is just that of a run
+// that was handed only the last photograph at each position.
+pub proof fn retakes_are_as_if_first(
+  shots: [Shot],
+  last_ones: [Shot],
+  regions: [Region],
+  history: [Earlier],
+  limits: Limits,
+  max_tilt: MaxTilt,
+) {
+  require every at in 0..last_ones.size { is_last_there(last_ones, at) }
+  require every last in last_ones {
+    any at, shot in shots { is_last_there(shots, at) and identical(shot, last) }
+  }
+
+  require every shot in shots {
+    any last in last_ones { last.position == shot.position }
+  }
+
+  claim if run_of(shots, regions, history, limits, max_tilt) returns retaken {
+    run_of(last_ones, regions, history, limits, max_tilt) returns direct
+      and identical(retaken.report(), direct.report())
+  }
+
+  if run_of(shots, regions, history, limits, max_tilt) returns retaken
+      and run_of(last_ones, regions, history, limits, max_tilt) returns direct {
+    same_members_sorted(retaken.exposures, direct.exposures, (a, b) => a.position < b.position)
+  }
 }
 
 // The order in which the photographs are handed over changes nothing in the report.
