@@ -85,8 +85,23 @@ Make one long run in fine steps with a sound lens of each kind, at the aperture 
 |---|---|
 | `needs_lower` or `needs_higher` | Add photographs beyond that end of the run. |
 | `too_coarse` | Add photographs between those around its peak. |
-| `interrupted` | Mend the rejection that its record shows before the fall, and start a new run, since a photograph can't be replaced. If you only stepped from above 80% straight to a blur with `no_room`, add a photograph between the two. |
+| `interrupted` | Mend the rejection that its record shows before the fall, and [retake that photograph](#retaking-a-photograph). If you only stepped from above 80% straight to a blur with `no_room`, add a photograph between the two. |
 | `never_measured` | Look at its rejections. The run may be far from focus, or the region may be off its edge. |
+
+### Retaking a photograph
+
+If a photograph has a rejected region, for any reason and even an optional one, go back to its position and hand over another. Do it at once or later, even after asking for a report.
+
+```cpp
+run.add(10, photograph_at(10));  // The one that was at 10 had a glint.
+const sharpness::RunReport mended = run.report();
+```
+
+The retake takes the old photograph's place for every region, so the report is what it would be if you had handed that one over in the first place. A report that you took earlier doesn't change. In these cases `add` throws and the old photograph stays:
+
+- The old one had every region measured. Such a photograph is never replaced.
+- The retake is described wrongly. Try again.
+- The retake has as many rejected regions as the old one, or more, and doesn't read exactly the same. Otherwise two spoiled photographs could each replace the other, and their order would decide the report. Mend what spoiled it, and try again. It needn't be perfect, so a region that's always rejected doesn't keep you from retaking a glint.
 
 ## What's proved
 
@@ -110,8 +125,10 @@ Of a run:
 - A run fails exactly when the judged photograph fails or a tilt is over the limit. Otherwise it passes exactly when that photograph passes, and each region measured there has a best focus in the same direction.
 - There's exactly one record for each region, in the order supplied, with what it read at each position, lowest first. Its peak, its best focus or reason, the tilts and their marks, and the choice of the judged photograph follow exactly from those readings.
 - The judged photograph's report is just what inspecting it alone would give.
-- A photograph is refused exactly when its position is out of range or already used, or it's described wrongly, and the run is then as it was.
-- Photographs that are all accepted give the same report in any order.
+- A photograph is refused exactly when its position is out of range, it's described wrongly, the one at its position had every region measured, or it's a retake that has no fewer rejected regions and doesn't read exactly the same. The run is then as it was.
+- A photograph in which every region was measured is never replaced.
+- A run that accepted retakes has just the report of one that was handed only the last photograph at each position.
+- The same photographs, retakes included, give the same report in any order in which they're all accepted.
 - What a run gives for the history is the judged photograph's readings under the run's verdict. Visits that didn't pass change no run's verdict, and adding to the history never makes a run pass that didn't.
 - Starting a run, adding to it and reporting on it never panic or loop forever, apart from running out of memory.
 
@@ -128,7 +145,7 @@ All of the test images are synthetic. No photograph through a real lens has been
 - The C++ wrapper: its verdict, limits and history, which value it names as out of range, that it leaks nothing, and that it throws if any allocation fails.
 - Calls from several threads at once, and a 12K frame with 1,000 regions.
 - That a best focus is within a micrometer of the truth, for a noiseless Gaussian blur that grows alike on both sides, in steps of under a third of the span. If a lens blurs faster on one side, its best focus won't be at its peak.
-- Which reason a run gives for refusing a photograph, and its text. That the C++ wrapper hands on a run's limits and history, and that a run of 1,000 photographs keeps no pixels.
+- Which reason a run gives for refusing a photograph, and its text. That the C++ wrapper hands on a run's limits and history, that a run of 1,000 photographs keeps no pixels, and that a retake frees what it replaces and leaves earlier reports alone.
 
 ### How true a curve is
 
@@ -166,4 +183,4 @@ These can give a wrong number with no rejection. The first four flatter the lens
 
 A place, a limit or an earlier result that's outside its range is caught on the way in. The wrapper throws `std::invalid_argument` for it, with a text such as "regions[2].place is 7, but has to be from 0 to 4". If several are wrong it names the first, taking regions, then earlier results, then limits. It throws the same type for a photograph that's described wrongly, and `std::bad_alloc` if memory runs out. The plain C function `sharpness_inspect` aborts on a value out of range or a lack of memory. Nothing can check that a pointer leads to as many items as its size says.
 
-A run checks the same values when it starts, and then `max_tilt`. `add` throws `std::invalid_argument` for a position that's out of range or already used, or a photograph that's described wrongly, and the run carries on. If memory runs out while `add` is measuring, it throws `std::bad_alloc` and the run is lost, so each later call on it throws `std::runtime_error`. If it runs out in `report`, the run is unharmed. Several threads may ask for one run's report at once, but nothing checks that none is using it during an `add`.
+A run checks the same values when it starts, and then `max_tilt`. `add` throws `std::invalid_argument` for a position that's out of range, a photograph that's described wrongly, or one that [can't replace](#retaking-a-photograph) the one at its position, and the run carries on. If memory runs out while `add` is measuring, it throws `std::bad_alloc` and the run is lost, so each later call on it throws `std::runtime_error`. If it runs out in `report`, the run is unharmed. Several threads may ask for one run's report at once, but nothing checks that none is using it during an `add`.
