@@ -293,7 +293,7 @@ fn Outcome.is_same_as(self, other: Outcome) -> Bool {
       and a.mtf50 == b.mtf50
       and a.degrees.bits() == b.degrees.bits()
       and a.contrast.bits() == b.contrast.bits()
-      and arrays.map(a.curve, x => x.bits()) == arrays.map(b.curve, x => x.bits())
+      and a.curve.map(x => x.bits()) == b.curve.map(x => x.bits())
     else => false
   }
 }

@@ -6,7 +6,6 @@ must not panic
 
 part run
 
-import arrays
 import ./focus/best {
   BestFocus, Peak, Position, Sharpness, Step, best_focus_of, max_position, peak_of,
 }
