@@ -121,18 +121,20 @@ Of one photograph:
 
 Of a run:
 
-- A run never passes unless its judged photograph would pass alone, every edge measured there was read at 80% of its peak or less on both sides of it, and no two edges of one direction at opposite corners have best focuses more than `max_tilt` apart. A run that passes has both tilts in some direction.
+- A run never passes unless its judged photograph would pass alone, and every edge measured in that photograph was seen to fall to 80% on both sides of its peak.
+- A run never passes if two edges of one direction, at opposite corners, have best focuses more than `max_tilt` apart. A pass has a tilt for both diagonals in at least one direction. An edge with no best focus is in no tilt, so a glint on an optional edge in the judged photograph can hide one.
 - A run fails exactly when the judged photograph fails or a tilt is over the limit. Otherwise it passes exactly when that photograph passes, and each region measured there has a best focus in the same direction.
 - There's exactly one record for each region, in the order supplied, with what it read at each position, lowest first. Its peak, its best focus or reason, the tilts and their marks, and the choice of the judged photograph follow exactly from those readings.
 - The judged photograph's report is just what inspecting it alone would give.
-- A photograph is refused exactly when its position is out of range, it's described wrongly, the one at its position had every region measured, or it's a retake that has no fewer rejected regions and doesn't read exactly the same. The run is then as it was.
+- A photograph is refused exactly when its position is out of range, it's described wrongly, or it [can't replace](#retaking-a-photograph) the one at its position.
+- A refusal leaves the run as it was. So nothing that a refused retake shows counts against the lens.
 - A photograph in which every region was measured is never replaced.
 - A run that accepted retakes has just the report of one that was handed only the last photograph at each position.
-- The same photographs, retakes included, give the same report in any order in which they're all accepted.
+- The same photographs, retakes included, give the same report in any order, as long as none is refused. If one is, order can change the verdict: of two equally spoiled photographs at one position, the first stays.
 - What a run gives for the history is the judged photograph's readings under the run's verdict. Visits that didn't pass change no run's verdict, and adding to the history never makes a run pass that didn't.
 - Starting a run, adding to it and reporting on it never panic or loop forever, apart from running out of memory.
 
-The proofs take the measured MTF50s as given, and stop at the C interface. None says that a good edge is measured, that its number is right, or that the C++ wrapper hands things on faithfully.
+The proofs take each edge's measured MTF50 and direction as given, and stop at the C interface. None says that a good edge is measured, that its number is right, or that the C++ wrapper hands things on faithfully. Nor does any say that a best focus or a tilt is the lens's true one. Wide steps or one shaken photograph can make a tilt read too small, and let the lens pass.
 
 ## What's only tested
 
