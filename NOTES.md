@@ -1,7 +1,7 @@
 # Notes
 
 ## Open questions
-**Should a retake that's itself spoiled always be accepted?** The ticket on retakes says that it is, but that breaks rule 11, which the ticket doesn't name. With a glint at top left in one photograph and at bottom right in another at the same position, each would replace the other, and the report would depend on which came last. So rule 11 is kept: a retake is refused unless it has fewer rejected regions than the photograph that's there, or reads exactly the same. A retake with every region measured is always accepted. The cost is that you can't swap one spoiled photograph for another that's as spoiled, as when an optional region is rejected in both and you only distrust the old one's numbers. If the last one should always win, rule 11 needs an exception for retakes.
+None.
 
 ## Rules that must always hold
 1. A lens never passes with a required region unmeasured, or without its center and four corners compared.
@@ -73,5 +73,5 @@ A run through focus.
 - A run adds the judged photograph's readings to the history under the run's verdict, and nothing if none is judged.
 - A run copies its regions, earlier results and limits when it starts, so later changes to the history don't reach it.
 - A photograph is a retake if the one at its position has a rejected region, for any reason, optional or not. It takes the old one's place whole, and can itself be retaken if it has a rejected region.
-- A retake has to have fewer rejected regions than the old one, or exactly the same records. Optional regions count like the others, and it doesn't matter which regions they are.
+- A retake has to have fewer rejected regions than the old one, or exactly the same records. One that's no better is refused, since two spoiled photographs could otherwise each replace the other, against rule 11. Optional regions count like the others, and it doesn't matter which regions they are.
 - A photograph is refused for a position out of range, then for a position whose photograph had every region measured, then for its description, and then for being a retake that's no better.
