@@ -24,10 +24,11 @@ fn regions_of(edges: [Edge]) -> List<Region> {
   })
 }
 
-fn pixels_at(position: Int, edges: [Edge]) -> List<u16> {
+// A shake blurs every edge further, by that standard deviation.
+fn pixels_at(position: Int, edges: [Edge], shake: F64 = 0.0) -> List<u16> {
   edges.flat_map(edge => {
     sharpest = if edge.place is :center { 0.8 } else { 1.0 }
-    blur = (F64(position - edge.focus) / 40.0).hypot(sharpest)
+    blur = (F64(position - edge.focus) / 40.0).hypot(sharpest).hypot(shake)
     Target { blur, degrees: edge.degrees }.pixels()
   })
 }
@@ -462,4 +463,29 @@ test "two photographs at one position give the same report in any order that acc
   one.add(0, b) catch _ { return }
   other.add(0, a) catch _ { return }
   expect one.report() == other.report()
+}
+
+fn shaken_run(edges: [Edge], position: Int, shake: F64) -> Run {
+  var run = run_without([position], edges)
+  run.add(position, photo_of(pixels_at(position, edges, shake), 64))
+  run
+}
+
+test "a shaken photograph that passes for a fall doesn't hide a tilt" {
+  edges = five_edges([0, -15, 15, -15, 15])
+  steady = run_of(edges).report()
+  expect steady.verdict == :failed and tilts(steady) == [30, -30, none, none]
+
+  report = shaken_run(edges, 20, 0.8).report()
+  expect [(10, 1860), (20, 1457), (30, 1755)].all(((at, mtf50)) => reads_near(report, 2, at, mtf50))
+  expect report.verdict == :incomplete and report.judged is none
+  expect tilts(report) == [none, none, none, none]
+
+  harder = shaken_run(five_edges([0, -12, 12, -12, 12]), 20, 1.0).report()
+  expect harder.verdict == :incomplete
+}
+
+test "a shake far beyond the fall does no harm" {
+  report = shaken_run(five_edges(), 80, 1.0).report()
+  expect report.verdict == :passed and best_focuses(report) == all_five(:found(0))
 }
