@@ -154,6 +154,13 @@ export fn Run.report(self) -> RunReport {
   claim result.records.size == @regions.size
   claim every at, record in result.records { @is_true_record(record, at) }
 
+  // No best focus comes from readings that rise again beyond a fall.
+  claim every record in result.records {
+    if record.best_focus is :found(_) {
+      record.peak is some(peak) and focus_rules.stays_down(peak, record.steps)
+    }
+  }
+
   claim focus_rules.are_true_tilts(result.tilts, result.focuses(), @max_tilt)
   claim @is_truly_judged(result.judged, result.focuses())
 
@@ -303,7 +310,9 @@ fn Run.focus_record(self, at: Int) -> FocusRecord {
 
   claim @is_true_record(result, at)
   claim if result.best_focus is :found(_) {
-    result.peak is some(peak) and focus_rules.falls_on_both_sides(peak, result.steps)
+    result.peak is some(peak)
+      and focus_rules.falls_on_both_sides(peak, result.steps)
+      and focus_rules.stays_down(peak, result.steps)
   }
 
   steps = @exposures.map(exposure => step_of(exposure.position, exposure.records[at].outcome))

@@ -68,6 +68,11 @@ pub fn best_focus_of(steps: [Step]) -> BestFocus {
     peak_of(steps) is some(peak) and rules.falls_on_both_sides(peak, steps)
   }
 
+  // Nor do readings that rise again beyond a fall, since one of them is wrong.
+  claim if result is :found(_) and rules.is_in_order(steps) {
+    peak_of(steps) is some(peak) and rules.stays_down(peak, steps)
+  }
+
   (top, peak) = find_peak(steps) else return :missing(:never_measured)
   match (walk(steps, top, peak, :lower), walk(steps, top, peak, :higher)) {
     (:interrupted, _) | (_, :interrupted) => :missing(:interrupted)

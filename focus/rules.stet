@@ -103,6 +103,28 @@ pub spec fn has_fallen(step: Step, peak: Peak) -> Bool {
   step.outcome is :measured(found) and 5 * found.mtf50 <= 4 * peak.mtf50
 }
 
+// It's the first photograph on its side of the peak that has fallen.
+pub spec fn is_fall(fall: Step, peak: Peak, steps: [Step]) -> Bool {
+  has_fallen(fall, peak) and every step in steps {
+    if lies_between(step.position, peak.position, fall.position) { not has_fallen(step, peak) }
+  }
+}
+
+pub spec fn lies_between(position: Int, one: Int, other: Int) -> Bool {
+  one < position < other or other < position < one
+}
+
+// Nothing beyond a fall reads higher than it by over a twentieth of the peak.
+pub spec fn stays_down(peak: Peak, steps: [Step]) -> Bool {
+  every fall in steps {
+    every step in steps {
+      if is_fall(fall, peak, steps) and lies_between(fall.position, peak.position, step.position) {
+        20 * (height(step) - height(fall)) <= peak.mtf50
+      }
+    }
+  }
+}
+
 pub spec fn is_in_order(steps: [Step]) -> Bool {
   every i in 0..steps.size {
     every j in 0..i { steps[j].position < steps[i].position }
