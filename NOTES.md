@@ -68,6 +68,7 @@ A run through focus.
   - `interrupted`: going either way, a rejection comes before the fall, or before the run's end if there's no fall.
   - `needs_lower`, then `needs_higher`: the run ends on that side before the fall.
   - `too_coarse`: fewer than three photographs lie between the falls, not counting the falls.
+  - `unsteady`: on either side, a reading beyond the fall exceeds the fall's own by more than a twentieth of the peak. Rejections out there are skipped.
 - A tilt, for each direction and diagonal, is the bottom corner's best focus minus the top corner's, or none if either has none. With several regions at a corner, optional or not, it's the difference of greatest size, the positive one on a tie.
 - The judged photograph is the one nearest the exact mean of the center regions' best focuses, in both directions together, the lower on a tie. None is judged if no center region has a best focus.
 - A run fails if the judged photograph fails, or if a tilt's size is over `max_tilt`, even when none is judged. Otherwise it passes if that photograph passes, and every region measured in it, even an optional one, has a best focus in that same direction. Otherwise it's incomplete.

@@ -87,6 +87,9 @@ Make one long run in fine steps with a sound lens of each kind, at the aperture 
 | `too_coarse` | Add photographs between those around its peak. |
 | `interrupted` | Mend the rejection that its record shows before the fall, and [retake that photograph](#retaking-a-photograph). If you only stepped from above 80% straight to a blur with `no_room`, add a photograph between the two. |
 | `never_measured` | Look at its rejections. The run may be far from focus, or the region may be off its edge. |
+| `unsteady` | Steady the bench and the light, and make a new run. A reading beyond a fall exceeds the fall's own by over a twentieth of the peak, as when one photograph is shaken. The readings can't say which is wrong, and a photograph with every region measured can't be replaced. |
+
+**A smaller shake goes unseen, and can still hide part of a tilt.** For Gaussian corners with a span of 60 micrometers, the most that one shaken photograph was found to hide is 3 micrometers in steps of 2, 7 in steps of 10, and 9 in steps of 12 or 15. So in steps of 10, a tilt of 27 can be given as 20. Those grow in proportion for a wider span, and several shakes can hide more. Leave room for that in `max_tilt`.
 
 ### Retaking a photograph
 
@@ -122,6 +125,7 @@ Of one photograph:
 Of a run:
 
 - A run never passes unless its judged photograph would pass alone, and every edge measured in that photograph was seen to fall to 80% on both sides of its peak.
+- No best focus comes from readings in which one beyond a fall exceeds the fall's own by more than a twentieth of the peak.
 - A run never passes if two edges of one direction, at opposite corners, have best focuses more than `max_tilt` apart. A pass has a tilt for both diagonals in at least one direction. An edge with no best focus is in no tilt, so a glint on an optional edge in the judged photograph can hide one.
 - A run fails exactly when the judged photograph fails or a tilt is over the limit. Otherwise it passes exactly when that photograph passes, and each region measured there has a best focus in the same direction.
 - There's exactly one record for each region, in the order supplied, with what it read at each position, lowest first. Its peak, its best focus or reason, the tilts and their marks, and the choice of the judged photograph follow exactly from those readings.
@@ -134,7 +138,7 @@ Of a run:
 - What a run gives for the history is the judged photograph's readings under the run's verdict. Visits that didn't pass change no run's verdict, and adding to the history never makes a run pass that didn't.
 - Starting a run, adding to it and reporting on it never panic or loop forever, apart from running out of memory.
 
-The proofs take each edge's measured MTF50 and direction as given, and stop at the C interface. None says that a good edge is measured, that its number is right, or that the C++ wrapper hands things on faithfully. Nor does any say that a best focus or a tilt is the lens's true one. Wide steps or one shaken photograph can make a tilt read too small, and let the lens pass.
+The proofs take each edge's measured MTF50 and direction as given, and stop at the C interface. None says that a good edge is measured, that its number is right, or that the C++ wrapper hands things on faithfully. Nor does any say that a best focus or a tilt is the lens's true one. Wide steps or a slightly shaken photograph can make a tilt read too small, and let the lens pass.
 
 ## What's only tested
 

@@ -32,11 +32,16 @@ pub type NoFocus =
   | needs_higher
   // Fewer than three photographs lie between the falls.
   | too_coarse
+  // A reading beyond a fall exceeds the fall's by over a twentieth of the peak, as after a shake.
+  | unsteady
 
 pub type BestFocus = missing(NoFocus) | found(Position)
 
 const fall_percent = 80
 const min_steps_between_falls = 3
+
+// How far the readings may rise again beyond a fall, as a share of the peak.
+const max_rise_percent = 5
 
 // A position that isn't whole. It's kept exact, so that a best focus is rounded only once.
 data Crossing { numerator: Int, denominator: Int }
@@ -49,8 +54,11 @@ type Margin = Int where 0 <= it <= max_margin
 
 type Way = lower | higher
 
-// What's met first on the way from the peak. A fall has its index and its crossing.
-type Side = falls(Int, Crossing) | interrupted | ends
+// A fall's index and reading, and where the line to its neighbor crosses 80% of the peak.
+data Fall { at: Int, mtf50: Mtf50, crossing: Crossing }
+
+// What's met first on the way from the peak.
+type Side = falls(Fall) | interrupted | ends
 
 // Here and below, the steps are in order of position.
 pub fn peak_of(steps: [Step]) -> Peak? {
@@ -78,12 +86,24 @@ pub fn best_focus_of(steps: [Step]) -> BestFocus {
     (:interrupted, _) | (_, :interrupted) => :missing(:interrupted)
     (:ends, _) => :missing(:needs_lower)
     (_, :ends) => :missing(:needs_higher)
-    (:falls(low, from), :falls(high, to)) => if high - low - 1 < min_steps_between_falls {
+    (:falls(low), :falls(high)) => if high.at - low.at - 1 < min_steps_between_falls {
       :missing(:too_coarse)
+    } else if rises_again(steps[..low.at], low, peak)
+        or rises_again(steps[high.at + 1..], high, peak) {
+      :missing(:unsteady)
     } else {
-      :found(midway(from, to))
+      :found(midway(low.crossing, high.crossing))
     }
   }
+}
+
+// A lens only gets softer beyond its fall. If it seems not to, the readings can't say which of them
+// is wrong.
+fn rises_again(beyond: [Step], fall: Fall, peak: Peak) -> Bool {
+  beyond.any(step => {
+    step.outcome is :measured(found)
+      and 100 * (found.mtf50 - fall.mtf50) > max_rise_percent * peak.mtf50
+  })
 }
 
 // Returns the peak with its index.
@@ -118,11 +138,12 @@ fn walk(steps: [Step], top: Int, peak: Peak, way: Way) -> Side {
   claim match result {
     :ends => stop == if way is :lower { -1 } else { steps.size }
     :interrupted => rules.is_rejected_at(steps, stop)
-    :falls(at, line) => at == stop
-      and 0 <= at < steps.size
-      and 0 <= at + back < steps.size
-      and rules.has_fallen(steps[at], peak)
-      and exact(line) == rules.line_between(steps[at], steps[at + back], peak.mtf50)
+    :falls(fall) => fall.at == stop
+      and 0 <= stop < steps.size
+      and 0 <= stop + back < steps.size
+      and rules.has_fallen(steps[stop], peak)
+      and fall.mtf50 == rules.height(steps[stop])
+      and exact(fall.crossing) == rules.line_between(steps[stop], steps[stop + back], peak.mtf50)
   }
 
   var neighbor = peak.position, above = margin(peak.mtf50, peak)
@@ -137,7 +158,8 @@ fn walk(steps: [Step], top: Int, peak: Peak, way: Way) -> Side {
     :measured(found) = steps[at].outcome else return :interrupted
     left = margin(found.mtf50, peak)
     if left <= 0 {
-      return :falls(at, crossing(neighbor, above, steps[at].position, -left))
+      line = crossing(neighbor, above, steps[at].position, -left)
+      return :falls(Fall { at, mtf50: found.mtf50, crossing: line })
     }
 
     (neighbor, above) = (steps[at].position, left)

@@ -11,20 +11,28 @@ fn steps_of(readings: [Int], first: Int = -40, gap: Int = 20) -> List<Step> {
 fn focus_of(readings: [Int]) -> BestFocus { best_focus_of(steps_of(readings)) }
 
 test focus_of {
-  [1400, 1800, 2000, 1900, 1500]          => :found(2)
-  [1500, 1900, 2000, 1800, 1400]          => :found(-3)
-  [1600, 1800, 2000, 1900, 1600]          => :found(0)
-  [1600, 1800, 2000, 1900, 1601]          => :missing(:needs_higher)
-  [1601, 1800, 2000, 1900, 1600]          => :missing(:needs_lower)
-  [1400, 1600, 2000, 1900, 1500]          => :missing(:too_coarse)
-  []                                      => :missing(:never_measured)
-  [0, 0]                                  => :missing(:never_measured)
-  [2000]                                  => :missing(:needs_lower)
-  [1400, 0, 1800, 2000, 1900, 1500]       => :missing(:interrupted)
-  [2000, 1900, 0]                         => :missing(:interrupted)
-  [1400, 2000]                            => :missing(:needs_higher)
-  [0, 1400, 1800, 2000, 1900, 1500, 0]    => :found(22)
-  [1400, 1800, 2000, 1900, 1500, 2000, 0] => :found(2)
+  [1400, 1800, 2000, 1900, 1500]             => :found(2)
+  [1500, 1900, 2000, 1800, 1400]             => :found(-3)
+  [1600, 1800, 2000, 1900, 1600]             => :found(0)
+  [1600, 1800, 2000, 1900, 1601]             => :missing(:needs_higher)
+  [1601, 1800, 2000, 1900, 1600]             => :missing(:needs_lower)
+  [1400, 1600, 2000, 1900, 1500]             => :missing(:too_coarse)
+  []                                         => :missing(:never_measured)
+  [0, 0]                                     => :missing(:never_measured)
+  [2000]                                     => :missing(:needs_lower)
+  [1400, 0, 1800, 2000, 1900, 1500]          => :missing(:interrupted)
+  [2000, 1900, 0]                            => :missing(:interrupted)
+  [1400, 2000]                               => :missing(:needs_higher)
+  [0, 1400, 1800, 2000, 1900, 1500, 0]       => :found(22)
+  [1400, 1800, 2000, 1900, 1500, 2000, 0]    => :missing(:unsteady)
+  [1400, 1800, 2000, 1900, 1500, 0, 1600]    => :found(2)
+  [1400, 1800, 2000, 1900, 1500, 0, 1601]    => :missing(:unsteady)
+  [1400, 1800, 2000, 1900, 1500, 900, 1600]  => :found(2)
+  [1400, 1800, 2000, 1900, 1500, 1560, 1620] => :missing(:unsteady)
+  [1500, 1400, 1800, 2000, 1900, 1500]       => :found(22)
+  [1501, 1400, 1800, 2000, 1900, 1500]       => :missing(:unsteady)
+  [1501, 1400, 1800, 2000, 1900]             => :missing(:needs_higher)
+  [1501, 1400, 2000, 1900, 1500]             => :missing(:too_coarse)
 }
 
 test "the peak is at the lowest position on a tie, and has its direction there" {
@@ -50,6 +58,9 @@ fn plain_focus(positions: [Int], readings: [Int]) -> BestFocus {
   lower = low else return :missing(:needs_lower)
   higher = high else return :missing(:needs_higher)
   if readings[lower + 1..higher].size < 3 { return :missing(:too_coarse) }
+  for (fall, beyond) in [(lower, readings[..lower]), (higher, readings[higher + 1..])] {
+    if F64((beyond.max() else 0) - readings[fall]) > F64(peak) / 20.0 { return :missing(:unsteady) }
+  }
 
   crossings = [(lower, lower + 1), (higher, higher - 1)].map(((fall, neighbor)) => {
     share = (0.8 * F64(peak) - F64(readings[fall])) / F64(readings[neighbor] - readings[fall])

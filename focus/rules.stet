@@ -44,6 +44,11 @@ pub spec fn follows_from_top(focus: BestFocus, steps: [Step], top: Int) -> Bool 
   if low < 0 { return focus is :missing(:needs_lower) }
   if high == steps.size { return focus is :missing(:needs_higher) }
   if high - low - 1 < 3 { return focus is :missing(:too_coarse) }
+  if (any at in 0..low { 20 * (height(steps[at]) - height(steps[low])) > peak })
+      or any at in high + 1..steps.size { 20 * (height(steps[at]) - height(steps[high])) > peak } {
+    return focus is :missing(:unsteady)
+  }
+
   focus is :found(position)
     and is_midway(
       position,

@@ -480,12 +480,21 @@ test "a shaken photograph that passes for a fall doesn't hide a tilt" {
   expect [(10, 1860), (20, 1457), (30, 1755)].all(((at, mtf50)) => reads_near(report, 2, at, mtf50))
   expect report.verdict == :incomplete and report.judged is none
   expect tilts(report) == [none, none, none, none]
+  (unsteady, left) = (BestFocus.missing(:unsteady), BestFocus.found(-17))
+  expect best_focuses(report) == [unsteady, left, unsteady, left, unsteady]
 
   harder = shaken_run(five_edges([0, -12, 12, -12, 12]), 20, 1.0).report()
-  expect harder.verdict == :incomplete
+  expect harder.verdict == :incomplete and best_focuses(harder) == all_five(unsteady)
 }
 
 test "a shake far beyond the fall does no harm" {
   report = shaken_run(five_edges(), 80, 1.0).report()
   expect report.verdict == :passed and best_focuses(report) == all_five(:found(0))
+}
+
+// README.md gives this as the most that a shake was found to hide. If it improves, change it there
+// too.
+test "a shake that's too small to notice can give a tilt of 27 as 20" {
+  report = shaken_run(five_edges([1, -13, 14, -13, 14]), -30, 0.64).report()
+  expect report.verdict == :passed and tilts(report) == [20, -20, none, none]
 }

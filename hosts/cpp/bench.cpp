@@ -14,7 +14,8 @@ const char *const verdicts[] = {"INCOMPLETE", "FAILED", "PASSED"};
 const char *const faults[] = {"soft center", "soft corner", "lopsided", "softer than before"};
 const char *const no_focus[] = {"never measured", "interrupted by a rejection",
                                 "needs lower positions", "needs higher positions",
-                                "needs finer steps"};
+                                "needs finer steps", "unsteady, so make a new run"};
+static_assert(std::size(no_focus) == sharpness_NoFocus_unsteady + 1);
 
 void print_worst(const char *name, const sharpness_WorstOrNone &worst) {
   if (!worst.is_some) return;

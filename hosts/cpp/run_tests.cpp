@@ -116,6 +116,22 @@ void a_tilted_lens_joins_the_history_as_failed() {
   }
 }
 
+// A bench may have stored the older reasons by number.
+static_assert(sharpness_NoFocus_too_coarse == 4 && sharpness_NoFocus_unsteady == 5);
+
+void a_photograph_that_reads_too_low_makes_a_run_unsteady() {
+  Bench bench;
+  Run run(five_regions(), 20);
+  bench.step(run, level);
+  run.add(15, bench.capture(level, 60));
+  const RunReport report = run.report();
+  EXPECT(has_verdict(report, sharpness_Verdict_incomplete) && !report.judged());
+  for (const auto &record : report.records()) {
+    EXPECT(record.best_focus.kind == sharpness_BestFocus_missing &&
+           record.best_focus.missing == sharpness_NoFocus_unsteady);
+  }
+}
+
 void the_benchs_own_limits_are_used() {
   EXPECT(has_verdict(report_on(tilted, 79), sharpness_Verdict_failed));
   EXPECT(has_verdict(report_on(tilted, 80), sharpness_Verdict_passed));
@@ -275,6 +291,7 @@ void retakes_that_are_replaced_or_refused_are_freed() {
 int main() {
   runs_and_single_photographs_share_a_history();
   a_tilted_lens_joins_the_history_as_failed();
+  a_photograph_that_reads_too_low_makes_a_run_unsteady();
   the_benchs_own_limits_are_used();
   a_run_keeps_its_own_history_and_a_report_stays_as_it_was();
   a_run_names_a_value_out_of_range();
