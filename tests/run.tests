@@ -498,3 +498,16 @@ test "a shake that's too small to notice can give a tilt of 27 as 20" {
   report = shaken_run(five_edges([1, -13, 14, -13, 14]), -30, 0.64).report()
   expect report.verdict == :passed and tilts(report) == [20, -20, none, none]
 }
+
+test "photographs that are added only around the peak don't hide a tilt" {
+  edges = five_edges([0, -13, 13, -13, 13])
+  var run = run_of(edges, [-80, -10, 0, 10, 80])
+  expect run.report().verdict == :incomplete
+  expect best_focuses(run.report()) == all_five(:missing(:too_coarse))
+
+  photograph(edit run, edges, [-40, -30, -20, 20, 30, 40])
+  expect best_focuses(run.report()) == [BestFocus.found(0)] + all_five(:missing(:too_coarse))[1..]
+
+  photograph(edit run, edges, [-50, 50])
+  expect run.report().verdict == :failed and tilts(run.report()) == [26, -26, none, none]
+}
