@@ -19,7 +19,7 @@ None.
 13. Once a retake is accepted, the report is just what it would be if I had handed that one over in the first place.
 14. A photograph in which every region was measured is never replaced.
 15. A refusal leaves the run as it was.
-16. No best focus comes from readings that rise again beyond a fall, by the limit below.
+16. No best focus comes from readings that rise again beyond a fall, or from too wide a step to one, by the limits below.
 
 In a run through focus, rules 1, 5, 8 and 9 apply to the judged photograph only, since the others are out of focus on purpose. A tilt over my limit fails a run too.
 

@@ -154,10 +154,13 @@ export fn Run.report(self) -> RunReport {
   claim result.records.size == @regions.size
   claim every at, record in result.records { @is_true_record(record, at) }
 
-  // No best focus comes from readings that rise again beyond a fall.
+  // No best focus comes from readings that rise again beyond a fall, or from too wide a step to
+  // one.
   claim every record in result.records {
     if record.best_focus is :found(_) {
-      record.peak is some(peak) and focus_rules.stays_down(peak, record.steps)
+      record.peak is some(peak)
+        and focus_rules.stays_down(peak, record.steps)
+        and focus_rules.has_close_falls(peak, record.steps)
     }
   }
 
@@ -313,6 +316,7 @@ fn Run.focus_record(self, at: Int) -> FocusRecord {
     result.peak is some(peak)
       and focus_rules.falls_on_both_sides(peak, result.steps)
       and focus_rules.stays_down(peak, result.steps)
+      and focus_rules.has_close_falls(peak, result.steps)
   }
 
   steps = @exposures.map(exposure => step_of(exposure.position, exposure.records[at].outcome))

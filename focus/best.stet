@@ -81,6 +81,12 @@ pub fn best_focus_of(steps: [Step]) -> BestFocus {
     peak_of(steps) is some(peak) and rules.stays_down(peak, steps)
   }
 
+  // Nor does a step to a fall that's so wide that the crossing could be far from the straight
+  // line's.
+  claim if result is :found(_) and rules.is_in_order(steps) {
+    peak_of(steps) is some(peak) and rules.has_close_falls(peak, steps)
+  }
+
   (top, peak) = find_peak(steps) else return :missing(:never_measured)
   match (walk(steps, top, peak, :lower), walk(steps, top, peak, :higher)) {
     (:interrupted, _) | (_, :interrupted) => :missing(:interrupted)

@@ -130,6 +130,28 @@ pub spec fn stays_down(peak: Peak, steps: [Step]) -> Bool {
   }
 }
 
+// Two photographs between the falls are each no further from one fall than half their own distance
+// apart.
+pub spec fn has_close_falls(peak: Peak, steps: [Step]) -> Bool {
+  every low in steps {
+    every high in steps {
+      if is_fall(low, peak, steps)
+          and is_fall(high, peak, steps)
+          and low.position < peak.position < high.position {
+        any first in steps {
+          any last in steps {
+            are_close(low.position, first.position, last.position, high.position)
+          }
+        }
+      }
+    }
+  }
+}
+
+pub spec fn are_close(low: Int, first: Int, last: Int, high: Int) -> Bool {
+  low < first < last < high and 2 * max(first - low, high - last) <= last - first
+}
+
 pub spec fn is_in_order(steps: [Step]) -> Bool {
   every i in 0..steps.size {
     every j in 0..i { steps[j].position < steps[i].position }
