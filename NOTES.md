@@ -67,7 +67,7 @@ A run through focus.
   - `never_measured`: no photograph measured it.
   - `interrupted`: going either way, a rejection comes before the fall, or before the run's end if there's no fall.
   - `needs_lower`, then `needs_higher`: the run ends on that side before the fall.
-  - `too_coarse`: fewer than three photographs lie between the falls, not counting the falls.
+  - `too_coarse`: fewer than three photographs lie between the falls, not counting the falls. Or either fall is further from its neighbor toward the peak than half the distance from the first of those to the last. Exactly half is allowed.
   - `unsteady`: on either side, a reading beyond the fall exceeds the fall's own by more than a twentieth of the peak. Rejections out there are skipped.
 - A tilt, for each direction and diagonal, is the bottom corner's best focus minus the top corner's, or none if either has none. With several regions at a corner, optional or not, it's the difference of greatest size, the positive one on a tie.
 - The judged photograph is the one nearest the exact mean of the center regions' best focuses, in both directions together, the lower on a tie. None is judged if no center region has a best focus.

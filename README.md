@@ -79,13 +79,13 @@ A run fails if the judged photograph fails or a tilt is marked. Otherwise it pas
 
 ### Choosing the steps
 
-Make one long run in fine steps with a sound lens of each kind, at the aperture that you'll test. Find the narrowest span of positions over which any region reads above 80% of its peak, which is usually the center's. Step by a quarter of that span or less, since three photographs have to lie within it. Go on each way until every region, even an optional one, has fallen to 80%, and further by as much as a lens's focus may have moved or tilted. Steps needn't be even, and it does no harm to go so far that the edges are rejected.
+Make one long run in fine steps with a sound lens of each kind, at the aperture that you'll test. Find the narrowest span of positions over which any region reads above 80% of its peak, which is usually the center's. Step by a quarter of that span or less, since three photographs have to lie within it. Go on each way until every region, even an optional one, has fallen to 80%, and further by as much as a lens's focus may have moved or tilted. A region's fall, on each side of its peak, is the first photograph that reads 80% of the peak or less. Steps needn't be even, but keep them fine from each region's one fall to its other. Only the step to a fall is checked, so a wide gap across the peak goes unseen, and moved a best focus by up to 8 micrometers for a span of 60. It does no harm to go so far that the edges are rejected.
 
 | A region has no best focus, as | What to do |
 |---|---|
 | `needs_lower` or `needs_higher` | Add photographs beyond that end of the run. |
-| `too_coarse` | Add photographs between those around its peak. |
-| `interrupted` | Mend the rejection that its record shows before the fall, and [retake that photograph](#retaking-a-photograph). If you only stepped from above 80% straight to a blur with `no_room`, add a photograph between the two. |
+| `too_coarse` | Add photographs between each of its falls and the next photograph toward the peak, and ask again, since a new one may become the fall. It needs three between the falls, and the step to each fall can be at most half the distance from the first of those to the last. Filling in even steps from one fall to the other, a quarter of the span or less, always does it. |
+| `interrupted` | Mend the rejection that its record shows before the fall, and [retake that photograph](#retaking-a-photograph). If you only stepped from above 80% straight to a blur with `no_room`, add photographs between the two, as for `too_coarse`. |
 | `never_measured` | Look at its rejections. The run may be far from focus, or the region may be off its edge. |
 | `unsteady` | Steady the bench and the light, and make a new run. A reading beyond a fall exceeds the fall's own by over a twentieth of the peak, as when one photograph is shaken. The readings can't say which is wrong, and a photograph with every region measured can't be replaced. |
 
@@ -125,7 +125,7 @@ Of one photograph:
 Of a run:
 
 - A run never passes unless its judged photograph would pass alone, and every edge measured in that photograph was seen to fall to 80% on both sides of its peak.
-- No best focus comes from readings in which one beyond a fall exceeds the fall's own by more than a twentieth of the peak.
+- No best focus comes from readings in which one beyond a fall exceeds the fall's own by more than a twentieth of the peak. Nor does one come from a step to a fall that's over half the distance from the first photograph between the falls to the last.
 - A run never passes if two edges of one direction, at opposite corners, have best focuses more than `max_tilt` apart. A pass has a tilt for both diagonals in at least one direction. An edge with no best focus is in no tilt, so a glint on an optional edge in the judged photograph can hide one.
 - A run fails exactly when the judged photograph fails or a tilt is over the limit. Otherwise it passes exactly when that photograph passes, and each region measured there has a best focus in the same direction.
 - There's exactly one record for each region, in the order supplied, with what it read at each position, lowest first. Its peak, its best focus or reason, the tilts and their marks, and the choice of the judged photograph follow exactly from those readings.

@@ -30,7 +30,8 @@ pub type NoFocus =
   // The run ends on that side before the fall.
   | needs_lower
   | needs_higher
-  // Fewer than three photographs lie between the falls.
+  // Fewer than three photographs lie between the falls, or the step to a fall is over half the
+  // distance from the first of those to the last.
   | too_coarse
   // A reading beyond a fall exceeds the fall's by over a twentieth of the peak, as after a shake.
   | unsteady
@@ -92,7 +93,7 @@ pub fn best_focus_of(steps: [Step]) -> BestFocus {
     (:interrupted, _) | (_, :interrupted) => :missing(:interrupted)
     (:ends, _) => :missing(:needs_lower)
     (_, :ends) => :missing(:needs_higher)
-    (:falls(low), :falls(high)) => if high.at - low.at - 1 < min_steps_between_falls {
+    (:falls(low), :falls(high)) => if is_too_coarse(steps, low.at, high.at) {
       :missing(:too_coarse)
     } else if rises_again(steps[..low.at], low, peak)
         or rises_again(steps[high.at + 1..], high, peak) {
@@ -101,6 +102,15 @@ pub fn best_focus_of(steps: [Step]) -> BestFocus {
       :found(midway(low.crossing, high.crossing))
     }
   }
+}
+
+// Takes the falls' indexes. Over a wide step, a straight line is far from the lens's own curve.
+fn is_too_coarse(steps: [Step], low: Int, high: Int) -> Bool {
+  proved require 0 <= low < high < steps.size
+
+  if high - low - 1 < min_steps_between_falls { return true }
+  (first, last) = (steps[low + 1].position, steps[high - 1].position)
+  2 * max(first - steps[low].position, steps[high].position - last) > last - first
 }
 
 // A lens only gets softer beyond its fall. If it seems not to, the readings can't say which of them

@@ -35,6 +35,19 @@ test focus_of {
   [1501, 1400, 2000, 1900, 1500]             => :missing(:too_coarse)
 }
 
+fn focus_at(positions: [Int], readings: [Int]) -> BestFocus {
+  best_focus_of(List.filled_by(positions.size, at => step_of(positions[at], readings[at])))
+}
+
+test focus_at {
+  [-40, -20, 0, 20, 40], [1400, 1800, 2000, 1900, 1500]            => :found(2)
+  [-40, -20, 0, 20, 41], [1400, 1800, 2000, 1900, 1500]            => :missing(:too_coarse)
+  [-41, -20, 0, 20, 40], [1400, 1800, 2000, 1900, 1500]            => :missing(:too_coarse)
+  [-40, -20, 0, 21, 42], [1400, 1800, 2000, 1900, 1500]            => :missing(:too_coarse)
+  [-40, -20, 0, 20, 41, 60], [1400, 1800, 2000, 1900, 1500, 1700]  => :missing(:too_coarse)
+  [-40, -20, 19, 20, 40, 900], [1400, 1800, 2000, 1900, 1500, 100] => :found(2)
+}
+
 test "the peak is at the lowest position on a tie, and has its direction there" {
   steps = [step_of(-5, 0), step_of(0, 1999), step_of(5, 2000, :horizontal), step_of(9, 2000)]
   expect peak_of(steps) == Peak { position: 5, mtf50: 2000, direction: :horizontal }
@@ -58,6 +71,11 @@ fn plain_focus(positions: [Int], readings: [Int]) -> BestFocus {
   lower = low else return :missing(:needs_lower)
   higher = high else return :missing(:needs_higher)
   if readings[lower + 1..higher].size < 3 { return :missing(:too_coarse) }
+  half = F64(positions[higher - 1] - positions[lower + 1]) / 2.0
+  if [lower + 1, higher].any(at => F64(positions[at] - positions[at - 1]) > half) {
+    return :missing(:too_coarse)
+  }
+
   for (fall, beyond) in [(lower, readings[..lower]), (higher, readings[higher + 1..])] {
     if F64((beyond.max() else 0) - readings[fall]) > F64(peak) / 20.0 { return :missing(:unsteady) }
   }
@@ -73,7 +91,7 @@ fn plain_focus(positions: [Int], readings: [Int]) -> BestFocus {
 }
 
 test "every short run agrees with a plain version" {
-  positions = [-47, -31, -30, -8, 2, 39]
+  positions = each([-47, -31, -30, -8, 2, 39], [-47, -35, -30, -8, 2, 13])
   levels = [0, 1300, 1600, 1601, 1900, 2000]
   size = each(0..=6)
   for code in 0..levels.size.pow(size) {
@@ -94,6 +112,13 @@ test "any hump at any spacing agrees with a plain version" (
   readings = [lows[0], highs[0], highs[1], highs[2], highs[3], lows[1]].map(mtf50 => Int(mtf50))
   positions = List.filled_by(6, at => gaps[..=at].sum(gap => Int(gap) + 1) - 400)
   steps = List.filled_by(6, at => step_of(positions[at], readings[at]))
-  expect best_focus_of(steps) is :found(_)
   expect best_focus_of(steps) == plain_focus(positions, readings)
+
+  // With each fall close enough, it has a best focus.
+  most = (positions[4] - positions[1]) / 2
+  close = [max(positions[0], positions[1] - most)]
+    + positions[1..5]
+    + [min(positions[5], positions[4] + most)]
+  expect focus_at(close, readings) is :found(_)
+  expect focus_at(close, readings) == plain_focus(close, readings)
 }

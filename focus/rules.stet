@@ -44,6 +44,12 @@ pub spec fn follows_from_top(focus: BestFocus, steps: [Step], top: Int) -> Bool 
   if low < 0 { return focus is :missing(:needs_lower) }
   if high == steps.size { return focus is :missing(:needs_higher) }
   if high - low - 1 < 3 { return focus is :missing(:too_coarse) }
+  between = steps[high - 1].position - steps[low + 1].position
+  if 2 * (steps[low + 1].position - steps[low].position) > between
+      or 2 * (steps[high].position - steps[high - 1].position) > between {
+    return focus is :missing(:too_coarse)
+  }
+
   if (any at in 0..low { 20 * (height(steps[at]) - height(steps[low])) > peak })
       or any at in high + 1..steps.size { 20 * (height(steps[at]) - height(steps[high])) > peak } {
     return focus is :missing(:unsteady)

@@ -289,6 +289,9 @@ test "a fall can be added between a sharp photograph and one that's too blurred 
   expect best_focuses(run.report()) == all_five(:missing(:interrupted))
 
   photograph(edit run, five_edges(), [-50, 50])
+  expect best_focuses(run.report()) == all_five(:missing(:too_coarse))
+
+  photograph(edit run, five_edges(), [-30, -20, 20, 30])
   expect best_focuses(run.report()) == all_five(:found(0)) and run.report().verdict == :passed
 }
 
