@@ -514,3 +514,27 @@ test "photographs that are added only around the peak don't hide a tilt" {
   photograph(edit run, edges, [-50, 50])
   expect run.report().verdict == :failed and tilts(run.report()) == [26, -26, none, none]
 }
+
+test "a glint on an optional edge in the judged photograph doesn't hide its tilt" {
+  edges = five_edges() + [Edge { place: :bottom_right, focus: -30, is_optional: true }]
+  var run = run_without([0], edges)
+  run.add(0, photo_of(glinting(0, [5], edges), 64))
+  spoiled = run.report()
+  expect spoiled.records[5].best_focus == :missing(:interrupted) and spoiled.verdict == :incomplete
+  expect spoiled.judged?.report.judgement.verdict == :passed
+  expect spoiled.for_history.all(past => past.verdict == :incomplete)
+
+  photograph(edit run, edges, [0])
+  expect run.report().verdict == :failed and tilts(run.report()) == [-30, 0, none, none]
+}
+
+test "an optional edge with a glint in every photograph is excused" {
+  edges = five_edges() + [Edge { place: :bottom_right, focus: -30, is_optional: true }]
+  var run = run_of(edges, [])
+  for position in positions() {
+    run.add(position, photo_of(glinting(position, [5], edges), 64))
+  }
+
+  report = run.report()
+  expect report.records[5].best_focus == :missing(:never_measured) and report.verdict == :passed
+}
