@@ -20,6 +20,7 @@ None.
 14. A photograph in which every region was measured is never replaced.
 15. A refusal leaves the run as it was.
 16. No best focus comes from readings that rise again beyond a fall, or from too wide a step to one, by the limits below.
+17. A run never passes while a region that any of its photographs measured has no best focus.
 
 In a run through focus, rules 1, 5, 8 and 9 apply to the judged photograph only, since the others are out of focus on purpose. A tilt over my limit fails a run too.
 

@@ -178,6 +178,15 @@ export fn Run.report(self) -> RunReport {
       and judged.report.judgement.verdict is :passed
       and are_all_focused(judged.report.records, result.records))
 
+  // A run never passes while a region that any of its photographs measured has no best focus.
+  claim if result.verdict is :passed {
+    every exposure in @exposures {
+      every at, record in result.records {
+        if exposure.records[at].outcome is :measured(_) { record.best_focus is :found(_) }
+      }
+    }
+  }
+
   // A run never passes with a judged edge that wasn't seen to fall on both sides of its peak.
   claim if result.verdict is :passed and result.judged is some(judged) {
     every at, record in result.records {
