@@ -72,7 +72,7 @@ A run through focus.
   - `unsteady`: on either side, a reading beyond the fall exceeds the fall's own by more than a twentieth of the peak. Rejections out there are skipped.
 - A tilt, for each direction and diagonal, is the bottom corner's best focus minus the top corner's, or none if either has none. With several regions at a corner, optional or not, it's the difference of greatest size, the positive one on a tie.
 - The judged photograph is the one nearest the exact mean of the center regions' best focuses, in both directions together, the lower on a tie. None is judged if no center region has a best focus.
-- A run fails if the judged photograph fails, or if a tilt's size is over `max_tilt`, even when none is judged. Otherwise it passes if that photograph passes, and every region measured in it, even an optional one, has a best focus in that same direction. Otherwise it's incomplete.
+- A run fails if the judged photograph fails, or if a tilt's size is over `max_tilt`, even when none is judged. Otherwise it passes if that photograph passes, every region that any photograph measured has a best focus, even an optional one, and those measured in the judged photograph have it in that same direction. Otherwise it's incomplete. An optional region that's `never_measured` is excused if the judged photograph excuses it.
 - A run adds the judged photograph's readings to the history under the run's verdict, and nothing if none is judged.
 - A run copies its regions, earlier results and limits when it starts, so later changes to the history don't reach it.
 - A photograph is a retake if the one at its position has a rejected region, for any reason, optional or not. It takes the old one's place whole, and can itself be retaken if it has a rejected region.

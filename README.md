@@ -73,7 +73,7 @@ return report.passed();
 - `tilts()` has four: vertical and then horizontal edges, each from top left and then from top right. Each is the bottom corner's best focus minus the top corner's, if both have one, and is marked if its size is over `max_tilt`.
 - `judged()` has the judged photograph's position and all that it would give alone, or is null if no center region has a best focus. The verdict in there is that photograph's, and `verdict()` is the run's.
 
-A run fails if the judged photograph fails or a tilt is marked. Otherwise it passes if that photograph passes, and every region measured in it, even an optional one, has a best focus in the same direction. Otherwise it's incomplete. You can ask for a report at any time and then add more, but add only the last one to the history. A run keeps under 2 KB for each region of each photograph.
+A run fails if the judged photograph fails or a tilt is marked. Otherwise it passes if that photograph passes, every region that any photograph measured has a best focus, even an optional one, and those measured in the judged photograph have it in the same direction. Otherwise it's incomplete. You can ask for a report at any time and then add more, but add only the last one to the history. A run keeps under 2 KB for each region of each photograph.
 
 **A chart or a sensor that isn't square to the lens's axis reads as tilt,** and can as easily cancel a real one. So can a mount that isn't seated. Square the bench with a lens that you trust, and leave room in `max_tilt` for what remains.
 
@@ -126,8 +126,9 @@ Of a run:
 
 - A run never passes unless its judged photograph would pass alone, and every edge measured in that photograph was seen to fall to 80% on both sides of its peak.
 - No best focus comes from readings in which one beyond a fall exceeds the fall's own by more than a twentieth of the peak. Nor does one come from a step to a fall that's over half the distance from the first photograph between the falls to the last.
-- A run never passes if two edges of one direction, at opposite corners, have best focuses more than `max_tilt` apart. A pass has a tilt for both diagonals in at least one direction. An edge with no best focus is in no tilt, so a glint on an optional edge in the judged photograph can hide one.
-- A run fails exactly when the judged photograph fails or a tilt is over the limit. Otherwise it passes exactly when that photograph passes, and each region measured there has a best focus in the same direction.
+- A run never passes while a region that any of its photographs measured has no best focus. A photograph that a retake replaced no longer counts.
+- A run never passes if two edges of one direction, at opposite corners, have best focuses more than `max_tilt` apart. A pass has a tilt for both diagonals in at least one direction. An optional edge that no photograph measured is in no tilt, so it can hide one.
+- A run fails exactly when the judged photograph fails or a tilt is over the limit. Otherwise it passes exactly when that photograph passes, each region that any photograph measured has a best focus, and those measured in the judged one have it in the same direction.
 - There's exactly one record for each region, in the order supplied, with what it read at each position, lowest first. Its peak, its best focus or reason, the tilts and their marks, and the choice of the judged photograph follow exactly from those readings.
 - The judged photograph's report is just what inspecting it alone would give.
 - A photograph is refused exactly when its position is out of range, it's described wrongly, or it [can't replace](#retaking-a-photograph) the one at its position.

@@ -60,7 +60,8 @@ pub data Judged { position: Position, report: Report }
 
 pub data RunReport {
   // A run fails if the judged photograph fails or a tilt is over the limit. Otherwise it passes if
-  // that photograph passes, and each region measured in it has a best focus in the same direction.
+  // that photograph passes, each region that any photograph measured has a best focus, and those
+  // measured in that one have it in the same direction.
   verdict: Verdict,
   // One for each region, in the order that they were supplied.
   records: List<FocusRecord>,
@@ -176,7 +177,8 @@ export fn Run.report(self) -> RunReport {
     == (focus_rules.is_level(result.focuses(), @max_tilt)
       and result.judged is some(judged)
       and judged.report.judgement.verdict is :passed
-      and are_all_focused(judged.report.records, result.records))
+      and are_all_focused(judged.report.records, result.records)
+      and have_focus_if_measured(result.records))
 
   // A run never passes while a region that any of its photographs measured has no best focus.
   claim if result.verdict is :passed {
@@ -277,6 +279,10 @@ spec fn are_all_focused(alone: [Record], records: [FocusRecord]) -> Bool {
   }
 }
 
+spec fn have_focus_if_measured(records: [FocusRecord]) -> Bool {
+  every record in records { record.best_focus is :found(_) | :missing(:never_measured) }
+}
+
 spec fn is_history_of(history: [Earlier], judged: Judged?, verdict: Verdict) -> Bool {
   chosen = judged else return history.is_empty()
   scores = chosen.report.judgement.scores
@@ -365,13 +371,21 @@ fn verdict_on(judged: Judged?, records: [FocusRecord], tilts: [Tilt]) -> Verdict
     == (not is_tilted
       and judged is some(chosen)
       and chosen.report.judgement.verdict is :passed
-      and are_all_focused(chosen.report.records, records))
+      and are_all_focused(chosen.report.records, records)
+      and have_focus_if_measured(records))
 
   if tilts.any(tilt => tilt.is_over_limit) { return :failed }
   alone = judged?.report else return :incomplete
   if alone.judgement.verdict is not :passed { return alone.judgement.verdict }
 
   // An edge with no best focus is in no tilt, so it could hide one.
+  if records.any(
+    record => record.best_focus is :missing(reason) and reason is not :never_measured
+  ) {
+    return :incomplete
+  }
+
+  // So could one whose best focus is in another direction than the one that's judged.
   for at, record in alone.records {
     :measured(edge) = record.outcome else continue
     if focus_of(records[at])?.direction != edge.direction { return :incomplete }

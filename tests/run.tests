@@ -187,7 +187,7 @@ test "a run that's too short is incomplete until it's extended" {
   expect longer.verdict == :passed and tilts(longer) == [0, -20, none, none]
 }
 
-test "an optional edge needs a best focus only if the judged photograph measured it" {
+test "an optional edge needs a best focus only if some photograph measured it" {
   measured = Edge { place: :top_right, focus: 20, is_optional: true }
   expect run_of(five_edges() + [measured], positions(-40, 40)).report().verdict == :incomplete
 
@@ -537,4 +537,20 @@ test "an optional edge with a glint in every photograph is excused" {
 
   report = run.report()
   expect report.records[5].best_focus == :missing(:never_measured) and report.verdict == :passed
+}
+
+test "an optional edge that only one distant photograph measured blocks a pass, but not a failure" {
+  (focuses, verdict) = each(
+    ([0, 0, 0, 0, 0], Verdict.incomplete),
+    ([0, -15, 15, -15, 15], Verdict.failed),
+    ([0, 60, 60, 60, 60], Verdict.failed),
+  )
+  edges = five_edges(focuses) + [Edge { place: :center, is_optional: true }]
+  var run = run_of(edges, [120])
+  for position in positions(-100, 100, 20) {
+    run.add(position, photo_of(glinting(position, [5], edges), 64))
+  }
+
+  report = run.report()
+  expect report.records[5].best_focus == :missing(:interrupted) and report.verdict == verdict
 }
