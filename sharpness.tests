@@ -1,6 +1,6 @@
 import random
 import ./judge/score { Verdict }
-import ./tests/chart { Target, gaussian_mtf50, photo_of, rise }
+import ./tests/chart { Target, gaussian_mtf50, photo_of, rise, swapped }
 
 // The test photographs are a column of tiles, with one target in each.
 fn tile(number: Int) -> Area { Area { x: 0, y: 64 * number, width: 64, height: 64 } }
@@ -213,4 +213,43 @@ test "a photograph of blocks at random levels is never measured as an edge" (see
   pixels = List.filled_by(64 * 64, at => levels[at / 64 / side * 64 + at % 64 / side])
   report = inspect(photo_of(pixels, 64), five_regions()[..1], [], default_limits())
   expect report.records[0].outcome is :rejected(_)
+}
+
+// A lens that's lopsided, since its top left is soft. That region has these pixels.
+fn inspect_soft_lens(usual: Target, top_left: [u16], is_swapped: Bool) -> Report {
+  tiles = Place.all.map(place => {
+    blur = if place is :center { 0.8 } else { 1.0 }
+    pixels = if place is :top_left { top_left.list() } else { Target { ..usual, blur }.pixels() }
+    if is_swapped { swapped(pixels, usual.width) } else { pixels }
+  })
+
+  (width, height) = if is_swapped {
+    (usual.height, usual.width)
+  } else {
+    (usual.width, usual.height)
+  }
+
+  regions = Place.all.map(place => Region {
+    area: Area { x: 0, y: height * Int(place), width, height },
+    place,
+  })
+
+  inspect(photo_of(tiles.join([]), width), regions, [], default_limits())
+}
+
+test "a bad column or row of the sensor doesn't let a soft lens pass" {
+  (height, degrees, column, gain) =
+    each((32, 2.2, 33, 1.25), (32, 2.2, 37, 0.56), (64, 3.0, 30, 0.7))
+  (soft, is_swapped) = (Target { height, degrees, blur: 1.4 }, each(false, true))
+  clean = inspect_soft_lens(soft, soft.pixels(), is_swapped).judgement
+  expect clean.verdict == :failed and (clean.scores[1].reading.mtf50 - 1339).abs() <= 6
+
+  report = inspect_soft_lens(soft, soft.with_bad_column(column, gain), is_swapped)
+  expect report.records[1].rejection() == :blemished and report.judgement.verdict == :incomplete
+}
+
+test "nor does a line that's ruled along the edge" {
+  soft = Target { blur: 1.4, degrees: each(5.0, 185.0) }
+  report = inspect_soft_lens(soft, soft.with_line(4.25, 5.75, each(0.3, 0.8)), each(false, true))
+  expect report.records[1].rejection() == :blemished and report.judgement.verdict == :incomplete
 }

@@ -760,3 +760,16 @@ fn measure_sharpened_stairs(degrees: F64, has_hot_pixel: Bool = true) -> Measure
   if has_hot_pixel { pixels[32 * 128 + 56] = 30_000 }
   measure_pixels(pixels, 128)
 }
+
+test "noise, a column pattern and uneven light aren't taken for a stripe" (seed: Int) {
+  var rng = random.new(seed)
+  gains = List.filled_by(64, _ => 1.0 + 0.005 * rng.normal())
+  expect measure(Target { noise: 500.0, seed }) succeeds
+  expect measure_pixels(Target {}.with_gains(x => gains[x])) succeeds
+  expect measure_pixels(Target {}.with_gains(x => 1.0 - 0.1 * F64(x) / 64.0)) succeeds
+}
+
+test "a haze and sharpening keep their own reasons, though they lie along the edge too" {
+  expect measure_hazy(Target { blur: 0.8 }, 0.2, 12.0) fails :uneven_sides
+  expect measure_sharpened(Target { blur: 0.8 }, 2.0, 1.5) fails :sharpened
+}

@@ -60,3 +60,31 @@ pub fn Target.paint(self, shade: fn(F64, F64) -> F64) -> List<u16> {
 }
 
 pub fn Target.rows(self) -> List<List<u16>> { @pixels().chunks(@width).map(row => row.list()) }
+
+// Through a sensor whose columns each multiply their values by a gain.
+pub fn Target.with_gains(self, gain_of: fn(Int) -> F64) -> List<u16> {
+  var pixels = @pixels()
+  for at, edit value in pixels {
+    value = u16((F64(value) * gain_of(at % @width)).round().to_int_clamped(0, 65535))
+  }
+
+  pixels
+}
+
+pub fn Target.with_bad_column(self, column: Int, gain: F64) -> List<u16> {
+  @with_gains(x => if x == column { gain } else { 1.0 })
+}
+
+// With a line ruled on the chart, between two distances from the edge. It's darker by a share of
+// the step.
+pub fn Target.with_line(self, from: F64, to: F64, darker_by: F64) -> List<u16> {
+  @paint((across, _) => {
+    rise(across, @blur) - darker_by * (rise(across - from, @blur) - rise(across - to, @blur))
+  })
+}
+
+// Swaps rows and columns.
+pub fn swapped(pixels: [u16], width: Int) -> List<u16> {
+  height = pixels.size / width
+  List.filled_by(pixels.size, at => pixels[at % height * width + at / height])
+}
