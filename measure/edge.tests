@@ -1,6 +1,6 @@
 import math { pi, tau }
 import random
-import ../tests/chart { Target, gaussian_contrast, gaussian_mtf50, photo_of, rise }
+import ../tests/chart { Target, gaussian_contrast, gaussian_mtf50, photo_of, rise, swapped }
 
 fn measure_pixels(pixels: [u16], width: Int = 64) -> Measurement {
   measure_edge(photo_of(pixels, width), Area { x: 0, y: 0, width, height: pixels.size / width })
@@ -772,4 +772,54 @@ test "noise, a column pattern and uneven light aren't taken for a stripe" (seed:
 test "a haze and sharpening keep their own reasons, though they lie along the edge too" {
   expect measure_hazy(Target { blur: 0.8 }, 0.2, 12.0) fails :uneven_sides
   expect measure_sharpened(Target { blur: 0.8 }, 2.0, 1.5) fails :sharpened
+}
+
+type NearColumn = Int where 24 <= it <= 39
+type GainPercent = Int where 30 <= it <= 160
+type BlurTenths = Int where 6 <= it <= 20
+
+test "any bad column or row gives a reason, or moves the MTF50 only a little" (
+  column: NearColumn,
+  percent: GainPercent,
+  tenths: BlurTenths,
+  is_swapped: Bool,
+) {
+  (height, degrees, allowed) =
+    each((32, 2.2, 0.12), (32, 5.0, 0.06), (64, 3.0, 0.05), (64, 5.0, 0.05))
+  blur = F64(tenths) / 10.0
+  pixels = Target { height, degrees, blur }.with_bad_column(column, F64(percent) / 100.0)
+  (turned, width) = if is_swapped { (swapped(pixels, 64), height) } else { (pixels, 64) }
+  found = measure_pixels(turned, width) catch _ {
+    expect (percent - 100).abs() > 3
+    return
+  }
+
+  expect found.mtf50_error(blur).abs() < allowed
+}
+
+// Its gap is how far it starts beyond 4 sigmas from the edge.
+data Line { gap: GapHalves, width: WidthHalves, darker_by: LinePercent, is_on_dark_side: Bool }
+type GapHalves = Int where 0 <= it <= 16  // In halves of a pixel.
+type WidthHalves = Int where 1 <= it <= 4
+type LinePercent = Int where -30 <= it <= 80
+
+test "any line that's clear of the blur gives a reason, or moves the MTF50 by under 12%" (
+  line: Line,
+  turns: Turns,
+  tenths: BlurTenths,
+) {
+  blur = F64(tenths) / 10.0
+  (dark, light) = if line.is_on_dark_side { (40_000.0, 10_000.0) } else { (10_000.0, 40_000.0) }
+  from = 4.0 * blur + F64(line.gap) / 2.0
+  pixels = Target { degrees: 5.0 + 90.0 * F64(turns), blur, dark, light }.with_line(
+    from,
+    from + F64(line.width) / 2.0,
+    F64(line.darker_by) / 100.0,
+  )
+  found = measure_pixels(pixels) catch _ {
+    expect line.darker_by.abs() > 4
+    return
+  }
+
+  expect found.mtf50_error(blur).abs() < 0.12
 }
