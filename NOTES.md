@@ -39,6 +39,7 @@ Rejecting an edge. A region gets the first of these reasons that applies.
 - `sharpened`: the step just beside the edge overshoots by over 6%, counting both sides, or its contrast rises above 1.1, or never falls to a half.
 - `too_faint` again, for the edges with under half a level of noise whose curves 400 levels don't keep true. One that's within 0.25° of a slope of 2 in 3 needs 1,000 levels. A soft one needs 300 levels times the square root of its blur width, unless its curve stays within 0.015 of zero from 3 times its MTF50 to half a cycle per pixel.
 - `saturated`: over half of the pixels that give the light side's level, which are the outer 4 of each row, hold the region's highest value, while the dark side has at least 2 levels of noise.
+- `blemished` again, for a stripe along the edge, by README.md's limits for columns and for lines. Both apply to what's read, once the light is evened out between rows. A column's offset is averaged over all of the region's rows, so one that's bad or read for only part of its length counts for that part. The profile is averaged over a sixteenth of the distance that's read, which is usually a pixel.
 
 A hazy, unevenly lit or blemished edge is rejected at those thresholds, rather than measured wrongly.
 

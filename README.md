@@ -42,6 +42,11 @@ bool check_in(const std::vector<uint16_t> &pixels, std::vector<sharpness_Earlier
 
 The photograph is one channel, with no gamma, sharpening or Bayer pattern. Pass the sensor's own values, since scaling up 8-bit ones hides how coarse they are. With under half a level of noise, a step needs 400 levels, and a very soft edge, or one at a slope of 2 in 3, may need more. Give the levels at which the sensor really clips, since only some saturation below the white level is noticed. Tilt the edges by about 5°. An edge may bend, but an arc with a radius under 100 pixels is `ragged`. Item k of a curve is the contrast at k / 200 cycles per pixel. The MTF50, where contrast falls to half, is in cycles per 10,000 pixels.
 
+A stripe along the edge is `blemished` by either of two limits. Each rises by 3 times the noisier side's noise, once the rows are averaged. For a horizontal edge, swap columns and rows.
+
+- **A sensor's column** may be lighter or darker than the other columns are, at the same distances from the edge, by 5% of the step. Mend a bad one, or move the region off it.
+- **A line on the chart** may make the profile across the edge fall back by 4% of the step, within 4 pixels, since a lens's own profile only rises. That distance is a quarter of how far out the edge is read, so it's more for a soft edge and less for a cramped one.
+
 Once all five places have passed in a direction, on one visit or over several, a lens is incomplete unless all five are measured that way again, even if their regions are optional. So a bench that drops a direction has to leave out that direction's history.
 
 A lens fails if an MTF50 breaks one of these limits. Pass your own as a fourth argument, since the defaults are only a starting point. [NOTES.md](NOTES.md) has the finer rules.
@@ -146,7 +151,7 @@ The proofs take each edge's measured MTF50 and direction as given, and stop at t
 All of the test images are synthetic. No photograph through a real lens has been tried.
 
 - That a good edge is measured, and its curve is true, within the limits below.
-- That a noisy, ragged, dusty, cramped or saturated edge is rejected, as is one that hasn't leveled off where the reading stops or that overshoots by over 6%, and that each of those has the right reason.
+- That a noisy, ragged, dusty, striped, cramped or saturated edge is rejected, as is one that hasn't leveled off where the reading stops or that overshoots by over 6%, and that each of those has the right reason.
 - That a lens with Gaussian blurs fails when its true sharpness is 2% beyond a limit, and passes when it's 2% within them all.
 - The default limits, the order of the scores, and which place is named when two tie for the worst.
 - The C++ wrapper: its verdict, limits and history, which value it names as out of range, that it leaks nothing, and that it throws if any allocation fails.
@@ -183,7 +188,11 @@ These can give a wrong number with no rejection. The first four flatter the lens
 - **Saturation below the white level that you give** is noticed only when over half of the light side's outer 4 columns hold the region's highest value, and the dark side has 2 levels of noise. So it goes unseen in a cleaner image, if one pixel anywhere in the region is higher, if the top value differs from pixel to pixel (as after a flat-field correction), if the sensor rolls off gradually, or if half or less of that side saturates. Losing the top fifth of the step then makes an MTF50 32% too high.
 - **Sharpening that leaves little fringe** looks like a sharper lens. An unsharp mask of amount 1 and sigma 0.8, on a blur of sigma 0.8, makes it 33% too high. Turn sharpening off in the camera.
 - **A smudge that's too faint to reject.** Up to 10 pixels across, on 64 clean rows, it makes an MTF50 up to 6% too low or 3% too high. Noise hides darker ones, and fewer rows make each count for more.
-- **A sensor's fixed column pattern** isn't counted as noise. Columns whose gains scatter by 0.5% move an MTF50 by up to about 4%.
+- **A column that's too faint to reject** moves an MTF50 by up to 5% over 64 rows at 3° or more, and by up to 12% over 32 rows at 2.2°.
+- **A sensor's fixed column pattern** isn't counted as noise. Columns whose gains scatter by 0.5% move an MTF50 by up to about 4% on a 4:1 chart, over 64 rows at 5°, and by up to 12% with fewer rows and less tilt or on a fainter chart. On a 4:3 chart, a quarter of such patterns are `blemished`.
+- **A line that's too faint to reject,** up to 2 pixels wide and at least 4 sigmas from the edge, moves an MTF50 by up to 12%.
+- **A line that's closer than that** can't be told from the lens's own blur if the profile still rises, however dark the line is. The worst found made an MTF50 37% too high or 67% too low. Use a chart with no ruled borders.
+- **A flickering lamp's bands that lie along the edge,** as a rolling shutter gives on a horizontal one, are nearly always too faint for either limit. A flicker of 3%, in bands 8 or more rows apart, made an MTF50 up to 13% too high or 6% too low. Use a steady lamp.
 - **A wavy edge that isn't wavy enough to be ragged,** which is up to about 0.3 of the blur's sigma to each side. Near 14° its curve can be off by 0.13, and its MTF50 can be 4% too low or 2% too high. At 5°, the worst curve found was off by 0.02.
 
 ## What's checked at run time

@@ -7,7 +7,7 @@ fn ramp() -> List<Sample> {
 }
 
 fn is_blemish(distance: F64, share: F64, noise: F64 = 0.0) -> Bool {
-  has_blemish([Point { distance, share }], ramp(), noise)
+  has_blemish([Point { distance, share, column: 0 }], ramp(), noise)
 }
 
 test "a pixel may be off by a tenth of the step, and six times the noise" {

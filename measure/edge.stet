@@ -9,6 +9,7 @@ import ./points { points_near }
 import ./profile { blur_extent, profile_across }
 import ./rejection { Rejection }
 import ./rounding { is_spoiled_by_rounding }
+import ./stripes { has_bad_column, has_line }
 
 // A window is flat for half of its reach, so at this many blur widths it leaves the blur whole.
 const blurs_in_reach = 8.0
@@ -48,6 +49,12 @@ pub fn measure_edge(photo: Photo, area: Area) -> Measurement fails Rejection {
   mtf50 = mtf50_of(curve)
   if is_spoiled_by_rounding(patch, fit, curve, mtf50) { fail :too_faint }
   if patch.is_saturated() { fail :saturated }
+
+  // These come last, since sharpening and uneven light can look like a stripe, and their own
+  // reasons say more.
+  if has_bad_column(patch, fit.course, points, samples) or has_line(patch, samples, most) {
+    fail :blemished
+  }
 
   direction = fit.course.direction(patch)
   Measurement { direction, degrees: fit.course.degrees(), contrast, mtf50, curve }

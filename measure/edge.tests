@@ -413,11 +413,7 @@ test "a distant double image and saturation with no noise give wrong numbers too
 test "a sensor's fixed column pattern isn't counted as noise, and moves the MTF50" {
   var rng = random.new(287)  // The worst of 1,000 patterns.
   gains = List.filled_by(64, _ => 1.0 + 0.005 * rng.normal())
-  var pixels = Target { blur: 2.0 }.pixels()
-  for at, edit value in pixels {
-    value = u16((F64(value) * gains[at % 64]).round().to_int_clamped(0, 65535))
-  }
-
+  pixels = Target { blur: 2.0 }.with_gains(x => gains[x])
   expect measure_pixels(pixels).mtf50_error(2.0).is_near(0.035, 0.002)
 }
 
@@ -822,4 +818,44 @@ test "any line that's clear of the blur gives a reason, or moves the MTF50 by un
   }
 
   expect found.mtf50_error(blur).abs() < 0.12
+}
+
+test "a column may be off by a twentieth of the step" {
+  (height, degrees) = each((64, 5.0), (32, 10.0))
+  (target, sign) = (Target { height, degrees, blur: 0.45 }, each(1.0, -1.0))
+
+  // This column is at 40,000, and the step is 30,000.
+  expect measure_pixels(target.with_bad_column(36, 1.0 + sign * 0.75 * 0.047)) succeeds
+  expect measure_pixels(target.with_bad_column(36, 1.0 + sign * 0.75 * 0.053)) fails :blemished
+}
+
+test "a column within the blur is noticed too, even if the edge crosses few others" {
+  target = Target { height: 32, degrees: 2.2, blur: 2.0 }
+  expect measure_pixels(target.with_bad_column(31, each(0.9, 1.1))) fails :blemished
+  expect measure_pixels(target.with_bad_column(31, each(0.96, 1.04))) succeeds
+}
+
+test "the profile may fall back by 4% of the step, on either side, and noise hides little more" {
+  (from, to) = each((4.0, 7.0), (-7.0, -4.0))
+  (target, sign) = (Target { blur: 0.45 }, each(1.0, -1.0))
+  expect measure_pixels(target.with_line(from, to, sign * 0.038)) succeeds
+  expect measure_pixels(target.with_line(from, to, sign * 0.042)) fails :blemished
+  expect measure_pixels(
+    Target { ..target, noise: 680.0 }.with_line(from, to, sign * 0.06)
+  ) fails :blemished
+}
+
+test "an edge with a stripe keeps any other reason that it has" {
+  striped = Target { noise: 100.0 }.with_line(-7.0, -5.0, -0.15)
+  expect measure_pixels(striped) fails :blemished
+  expect measure_pixels(striped.map(value => min(value, 34_000))) fails :saturated
+}
+
+// README.md gives these as the stripes that go unseen. If one improves, change it there too.
+test "a line within the blur, and a lamp's bands along the edge, give wrong numbers" {
+  close = Target { blur: 0.958 }.with_line(2.34, 3.0, 0.806)
+  expect measure_pixels(close).mtf50_error(0.958).is_near(0.37, 0.01)
+
+  banded = Target { blur: 1.4 }.with_gains(x => 1.0 + 0.03 * (tau * F64(x) / 8.0).sin())
+  expect measure_pixels(swapped(banded, 64)).mtf50_error(1.4).is_near(0.07, 0.005)
 }

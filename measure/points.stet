@@ -9,6 +9,8 @@ pub data Point {
   distance: F64,
   // From 0 on the edge's left to 1 on its right.
   share: F64,
+  // Its column in the patch.
+  column: Size,
 }
 
 // A row's shares on each side of the edge, beyond its blur.
@@ -42,7 +44,7 @@ fn points_in_row(patch: Patch, arc: Arc, y: Int, reach: F64) -> List<Point> {
   var points = List<Point>()
   for x, value in patch.rows[y] {
     if not arc.is_within(reach, x, y) { continue }
-    points.push(Point { distance: arc.distance_to(x, y), share: patch.share(value) })
+    points.push(Point { distance: arc.distance_to(x, y), share: patch.share(value), column: x })
   }
 
   points

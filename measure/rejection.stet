@@ -27,7 +27,7 @@ pub Rejection is Shown {
       :in_step_with_pixels => "at this slope the rows repeat, and sample the edge too coarsely"
       :uneven_sides => "the sides aren't flat, from a second edge, uneven light or a wide haze"
       :sharpened => "the edge has more contrast than a lens can give"
-      :blemished => "there's dust, a bad pixel or another mark near the edge"
+      :blemished => "there's dust, a bad pixel, a stripe or another mark near the edge"
       :saturated => "the sensor saturates on the light side, below the white level"
     }
   }

@@ -40,7 +40,7 @@ fn step_between(samples: [Sample], near: F64, far: F64) -> F64 {
   mean_share(samples, near, far) - mean_share(samples, -far, -near)
 }
 
-fn mean_share(samples: [Sample], from: F64, to: F64) -> F64 {
+pub fn mean_share(samples: [Sample], from: F64, to: F64) -> F64 {
   band = samples.filter(sample => from <= sample.distance <= to)
   band.sum(sample => sample.share) / F64(band.size)
 }
