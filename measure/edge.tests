@@ -859,3 +859,21 @@ test "a line within the blur, and a lamp's bands along the edge, give wrong numb
   banded = Target { blur: 1.4 }.with_gains(x => 1.0 + 0.03 * (tau * F64(x) / 8.0).sin())
   expect measure_pixels(swapped(banded, 64)).mtf50_error(1.4).is_near(0.07, 0.005)
 }
+
+test "a very sharp, straight edge is measured, and not called ragged" {
+  (blur, noise) = each((0.2, 0.0), (0.2, 200.0), (0.25, 0.0))
+  found = measure(Target { height: 96, blur, noise })
+  expect found.mtf50_error(blur).abs() < 0.06
+  if noise == 0.0 {
+    expect found.curve_error(frequency => gaussian_contrast(frequency, blur)) < 0.03
+  }
+}
+
+test "a sigma of 0.3 reads 6246, and a very sharp edge that really waves is ragged" {
+  expect measure(Target { height: 96, blur: 0.3 }).mtf50 == 6246
+
+  wavy = Target { height: 96 }.paint(
+    (across, along) => rise(across + 0.5 * (tau * along / 20.0).sin(), 0.2)
+  )
+  expect measure_pixels(wavy) fails :ragged
+}
