@@ -877,3 +877,50 @@ test "a sigma of 0.3 reads 6246, and a very sharp edge that really waves is ragg
   )
   expect measure_pixels(wavy) fails :ragged
 }
+
+type SharpestHundredths = Int where 20 <= it <= 44
+type UsualTilt = Int where 30 <= it <= 130  // In tenths of a degree.
+type PartOfPixel = Int where 0 <= it <= 9   // In tenths.
+
+test "any straight edge down to a sigma of 0.2 has its true curve, at a usual tilt" (
+  hundredths: SharpestHundredths,
+  tilt: UsualTilt,
+  part: PartOfPixel,
+  turns: Turns,
+) {
+  blur = F64(hundredths) / 100.0
+  found =
+    measure(Target { degrees: 90.0 * F64(turns) + F64(tilt) / 10.0, shift: F64(part) / 10.0, blur })
+  expect found.curve_error(frequency => gaussian_contrast(frequency, blur)) < 0.01
+  expect found.mtf50_error(blur).abs() < 0.04
+}
+
+test "no such edge is called ragged, even over few rows or at an awkward tilt" (
+  hundredths: SharpestHundredths,
+  tilt: TenthsOfDegree,
+  part: PartOfPixel,
+) {
+  blur = F64(hundredths) / 100.0
+  target = Target { height: each(32, 64), degrees: F64(tilt) / 10.0, shift: F64(part) / 10.0, blur }
+  _ = measure(target) catch reason { expect reason != :ragged }
+}
+
+type WaveTwentieths = Int where 5 <= it <= 12
+type WavePeriod = Int where 3 <= it <= 30
+type WholeDegrees = Int where 3 <= it <= 13
+
+test "any such edge that waves by a quarter of a pixel or more is ragged" (
+  hundredths: SharpestHundredths,
+  twentieths: WaveTwentieths,
+  period: WavePeriod,
+  degrees: WholeDegrees,
+) {
+  pixels = Target { height: 96, degrees: F64(degrees) }.paint((across, along) => {
+    rise(
+      across + F64(twentieths) / 20.0 * (tau * along / F64(period)).sin(),
+      F64(hundredths) / 100.0,
+    )
+  })
+
+  expect measure_pixels(pixels) fails :ragged
+}
