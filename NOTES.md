@@ -31,7 +31,7 @@ Rejecting an edge. A region gets the first of these reasons that applies.
 - `clipped`: even one pixel is at or beyond the black or the white level, so the bench has to mend hot and dead pixels first.
 - `too_faint`: the step is under 5% of the range, under 20 times the noise, or under 300 times the noise once the rows are averaged. With under half a level of noise, as in a very clean 8-bit image, it also needs 400 levels.
 - `no_room`: some row has under 8 pixels, or under 4 blur widths, on a side of the edge. So a very soft lens needs larger regions.
-- `ragged`: the edge strays from a smooth curve by more than noise explains, or it's an arc with a radius under 100 pixels. A gentler bend from distortion is followed.
+- `ragged`: the edge strays from a smooth curve by more than noise explains, or it's an arc with a radius under 100 pixels. A gentler bend from distortion is followed. An edge with a sigma of about 0.35 or less seems to weave as it passes from pixel to pixel, and isn't ragged if it's smooth once the weave that such a Gaussian blur would have is taken out.
 - `too_close_to_axis`: it's under 2° from an axis.
 - `in_step_with_pixels`: its slope, such as 1 in 2 or 1 in 1, leaves gaps of over a third of a pixel in the profile.
 - `blemished`: a pixel that's read is lighter or darker than the other rows are at that distance from the edge, by over a tenth of the step plus 6 times the noisier side's noise. That catches dust, hot pixels and the corner of a mark.

@@ -42,6 +42,8 @@ bool check_in(const std::vector<uint16_t> &pixels, std::vector<sharpness_Earlier
 
 The photograph is one channel, with no gamma, sharpening or Bayer pattern. Pass the sensor's own values, since scaling up 8-bit ones hides how coarse they are. With under half a level of noise, a step needs 400 levels, and a very soft edge, or one at a slope of 2 in 3, may need more. Give the levels at which the sensor really clips, since only some saturation below the white level is noticed. Tilt the edges by about 5°. An edge may bend, but an arc with a radius under 100 pixels is `ragged`. Item k of a curve is the contrast at k / 200 cycles per pixel. The MTF50, where contrast falls to half, is in cycles per 10,000 pixels.
 
+An edge can be as sharp as a sigma of 0.2 pixels and still be measured, as on a sensor with no low-pass filter. Give such an edge 64 rows or more, and a tilt of 3° to 13°. Under a sigma of about 0.19, its contrast is still over a half at one cycle per pixel, so it has no MTF50 and is `sharpened`. Noise or an awkward tilt can bring that on at 0.2. Under about 0.05, it's a bare staircase, and may be `ragged`.
+
 A stripe along the edge is `blemished` by either of two limits. Each rises by 3 times the noisier side's noise, once the rows are averaged. For a horizontal edge, swap columns and rows.
 
 - **A sensor's column** may be lighter or darker than the other columns are, at the same distances from the edge, by 5% of the step. Mend a bad one, or move the region off it.
@@ -161,13 +163,15 @@ All of the test images are synthetic. No photograph through a real lens has been
 
 ### How true a curve is
 
-These errors are without noise, up to half a cycle per pixel. Beyond that, a curve can be off by 0.1, or more for the sharpest edges. Near the most noise that's allowed, an MTF50 scatters by under 3% for a sigma of 0.6 or more, and by up to 5% for the sharpest edges.
+These errors are without noise, up to half a cycle per pixel. Beyond that, a curve can be off by 0.1, or more for the sharpest edges. Near the most noise that's allowed, an MTF50 scatters by under 3% for a sigma of 0.6 or more, by up to 5% for a sigma of 0.3, and by up to 6% for the sharpest edges.
 
 | The edge | Its curve | Its MTF50 |
 |---|---|---|
 | A Gaussian blur of sigma 0.45 to 2 pixels, at any tilt and position | Within 0.015 | Within 1.5% |
 | The same near the region's middle, at up to 13° | Within 0.005 | Within 0.5% |
-| A sigma of 0.3, about as sharp as pixels allow | Off by 0.03 in the worst case found | Off by 6% there |
+| A sigma of 0.2 to 0.45, over 64 rows or more, at 3° to 13° | Within 0.01 | Within 4% |
+| A sigma of 0.3, over fewer rows or at another tilt | Off by 0.04 in the worst case found | Off by 8% there |
+| A sigma of 0.2 to 0.3 likewise, if it isn't rejected | Off by 0.12 in the worst case found, which is 32 rows at just over 2° | 25% too low there, and up to 10% too high near a slope of 1 in 3 |
 | The first of those, at up to 25°, with a step of only 400 levels | Within 0.015 | Within 1.5% |
 | A sigma of 2 to 20, with 400 levels or more, if it isn't rejected | Within 0.015 | |
 | A double image up to 6 pixels away, with 16 pixels of room | Within 0.015 | Where the curve only just dips to a half, it can jump to the next dip |

@@ -924,3 +924,14 @@ test "any such edge that waves by a quarter of a pixel or more is ragged" (
 
   expect measure_pixels(pixels) fails :ragged
 }
+
+test "an edge whose contrast never falls to a half is sharpened, and not ragged" {
+  expect measure(Target { height: 96, blur: 0.19 }).mtf50_error(0.19).abs() < 0.01
+  expect measure(Target { height: 96, blur: each(0.18, 0.1, 0.05) }) fails :sharpened
+}
+
+// README.md gives this as the worst case. If it improves, change it there too.
+test "a very sharp edge that crosses only one column can read a quarter too low" {
+  found = measure(Target { height: 32, degrees: 2.063, shift: 0.746, blur: 0.217 })
+  expect found.mtf50_error(0.217).is_near(-0.245, 0.005)
+}

@@ -2,6 +2,7 @@
 
 import ./arc { Arc }
 import ./patch { Direction, Patch }
+import ./pull { apparent_sigma, apparent_sigma_at, pull_at }
 import ./rejection { Rejection }
 import ./window
 
@@ -16,6 +17,18 @@ const min_radius = 100.0
 
 // This many blur widths hold the whole of a Gaussian blur, on one side of the edge.
 const blurs_to_settle = 4.0
+
+// Apart from what noise explains, a scatter of this many blur widths would take 2% off the MTF50.
+const max_scatter = 0.15
+
+// With a greater sigma, the pixels' pull is too weak to make an edge seem ragged.
+const max_pulled_sigma = 0.35
+
+// The pull depends on the course, which it has itself moved, so it's taken out in passes.
+const pull_passes = 4
+
+// A Gaussian's blur width, in sigmas.
+const sigmas_in_blur = 1.349
 
 // An edge's course down a patch. It's a parabola, since a lens's distortion bends the edges in the
 // corners.
@@ -42,16 +55,45 @@ pub fn fit_edge(patch: Patch) -> Fit fails Rejection {
   // The first pass centers the window on the edge, and the second measures with it there.
   reach = max(min_room / 2.0, blurs_to_settle * blur_width) / course.cosine()
   course = Course.through(fine_crossings(patch, course, reach))
-  crossings = fine_crossings(patch, course, reach)
+  var crossings = fine_crossings(patch, course, reach)
+  noise_scatter = 2.0 * patch.noise / patch.step() * reach.sqrt()
+
+  // Crossings that are smooth already are left alone, since pixels with no gaps between them don't
+  // pull.
+  if not are_smooth(crossings, blur_width, noise_scatter) {
+    crossings = smooth_without_pull(patch, crossings, noise_scatter) else fail :ragged
+  }
+
   course = Course.through(crossings)
   arc = Arc.through(crossings)
-
-  // Apart from what noise explains, a scatter this large would take 2% off the MTF50.
-  allowed_scatter = 0.15 * blur_width + 2.0 * patch.noise / patch.step() * reach.sqrt()
-  if not (course.scatter(crossings) <= allowed_scatter) { fail :ragged }
   if not (arc.radius() >= min_radius) { fail :ragged }
   if not (course.degrees() >= min_degrees) { fail :too_close_to_axis }
   Fit { course, arc, blur_width, room: room_around(course, patch) }
+}
+
+fn are_smooth(crossings: [F64], blur_width: F64, noise_scatter: F64) -> Bool {
+  Course.through(crossings).scatter(crossings) <= max_scatter * blur_width + noise_scatter
+}
+
+// Returns the crossings without the pixels' pull, if the edge is very sharp and that leaves them
+// smooth. The pull follows from the blur, and isn't fitted to the crossings, so a real wave stays
+// in them.
+fn smooth_without_pull(patch: Patch, crossings: [F64], noise_scatter: F64) -> List<F64>? {
+  apparent = try apparent_sigma(patch.rows, crossings)
+  if not (0.0 < apparent <= max_pulled_sigma) { return none }
+
+  var mended = crossings.list(), sigma = apparent
+  for _ in 0..pull_passes {
+    course = Course.through(mended)
+    columns = List.filled_by(crossings.size, y => course.column_at(y))
+
+    // Few rows favor some parts of a pixel, so find the sigma that would appear as this one does.
+    sigma *= apparent * F64(columns.size) / columns.sum(column => apparent_sigma_at(column, sigma))
+    mended = List.filled_by(crossings.size, y => crossings[y] - pull_at(columns[y], sigma))
+  }
+
+  // So few pixels lie within such a blur that counting them doesn't give its width.
+  if are_smooth(mended, sigmas_in_blur * apparent, noise_scatter) { mended } else { none }
 }
 
 fn Course.column_at(self, row: Int) -> F64 {

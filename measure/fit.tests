@@ -1,3 +1,4 @@
+import math { tau }
 import ../tests/chart { Target, rise }
 
 fn fit_of(target: Target) -> Fit { fit_edge(Patch(target.rows())) }
@@ -72,4 +73,18 @@ test "a wavy or broken edge is rejected" {
   expect fit_of_scene((across, along) => rise(across + (along / 3.0).sin(), 1.0)) fails :ragged
   jump = each(1.0, 12.0)
   expect fit_of_scene((across, along) => rise(across + jump * along.sign(), 1.0)) fails :ragged
+}
+
+test "a wave that's in step with the pixels doesn't pass for their pull on a sharper edge" {
+  (blur, phase) = (each(0.3, 0.45), F64(each(0..12)) / 12.0)
+  columns_per_pixel = (5.0).to_radians().sin()
+  expect fit_of_scene((across, along) => {
+    rise(across + 0.25 * (tau * (phase + along * columns_per_pixel)).sin(), blur)
+  }) fails :ragged
+}
+
+test "a very sharp edge's course is found, though the light is uneven" {
+  fade = each(0.1, -0.1) / 64.0
+  fit = fit_of_scene((across, along) => rise(across, 0.2) * (1.0 + fade * (across + along)))
+  expect fit.course.degrees().is_near(5.0, 0.02)
 }
