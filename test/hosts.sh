@@ -12,17 +12,20 @@ build() {
     dist/c/sharpness_rt.o dist/c/sharpness_try.o dist/c/libsharpness.a -pthread -o "dist/$name"
 }
 
-build tests
-dist/tests
+# One after another, these take a minute.
+(build tests && dist/tests) &
+jobs=$!
+(build run_tests && dist/run_tests) &
+jobs="$jobs $!"
+(build memory_tests -Wl,--wrap=malloc,--wrap=calloc,--wrap=realloc,--wrap=free && dist/memory_tests) &
+jobs="$jobs $!"
+(build bench && dist/bench > dist/bench.txt) &
+jobs="$jobs $!"
 
-build run_tests
-dist/run_tests
+failed=0
+for job in $jobs; do wait "$job" || failed=1; done
+[ "$failed" = 0 ]
 
-build memory_tests -Wl,--wrap=malloc,--wrap=calloc,--wrap=realloc,--wrap=free
-dist/memory_tests
-
-build bench
-dist/bench > dist/bench.txt
 grep -v '^ ' dist/bench.txt > dist/verdicts.txt
 diff - dist/verdicts.txt <<'END'
 New: PASSED
