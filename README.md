@@ -42,7 +42,7 @@ bool check_in(const std::vector<uint16_t> &pixels, std::vector<sharpness_Earlier
 
 The photograph is one channel, with no gamma, sharpening or Bayer pattern. Pass the sensor's own values, since scaling up 8-bit ones hides how coarse they are. With under half a level of noise, a step needs 400 levels, and a very soft edge, or one at a slope of 2 in 3, may need more. Give the levels at which the sensor really clips, since only some saturation below the white level is noticed. Tilt the edges by about 5°. An edge may bend, but an arc with a radius under 100 pixels is `ragged`. Item k of a curve is the contrast at k / 200 cycles per pixel. The MTF50, where contrast falls to half, is in cycles per 10,000 pixels.
 
-An edge can be as sharp as a sigma of 0.2 pixels and still be measured, as on a sensor with no low-pass filter. Give such an edge 64 rows or more, and a tilt of 3° to 13°. Under a sigma of about 0.19, its contrast is still over a half at one cycle per pixel, so it has no MTF50 and is `sharpened`. Noise or an awkward tilt can bring that on at 0.2. Under about 0.05, it's a bare staircase, and may be `ragged`.
+An edge can be as sharp as a sigma of 0.2 pixels and still be measured, as on a sensor with no low-pass filter. Give such an edge 64 rows or more, and a tilt of 3° to 13°. If it crosses only a column or two, it can read far too low, or now and then be taken for a bad column. Under a sigma of about 0.19, its contrast is still over a half at one cycle per pixel, so it has no MTF50 and is `sharpened`. Noise or an awkward tilt can bring that on at 0.2. Under about 0.05 it's a bare staircase, and may be `ragged`, as may one under 0.3 whose slope is near 1 in 2 or 1 in 1.
 
 A stripe along the edge is `blemished` by either of two limits. Each rises by 3 times the noisier side's noise, once the rows are averaged. For a horizontal edge, swap columns and rows.
 
@@ -96,7 +96,7 @@ Make one long run in fine steps with a sound lens of each kind, at the aperture 
 | `never_measured` | Look at its rejections. The run may be far from focus, or the region may be off its edge. |
 | `unsteady` | Steady the bench and the light, and make a new run. A reading beyond a fall exceeds the fall's own by over a twentieth of the peak, as when one photograph is shaken. The readings can't say which is wrong, and a photograph with every region measured can't be replaced. |
 
-**A smaller shake goes unseen, and can still hide part of a tilt.** For Gaussian corners with a span of 60 micrometers, the most that one shaken photograph was found to hide is 3 micrometers in steps of 2, 7 in steps of 10, and 9 in steps of 12 or 15. So in steps of 10, a tilt of 27 can be given as 20. Those grow in proportion for a wider span, and several shakes can hide more. Leave room for that in `max_tilt`.
+**A smaller shake goes unseen, and can still hide part of a tilt.** For Gaussian corners with a span of 60 micrometers, the most that one shaken photograph was found to hide is 3 micrometers in steps of 2, 7 in steps of 10, and 9 in steps of 12 or 15. So in steps of 10, a tilt of 27 can be given as 20. With twice the span and twice the steps it's twice as much, and several shakes can hide more. Leave room for that in `max_tilt`.
 
 ### Retaking a photograph
 
@@ -146,7 +146,7 @@ Of a run:
 - What a run gives for the history is the judged photograph's readings under the run's verdict. Visits that didn't pass change no run's verdict, and adding to the history never makes a run pass that didn't.
 - Starting a run, adding to it and reporting on it never panic or loop forever, apart from running out of memory.
 
-The proofs take each edge's measured MTF50 and direction as given, and stop at the C interface. None says that a good edge is measured, that its number is right, or that the C++ wrapper hands things on faithfully. Nor does any say that a best focus or a tilt is the lens's true one. Wide steps or a slightly shaken photograph can make a tilt read too small, and let the lens pass.
+The proofs take each edge's measured MTF50 and direction as given, and stop at the C interface. None says that a good edge is measured, that its number is right, or that the C++ wrapper hands things on faithfully. Nor does any say that a best focus or a tilt is the lens's true one. A wide gap across a peak, or a slightly shaken photograph, can make a tilt read too small, and let the lens pass.
 
 ## What's only tested
 
@@ -196,7 +196,7 @@ These can give a wrong number with no rejection. The first four flatter the lens
 - **A sensor's fixed column pattern** isn't counted as noise. Columns whose gains scatter by 0.5% move an MTF50 by up to about 4% on a 4:1 chart, over 64 rows at 5°, and by up to 12% with fewer rows and less tilt or on a fainter chart. On a 4:3 chart, a quarter of such patterns are `blemished`.
 - **A line that's too faint to reject,** up to 2 pixels wide and at least 4 sigmas from the edge, moves an MTF50 by up to 12%.
 - **A line that's closer than that** can't be told from the lens's own blur if the profile still rises, however dark the line is. The worst found made an MTF50 37% too high or 67% too low. Use a chart with no ruled borders.
-- **A flickering lamp's bands that lie along the edge,** as a rolling shutter gives on a horizontal one, are nearly always too faint for either limit. A flicker of 3%, in bands 8 or more rows apart, made an MTF50 up to 13% too high or 6% too low. Use a steady lamp.
+- **A flickering lamp's bands that lie along the edge,** as a rolling shutter gives on a horizontal one, go unseen unless they break a limit for stripes. A flicker of 3%, in bands 8 or more rows apart, hardly ever does, and made an MTF50 up to 13% too high or 6% too low. Use a steady lamp.
 - **A wavy edge that isn't wavy enough to be ragged,** which is up to about 0.3 of the blur's sigma to each side. Near 14° its curve can be off by 0.13, and its MTF50 can be 4% too low or 2% too high. At 5°, the worst curve found was off by 0.02.
 
 ## What's checked at run time
