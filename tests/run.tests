@@ -4,10 +4,11 @@ import random
 import ../focus/best { BestFocus }
 import ../judge/reading { Place }
 import ../judge/score { Earlier, Verdict }
-import ../measure/photo { Area, Photo }
+import ../measure/photo { Photo }
 import ../measure/rejection { Rejection }
 import ../sharpness { Region, Report, Run, RunReport, default_limits, describe_refusal, inspect }
 import ./chart { Target, photo_of }
+import ./tiles { Tile, pixels_of, regions_of, tile }
 
 // An edge that's sharpest at the position `focus`. Each has a tile of its own in the photograph.
 data Edge { place: Place, focus: Int = 0, degrees: F64 = 5.0, is_optional: Bool = false }
@@ -17,20 +18,24 @@ fn five_edges(focuses: [Int] = [0, 0, 0, 0, 0], degrees: F64 = 5.0) -> List<Edge
   Place.all.map(place => Edge { place, focus: focuses[Int(place)], degrees })
 }
 
-fn regions_of(edges: [Edge]) -> List<Region> {
-  List.filled_by(edges.size, at => {
-    area = Area { x: 0, y: 64 * at, width: 64, height: 64 }
-    Region { area, place: edges[at].place, is_optional: edges[at].is_optional }
-  })
+// A shake blurs every edge further, by that standard deviation.
+fn Edge.tile_at(self, position: Int, shake: F64 = 0.0) -> Tile {
+  sharpest = if @place is :center { 0.8 } else { 1.0 }
+  blur = (F64(position - @focus) / 40.0).hypot(sharpest).hypot(shake)
+  Tile { ..tile(@place, Target { blur, degrees: @degrees }), is_optional: @is_optional }
 }
 
-// A shake blurs every edge further, by that standard deviation.
+fn regions_for(edges: [Edge]) -> List<Region> { regions_of(edges.map(edge => edge.tile_at(0))) }
+
 fn pixels_at(position: Int, edges: [Edge], shake: F64 = 0.0) -> List<u16> {
-  edges.flat_map(edge => {
-    sharpest = if edge.place is :center { 0.8 } else { 1.0 }
-    blur = (F64(position - edge.focus) / 40.0).hypot(sharpest).hypot(shake)
-    Target { blur, degrees: edge.degrees }.pixels()
-  })
+  pixels_of(edges.map(edge => edge.tile_at(position, shake)))
+}
+
+// The same, with a glint in each of the regions at these indexes.
+fn glinting(position: Int, spoiled: [Int], edges: [Edge] = five_edges()) -> List<u16> {
+  var tiles = edges.map(edge => edge.tile_at(position))
+  for at in spoiled { tiles[at] = tiles[at].with_glint() }
+  pixels_of(tiles)
 }
 
 fn positions(first: Int = -100, last: Int = 100, gap: Int = 10) -> List<Int> {
@@ -47,8 +52,25 @@ fn run_of(
   earlier: [Earlier] = [],
   max_tilt: Int = 20,
 ) -> Run {
-  var run = Run(regions_of(edges), earlier, default_limits(), max_tilt)
+  var run = Run(regions_for(edges), earlier, default_limits(), max_tilt)
   photograph(edit run, edges, where_to)
+  run
+}
+
+fn run_without(skipped: [Int], edges: [Edge] = five_edges()) -> Run {
+  run_of(edges, positions().filter(position => not skipped.has(position)))
+}
+
+// The photograph at this position has a glint in each of the regions at these indexes.
+fn glinted_run(position: Int, spoiled: [Int], edges: [Edge] = five_edges()) -> Run {
+  var run = run_without([position], edges)
+  run.add(position, photo_of(glinting(position, spoiled, edges), 64))
+  run
+}
+
+fn shaken_run(edges: [Edge], position: Int, shake: F64) -> Run {
+  var run = run_without([position], edges)
+  run.add(position, photo_of(pixels_at(position, edges, shake), 64))
   run
 }
 
@@ -66,6 +88,11 @@ fn are_near(mtf50s: [Int], expected: [Int]) -> Bool {
       .all(is_near => is_near)
 }
 
+fn reads_near(report: RunReport, region: Int, position: Int, expected: Int) -> Bool {
+  step = report.records[region].steps.first_where(each => each.position == position)
+  step?.outcome is some(:measured(found)) and are_near([found.mtf50], [expected])
+}
+
 fn peaks(report: RunReport) -> List<Int> {
   report.records.filter_map(record => record.peak.map(peak => Int(peak.mtf50)))
 }
@@ -79,12 +106,12 @@ fn tilts(report: RunReport) -> List<Int?> { report.tilts.map(tilt => tilt.microm
 fn marks(report: RunReport) -> List<Bool> { report.tilts.map(tilt => tilt.is_over_limit) }
 
 fn alone_at(position: Int, edges: [Edge], earlier: [Earlier] = []) -> Report {
-  inspect(photo_of(pixels_at(position, edges), 64), regions_of(edges), earlier, default_limits())
+  inspect(photo_of(pixels_at(position, edges), 64), regions_for(edges), earlier, default_limits())
 }
 
 test "each region has a record of its steps, its peak and its best focus" {
   report = run_of(five_edges()).report()
-  expect report.records.map(record => record.region) == regions_of(five_edges())
+  expect report.records.map(record => record.region) == regions_for(five_edges())
   expect best_focuses(report) == all_five(:found(0))
   expect are_near(peaks(report), [2343, 1874, 1874, 1874, 1874])
   for record in report.records {
@@ -216,24 +243,14 @@ test "with no best focus at the center none is judged, and only a tilt can fail 
   expect tilted.verdict == :failed and tilted.judged is none and tilted.for_history.is_empty()
 }
 
-// Adds a photograph of the five usual edges, with one pixel of the top left region clipped.
-fn with_bad_pixel(take run: Run, position: Int) -> Run {
-  var pixels = pixels_at(position, five_edges())
-  pixels[64 * 64 + 100] = 65_000
-  run.add(position, photo_of(pixels, 64))
-  run
-}
-
 test "a rejection matters only if it comes before the fall" {
-  without = run_of(five_edges(), positions().filter(position => position != 10))
-  expect without.report().verdict == :passed
+  expect run_without([10]).report().verdict == :passed
 
-  report = with_bad_pixel(without, 10).report()
+  report = glinted_run(10, [1]).report()
   expect report.records[1].steps[11].outcome == :rejected(:clipped)
   expect report.records[1].best_focus == :missing(:interrupted) and report.verdict == :incomplete
 
-  far = with_bad_pixel(run_of(five_edges(), positions().filter(position => position != 80)), 80)
-  expect far.report().verdict == :passed
+  expect glinted_run(80, [1]).report().verdict == :passed
 
   wide = run_of(five_edges(), positions() + [-300, 300]).report()
   expect wide.verdict == :passed
@@ -293,23 +310,6 @@ test "a fall can be added between a sharp photograph and one that's too blurred 
 
   photograph(edit run, five_edges(), [-30, -20, 20, 30])
   expect best_focuses(run.report()) == all_five(:found(0)) and run.report().verdict == :passed
-}
-
-// The photograph of these edges, with one clipped pixel in each of the regions at these indexes.
-fn glinting(position: Int, spoiled: [Int], edges: [Edge] = five_edges()) -> List<u16> {
-  var pixels = pixels_at(position, edges)
-  for at in spoiled { pixels[at * 64 * 64 + 100] = 65_000 }
-
-  pixels
-}
-
-fn run_without(skipped: [Int], edges: [Edge] = five_edges()) -> Run {
-  run_of(edges, positions().filter(position => not skipped.has(position)))
-}
-
-fn reads_near(report: RunReport, region: Int, position: Int, expected: Int) -> Bool {
-  step = report.records[region].steps.first_where(each => each.position == position)
-  step?.outcome is some(:measured(found)) and are_near([found.mtf50], [expected])
 }
 
 test "a retake mends a glint, whether it's handed over at once or later" {
@@ -376,8 +376,7 @@ test "nothing of the old photograph stays, even where it was measured" {
 
 test "an optional region that's rejected far from focus allows a retake" {
   edges = five_edges() + [Edge { place: :top_right, is_optional: true }]
-  var run = run_without([80], edges)
-  run.add(80, photo_of(glinting(80, [5], edges), 64))
+  var run = glinted_run(80, [5], edges)
   expect run.report().verdict == :passed
 
   photograph(edit run, edges, [80])
@@ -400,7 +399,7 @@ test "a rejection for any reason allows a retake" {
 }
 
 test "a retake that's described wrongly can be tried again, and a whole photograph stays" {
-  var run = with_bad_pixel(run_without([10]), 10)
+  var run = glinted_run(10, [1])
   spoiled = run.report()
   pixels = pixels_at(10, five_edges())
   narrow = Photo { ..photo_of(pixels, 64), stride: 63 }
@@ -427,8 +426,7 @@ test "a run with no regions has no rejected one, so it takes no retake" {
 
 test "a region that's always rejected doesn't keep a glint from being retaken" {
   edges = five_edges() + [Edge { place: :top_right, degrees: 0.5, is_optional: true }]
-  var run = run_without([10], edges)
-  run.add(10, photo_of(glinting(10, [1], edges), 64))
+  var run = glinted_run(10, [1], edges)
   photograph(edit run, edges, [10])
   expect run.report() == run_of(edges).report() and run.report().verdict == :passed
 }
@@ -466,12 +464,6 @@ test "two photographs at one position give the same report in any order that acc
   one.add(0, b) catch _ { return }
   other.add(0, a) catch _ { return }
   expect one.report() == other.report()
-}
-
-fn shaken_run(edges: [Edge], position: Int, shake: F64) -> Run {
-  var run = run_without([position], edges)
-  run.add(position, photo_of(pixels_at(position, edges, shake), 64))
-  run
 }
 
 test "a shaken photograph that passes for a fall doesn't hide a tilt" {
@@ -517,8 +509,7 @@ test "photographs that are added only around the peak don't hide a tilt" {
 
 test "a glint on an optional edge in the judged photograph doesn't hide its tilt" {
   edges = five_edges() + [Edge { place: :bottom_right, focus: -30, is_optional: true }]
-  var run = run_without([0], edges)
-  run.add(0, photo_of(glinting(0, [5], edges), 64))
+  var run = glinted_run(0, [5], edges)
   spoiled = run.report()
   expect spoiled.records[5].best_focus == :missing(:interrupted) and spoiled.verdict == :incomplete
   expect spoiled.judged?.report.judgement.verdict == :passed
