@@ -65,15 +65,11 @@ fn measure_capped(target: Target, cap: u16) -> Measurement {
   measure_pixels(target.pixels().map(value => min(value, cap)), target.width)
 }
 
-fn measure_in_8_bits(target: Target) -> Measurement {
+// Through a sensor whose levels go from 0 to the most that this many bits hold.
+fn measure_in_bits(bits: Int, target: Target) -> Measurement {
   pixels = target.pixels()
-  photo = Photo { ..photo_of(pixels, 64), black_level: 0, white_level: 255 }
-  measure_edge(photo, Area { x: 0, y: 0, width: 64, height: 64 })
-}
-
-fn measure_in_10_bits(target: Target) -> Measurement {
-  pixels = target.pixels()
-  photo = Photo { ..photo_of(pixels, target.width), black_level: 0, white_level: 1023 }
+  white_level = u16((1 << bits) - 1)
+  photo = Photo { ..photo_of(pixels, target.width), black_level: 0, white_level }
   measure_edge(photo, Area { x: 0, y: 0, width: target.width, height: target.height })
 }
 
@@ -417,18 +413,16 @@ test "a sensor's fixed column pattern isn't counted as noise, and moves the MTF5
   expect measure_pixels(pixels).mtf50_error(2.0).is_near(0.035, 0.002)
 }
 
-// The edge swings `amplitude` pixels to each side, by `rate` radians for each pixel along it.
-fn measure_wavy(blur: F64, amplitude: F64, rate: F64) -> Measurement {
-  measure_pixels(Target { degrees: 14.1 }.paint((across, along) => {
-    rise(across + amplitude * (rate * along).sin(), blur)
-  }))
-}
-
 test "the worst waves that a sweep found to go unnoticed move the curve and the MTF50" {
-  soft = measure_wavy(3.2009, 0.8332, 1.2704)
+  target = Target { degrees: 14.1 }
+  soft = measure_pixels(Target { ..target, blur: 3.2009 }.with_wave(0.8332, 1.2704))
   expect soft.curve_error(frequency => gaussian_contrast(frequency, 3.2009)).is_near(0.125, 0.005)
-  expect measure_wavy(0.701, 0.2053, 1.5024).mtf50_error(0.701).is_near(-0.043, 0.002)
-  expect measure_wavy(0.6404, 0.1152, 1.3326).mtf50_error(0.6404).is_near(0.02, 0.002)
+
+  lowest = measure_pixels(Target { ..target, blur: 0.701 }.with_wave(0.2053, 1.5024))
+  expect lowest.mtf50_error(0.701).is_near(-0.043, 0.002)
+
+  highest = measure_pixels(Target { ..target, blur: 0.6404 }.with_wave(0.1152, 1.3326))
+  expect highest.mtf50_error(0.6404).is_near(0.02, 0.002)
 }
 
 test "a sensor that saturates below the white level gives a reason" {
@@ -631,35 +625,35 @@ test "noise that's allowed doesn't get an edge rejected, even with the least roo
 
 test "an 8-bit edge is too faint if rounding would spoil it" {
   // This was measured 9% too soft.
-  expect measure_in_8_bits(Target { dark: 60.3, light: 73.7, blur: 0.6 }) fails :too_faint
+  expect measure_in_bits(8, Target { dark: 60.3, light: 73.7, blur: 0.6 }) fails :too_faint
 
   (blur, part) = (each(0.6, 2.0), each(-0.49, 0.0, 0.49))
   target = Target { dark: 60.0 + part, light: 120.0 - part, blur, noise: 0.6 }
-  expect measure_in_8_bits(target).mtf50_error(blur).abs() < 0.025
-  expect measure_in_8_bits(Target { ..target, light: 161.0 - part, noise: 0.0 }) fails :too_faint
+  expect measure_in_bits(8, target).mtf50_error(blur).abs() < 0.025
+  expect measure_in_bits(8, Target { ..target, light: 161.0 - part, noise: 0.0 }) fails :too_faint
 }
 
 test "a clean edge needs 400 levels, and a noisy one doesn't" {
   clean = Target { degrees: 9.0, blur: 2.0, dark: 100.0, light: 500.0 }
-  expect measure_in_10_bits(Target { ..clean, light: each(200.0, 499.0) }) fails :too_faint
-  expect measure_in_10_bits(clean).curve_error(frequency => gaussian_contrast(frequency, 2.0))
+  expect measure_in_bits(10, Target { ..clean, light: each(200.0, 499.0) }) fails :too_faint
+  expect measure_in_bits(10, clean).curve_error(frequency => gaussian_contrast(frequency, 2.0))
     < 0.015
-  expect measure_in_10_bits(Target { dark: 100.0, light: 300.0, noise: 1.0 }) succeeds
+  expect measure_in_bits(10, Target { dark: 100.0, light: 300.0, noise: 1.0 }) succeeds
 }
 
 test "400 levels may be too few for a soft edge" {
   soft = Target { width: 128, degrees: 18.435, blur: 8.0, dark: 100.0, light: 500.0 }
-  expect measure_in_10_bits(soft) fails :too_faint
-  expect measure_in_10_bits(Target { ..soft, degrees: 5.0 }) succeeds
+  expect measure_in_bits(10, soft) fails :too_faint
+  expect measure_in_bits(10, Target { ..soft, degrees: 5.0 }) succeeds
 }
 
 test "400 levels are too few near a slope of two in three, where the sampling is at its worst" {
   target = Target { width: 57, height: 36, degrees: 33.5195, shift: -0.2196, blur: 0.457 }
-  expect measure_in_10_bits(Target { ..target, dark: 100.4825, light: 501.5125 }) fails :too_faint
+  expect measure_in_bits(10, Target { ..target, dark: 100.4825, light: 501.5125 }) fails :too_faint
 
-  ample = measure_in_10_bits(Target { ..target, dark: 10.4825, light: 1011.5125 })
+  ample = measure_in_bits(10, Target { ..target, dark: 10.4825, light: 1011.5125 })
   expect ample.curve_error(frequency => gaussian_contrast(frequency, 0.457)) < 0.015
-  expect measure_in_10_bits(Target { ..target, degrees: 33.0, dark: 100.0, light: 500.0 }) succeeds
+  expect measure_in_bits(10, Target { ..target, degrees: 33.0, dark: 100.0, light: 500.0 }) succeeds
 }
 
 type Levels = Int where 52 <= it <= 900
@@ -673,7 +667,7 @@ test "however few levels a clean edge has, its curve is true or it's too faint" 
 ) {
   (dark, blur) = (60.0 + F64(part) / 10.0, F64(hundredths) / 100.0)
   target = Target { dark, light: dark + F64(levels), degrees: F64(tilt) / 10.0, blur }
-  found = measure_in_10_bits(target) catch :too_faint {
+  found = measure_in_bits(10, target) catch :too_faint {
     // Sides that are halfway between two levels can round toward each other.
     expect levels < if part == 5 { 401 } else { 400 }
     return
@@ -703,7 +697,7 @@ test "however soft a clean edge is, rounding leaves its curve true or makes it t
     light: 60.0 + F64(levels),
   }
 
-  found = measure_in_10_bits(target) catch :too_faint { return }
+  found = measure_in_bits(10, target) catch :too_faint { return }
   expect found.curve_error(frequency => gaussian_contrast(frequency, blur)) <= 0.015
 }
 
@@ -732,8 +726,7 @@ test "an edge with two things wrong gets the earlier reason" {
   expect measure(Target { light: 11_000.0, shift: 24.0 }) fails :too_faint
   expect measure(Target { degrees: 0.0, shift: 25.0 }) fails :no_room
 
-  wavy = Target { degrees: 0.0 }.paint((across, along) => rise(across + along.sin(), 1.0))
-  expect measure_pixels(wavy) fails :ragged
+  expect measure_pixels(Target { degrees: 0.0 }.with_wave(1.0)) fails :ragged
 
   expect measure_sharpened_stairs(0.0) fails :too_close_to_axis
   expect measure_sharpened_stairs((0.5).atan().to_degrees()) fails :in_step_with_pixels
@@ -872,9 +865,7 @@ test "a very sharp, straight edge is measured, and not called ragged" {
 test "a sigma of 0.3 reads 6246, and a very sharp edge that really waves is ragged" {
   expect measure(Target { height: 96, blur: 0.3 }).mtf50 == 6246
 
-  wavy = Target { height: 96 }.paint(
-    (across, along) => rise(across + 0.5 * (tau * along / 20.0).sin(), 0.2)
-  )
+  wavy = Target { height: 96, blur: 0.2 }.with_wave(0.5, tau / 20.0)
   expect measure_pixels(wavy) fails :ragged
 }
 
@@ -915,14 +906,9 @@ test "any such edge that waves by a quarter of a pixel or more is ragged" (
   period: WavePeriod,
   degrees: WholeDegrees,
 ) {
-  pixels = Target { height: 96, degrees: F64(degrees) }.paint((across, along) => {
-    rise(
-      across + F64(twentieths) / 20.0 * (tau * along / F64(period)).sin(),
-      F64(hundredths) / 100.0,
-    )
-  })
-
-  expect measure_pixels(pixels) fails :ragged
+  target = Target { height: 96, degrees: F64(degrees), blur: F64(hundredths) / 100.0 }
+  wavy = target.with_wave(F64(twentieths) / 20.0, tau / F64(period))
+  expect measure_pixels(wavy) fails :ragged
 }
 
 test "an edge whose contrast never falls to a half is sharpened, and not ragged" {

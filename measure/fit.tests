@@ -1,16 +1,11 @@
 import math { tau }
-import ../tests/chart { Target, rise }
+import ../tests/chart { Target, rise, rows_of }
 
 fn fit_of(target: Target) -> Fit { fit_edge(Patch(target.rows())) }
 
-fn fit_of_scene(shade: fn(F64, F64) -> F64) -> Fit {
-  fit_edge(Patch(Target {}.paint(shade).chunks(64).map(row => row.list())))
-}
+fn fit_of_pixels(pixels: [u16]) -> Fit { fit_edge(Patch(rows_of(pixels, 64))) }
 
-fn fit_of_wavy(target: Target, amplitude: F64) -> Fit {
-  pixels = target.paint((across, along) => rise(across + amplitude * along.sin(), target.blur))
-  fit_edge(Patch(pixels.chunks(64).map(row => row.list())))
-}
+fn fit_of_scene(shade: fn(F64, F64) -> F64) -> Fit { fit_of_pixels(Target {}.paint(shade)) }
 
 test "a parabola is fitted exactly" {
   columns = List.filled_by(33, row => 7.0 + 0.1 * F64(row) + 0.002 * F64(row * row))
@@ -59,9 +54,9 @@ test "the least room is 8 pixels, or 4 blur widths if that's more" {
 
 test "an edge may waver in proportion to its blur, and noise doesn't hide more than that" {
   blur = each(0.6, 2.0)
-  expect fit_of_wavy(Target { blur }, 0.27 * blur) succeeds
-  expect fit_of_wavy(Target { blur }, 0.34 * blur) fails :ragged
-  expect fit_of_wavy(Target { blur, noise: 600.0 }, 0.55 * blur) fails :ragged
+  expect fit_of_pixels(Target { blur }.with_wave(0.27 * blur)) succeeds
+  expect fit_of_pixels(Target { blur }.with_wave(0.34 * blur)) fails :ragged
+  expect fit_of_pixels(Target { blur, noise: 600.0 }.with_wave(0.55 * blur)) fails :ragged
 }
 
 test "a bent edge is followed" {
@@ -70,7 +65,7 @@ test "a bent edge is followed" {
 }
 
 test "a wavy or broken edge is rejected" {
-  expect fit_of_scene((across, along) => rise(across + (along / 3.0).sin(), 1.0)) fails :ragged
+  expect fit_of_pixels(Target {}.with_wave(1.0, 1.0 / 3.0)) fails :ragged
   jump = each(1.0, 12.0)
   expect fit_of_scene((across, along) => rise(across + jump * along.sign(), 1.0)) fails :ragged
 }
@@ -78,9 +73,8 @@ test "a wavy or broken edge is rejected" {
 test "a wave that's in step with the pixels doesn't pass for their pull on a sharper edge" {
   (blur, phase) = (each(0.3, 0.45), F64(each(0..12)) / 12.0)
   columns_per_pixel = (5.0).to_radians().sin()
-  expect fit_of_scene((across, along) => {
-    rise(across + 0.25 * (tau * (phase + along * columns_per_pixel)).sin(), blur)
-  }) fails :ragged
+  wavy = Target { blur }.with_wave(0.25, tau * columns_per_pixel, tau * phase)
+  expect fit_of_pixels(wavy) fails :ragged
 }
 
 test "a very sharp edge's course is found, though the light is uneven" {

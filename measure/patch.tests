@@ -1,4 +1,4 @@
-import ../tests/chart { Target }
+import ../tests/chart { Target, rise, rows_of }
 
 test "a vertical edge keeps its rows, whichever side is light" {
   rows = Target { width: 48, degrees: each(5.0, -30.0) }.rows()
@@ -20,8 +20,8 @@ test "a horizontal edge's columns become its rows" {
 
 test "the noise is estimated, and light that fades along the edge isn't counted" {
   target = Target { noise: 200.0, seed: each(0..4) }
-  pixels = target.paint((across, along) => chart.rise(across, 1.0) + along * 0.002)
-  expect Patch(pixels.chunks(64).map(row => row.list())).noise.is_near(200.0, 30.0)
+  pixels = target.paint((across, along) => rise(across, 1.0) + along * 0.002)
+  expect Patch(rows_of(pixels, 64)).noise.is_near(200.0, 30.0)
 }
 
 test "an edge needs a twentieth of the range" {

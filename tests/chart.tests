@@ -40,6 +40,10 @@ pub fn photo_of(pixels: [u16], width: Int) -> Photo {
   Photo { pixels, width, height: pixels.size / width, stride: width, black_level, white_level }
 }
 
+pub fn rows_of(pixels: [u16], width: Int) -> List<List<u16>> {
+  pixels.chunks(width).map(row => row.list())
+}
+
 pub fn Target.pixels(self) -> List<u16> { @paint((across, _) => rise(across, @blur)) }
 
 // Draws any scene. `shade` gets a pixel's position across and along the edge, and returns 0 for
@@ -59,7 +63,12 @@ pub fn Target.paint(self, shade: fn(F64, F64) -> F64) -> List<u16> {
   pixels
 }
 
-pub fn Target.rows(self) -> List<List<u16>> { @pixels().chunks(@width).map(row => row.list()) }
+pub fn Target.rows(self) -> List<List<u16>> { rows_of(@pixels(), @width) }
+
+// The edge swings `amplitude` pixels to each side, by `rate` radians for each pixel along it.
+pub fn Target.with_wave(self, amplitude: F64, rate: F64 = 1.0, phase: F64 = 0.0) -> List<u16> {
+  @paint((across, along) => rise(across + amplitude * (phase + rate * along).sin(), @blur))
+}
 
 // Through a sensor whose columns each multiply their values by a gain.
 pub fn Target.with_gains(self, gain_of: fn(Int) -> F64) -> List<u16> {
