@@ -134,17 +134,17 @@ test "at any tilt and any position, an edge is measured truly or rejected for ca
   expect found.curve_error(frequency => gaussian_contrast(frequency, blur), 200) < 0.1
 }
 
-test "the worst bunching that a sweep of angles found costs under 0.7%" {
+test "samples that bunch up near a slope of one in three move the MTF50 by under 0.7%" {
   expect measure(Target { degrees: 18.6, shift: 1.8, blur: 0.45 }).mtf50_error(0.45).abs() < 0.007
 }
 
-test "the worst case that a sweep found for the sharpest edge is off by 6%" {
+test "a sigma of 0.3 in the smallest region, near an axis, is off by under 6.5%" {
   found = measure(Target { width: 32, height: 32, degrees: 2.442, shift: 3.263, blur: 0.3 })
   expect found.curve_error(frequency => gaussian_contrast(frequency, 0.3)) < 0.035
   expect found.mtf50_error(0.3).abs() < 0.065
 }
 
-test "the smallest region, a steep edge and a very soft edge are measured too" {
+test "the smallest region, a steep edge and a very soft edge are each measured" {
   target = each(
     Target { width: 32, height: 32, degrees: 2.1, blur: 0.6 },
     Target { width: 128, degrees: 40.0 },
@@ -161,13 +161,14 @@ test "a diagonal edge is rejected" {
   expect measure(Target { width: 128, height: 32, degrees: 44.999 }) fails :in_step_with_pixels
 }
 
-// In both of these the light fades down a wide region, which hides the edge's step that way.
 test "uneven light doesn't change which axis an edge is nearest to" {
+  // The light fades down a wide region, which hides the edge's step that way.
   found = measure_unevenly_lit(Target { width: 200, height: 32, degrees: 50.0 }, -0.08, 40.0)
   expect found.direction == :horizontal and found.degrees.is_near(40.0, 0.02)
 }
 
 test "uneven light doesn't let an edge that's too close to an axis be measured" {
+  // The light fades down the region by enough to hide the edge's step that way.
   target = Target { width: 12_288, height: 32, degrees: 88.5 }
   expect measure_unevenly_lit(target, -0.236, 1.5) fails :too_close_to_axis
 }
@@ -216,7 +217,7 @@ test "a blur of any shape has its true curve, if it ends within 8 pixels" (
   })
 }
 
-test "a faint double image beside a sharp edge counts in the finest detail too" {
+test "a faint double image beside a sharp edge counts even in the finest detail" {
   pixels = Target {}.paint((across, _) => 0.9 * rise(across, 0.45) + 0.1 * rise(across - 7.0, 0.45))
   expect 0.005 > measure_pixels(pixels).curve_error(frequency => {
     gaussian_contrast(frequency, 0.45) * (0.82 + 0.18 * (tau * frequency * 7.0).cos()).sqrt()
@@ -224,7 +225,6 @@ test "a faint double image beside a sharp edge counts in the finest detail too" 
 }
 
 test "a haze that's still rising where the reading stops is rejected, and not flattered" {
-  // These two were measured 14% and 11% too sharp.
   wide = Target { width: 200, height: 96, blur: 0.8 }
   expect measure_hazy(wide, 0.3, 12.0) fails :uneven_sides
   expect measure_hazy(Target { blur: 0.7, shift: 20.0 }, 0.3, 5.0) fails :uneven_sides
@@ -352,7 +352,7 @@ test "a speck anywhere near the edge gives a reason, or moves the MTF50 only a l
   expect -0.06 < found.mtf50_error(blur) < 0.03
 }
 
-test "the worst smudge that a sweep found to go unnoticed makes an edge 5% too soft" {
+test "a smudge that's too faint to reject can make an edge 5% too soft" {
   smudge = Speck { across: 3.721, along: 10.305, radius: 4.847, shade: 1.0, opacity: 0.3618 }
   expect measure_dusty(Target { blur: 0.45 }, smudge).mtf50_error(0.45).is_near(-0.053, 0.002)
 }
@@ -378,7 +378,6 @@ test "noise that's all on the light side isn't taken for a blemish" (seed: Int) 
 }
 
 test "dust or a hot pixel beside the edge gives a reason" {
-  // These were measured 12% too sharp and 9% too soft.
   expect measure_dusty(
     Target { blur: 1.63 },
     Speck { across: 6.0, along: 5.9, radius: 1.95 },
@@ -390,18 +389,25 @@ test "dust or a hot pixel beside the edge gives a reason" {
   expect measure_pixels(pixels) fails :blemished
 }
 
-// README.md gives these as what can't be noticed. If one improves, change it there too.
-test "a very wide haze and sharpening without fringes give wrong numbers" {
+// README.md gives this as a limit. If it improves, change it there too.
+test "a very wide haze goes unnoticed, and reads 41% too high" {
   veiled = measure_hazy(Target { blur: 0.8 }, 0.3, 200.0)
   expect (F64(veiled.mtf50) / 1632.0).is_near(1.41, 0.01)
+}
 
+// README.md gives this as a limit. If it improves, change it there too.
+test "sharpening without fringes goes unnoticed, and reads 33% too high" {
   expect measure_sharpened(Target { blur: 0.8 }, 1.0, 0.8).mtf50_error(0.8).is_near(0.33, 0.01)
 }
 
-test "a distant double image and saturation with no noise give wrong numbers too" {
+// README.md gives this as a limit. If it improves, change it there too.
+test "a distant double image goes unnoticed, and reads 21% too high" {
   doubled = Target {}.paint((across, _) => 0.9 * rise(across, 0.8) + 0.1 * rise(across - 18.0, 0.8))
   expect (F64(measure_pixels(doubled).mtf50) / 1932.0).is_near(1.21, 0.01)
+}
 
+// README.md gives this as a limit. If it improves, change it there too.
+test "saturation with no noise goes unnoticed, and reads 32% too high" {
   saturated = Target {}.paint((across, _) => min(0.8, rise(across, 1.0)))
   expect measure_pixels(saturated).mtf50_error(1.0).is_near(0.32, 0.01)
 }
@@ -413,7 +419,7 @@ test "a sensor's fixed column pattern isn't counted as noise, and moves the MTF5
   expect measure_pixels(pixels).mtf50_error(2.0).is_near(0.035, 0.002)
 }
 
-test "the worst waves that a sweep found to go unnoticed move the curve and the MTF50" {
+test "waves that are too slight to be ragged can move the curve and the MTF50" {
   target = Target { degrees: 14.1 }
   soft = measure_pixels(Target { ..target, blur: 3.2009 }.with_wave(0.8332, 1.2704))
   expect soft.curve_error(frequency => gaussian_contrast(frequency, 3.2009)).is_near(0.125, 0.005)
@@ -436,7 +442,7 @@ test "a sensor that saturates below the white level gives a reason" {
   expect measure_edge(photo, Area { x: 0, y: 0, width: 64, height: 64 }) fails :clipped
 }
 
-// README.md gives these as the saturation that goes unseen.
+// README.md gives this as a limit. If it improves, change it there too.
 test "saturation is hidden by one higher pixel, or by a cap that differs from pixel to pixel" {
   var pixels = Target { noise: 100.0 }.pixels().map(value => min(value, 34_000))
   uneven = List.filled_by(pixels.size, at => min(pixels[at], u16(34_000 - at % 3)))
@@ -490,12 +496,11 @@ test "light that changes steeply across the edge is rejected" {
 }
 
 test "sharpening that leaves fringes is rejected, even if the contrast stays under 1.1" {
-  // This was measured at 2156, for a lens of 1562.
   target = Target { blur: 1.2, degrees: each(5.0, 95.0, 185.0), noise: each(0.0, 300.0) }
   expect measure_sharpened(target, 1.0, 1.5) fails :sharpened
 }
 
-test "fringes are noticed on a very soft edge too" {
+test "sharpening's fringes are noticed even on a very soft edge" {
   expect measure_sharpened(Target { width: 160, blur: 6.0 }, 1.0, 7.5) fails :sharpened
 }
 
@@ -610,7 +615,7 @@ test "near the most noise that's allowed, the MTF50 scatters by under 3% and isn
   expect (errors.sum(error => error * error) / 30.0).sqrt() < 0.03
 }
 
-test "the sharpest edge, at an awkward tilt, scatters by under 5%" {
+test "a noisy edge with a sigma of 0.3, at an awkward tilt, scatters by under 5%" {
   errors = List.filled_by(30, seed => {
     measure(Target { degrees: 18.55, blur: 0.3, noise: 680.0, seed }).mtf50_error(0.3)
   })
@@ -624,7 +629,6 @@ test "noise that's allowed doesn't get an edge rejected, even with the least roo
 }
 
 test "an 8-bit edge is too faint if rounding would spoil it" {
-  // This was measured 9% too soft.
   expect measure_in_bits(8, Target { dark: 60.3, light: 73.7, blur: 0.6 }) fails :too_faint
 
   (blur, part) = (each(0.6, 2.0), each(-0.49, 0.0, 0.49))
@@ -822,7 +826,7 @@ test "a column may be off by a twentieth of the step" {
   expect measure_pixels(target.with_bad_column(36, 1.0 + sign * 0.75 * 0.053)) fails :blemished
 }
 
-test "a column within the blur is noticed too, even if the edge crosses few others" {
+test "a bad column within the blur is noticed, even if the edge crosses few others" {
   target = Target { height: 32, degrees: 2.2, blur: 2.0 }
   expect measure_pixels(target.with_bad_column(31, each(0.9, 1.1))) fails :blemished
   expect measure_pixels(target.with_bad_column(31, each(0.96, 1.04))) succeeds
@@ -844,11 +848,14 @@ test "an edge with a stripe keeps any other reason that it has" {
   expect measure_pixels(striped.map(value => min(value, 34_000))) fails :saturated
 }
 
-// README.md gives these as the stripes that go unseen. If one improves, change it there too.
-test "a line within the blur, and a lamp's bands along the edge, give wrong numbers" {
+// README.md gives this as a limit. If it improves, change it there too.
+test "a line within the blur goes unnoticed, and reads 37% too high" {
   close = Target { blur: 0.958 }.with_line(2.34, 3.0, 0.806)
   expect measure_pixels(close).mtf50_error(0.958).is_near(0.37, 0.01)
+}
 
+// README.md gives this as a limit. If it improves, change it there too.
+test "a lamp's bands that lie along the edge go unnoticed, and read too high" {
   banded = Target { blur: 1.4 }.with_gains(x => 1.0 + 0.03 * (tau * F64(x) / 8.0).sin())
   expect measure_pixels(swapped(banded, 64)).mtf50_error(1.4).is_near(0.07, 0.005)
 }
@@ -862,9 +869,11 @@ test "a very sharp, straight edge is measured, and not called ragged" {
   }
 }
 
-test "a sigma of 0.3 reads 6246, and a very sharp edge that really waves is ragged" {
+test "a sigma of 0.3 reads 6246" {
   expect measure(Target { height: 96, blur: 0.3 }).mtf50 == 6246
+}
 
+test "a very sharp edge that really waves is ragged" {
   wavy = Target { height: 96, blur: 0.2 }.with_wave(0.5, tau / 20.0)
   expect measure_pixels(wavy) fails :ragged
 }
@@ -886,7 +895,7 @@ test "any straight edge down to a sigma of 0.2 has its true curve, at a usual ti
   expect found.mtf50_error(blur).abs() < 0.04
 }
 
-test "no such edge is called ragged, even over few rows or at an awkward tilt" (
+test "no very sharp, straight edge is called ragged, even over few rows or at an awkward tilt" (
   hundredths: SharpestHundredths,
   tilt: TenthsOfDegree,
   part: PartOfPixel,
@@ -900,7 +909,7 @@ type WaveTwentieths = Int where 5 <= it <= 12
 type WavePeriod = Int where 3 <= it <= 30
 type WholeDegrees = Int where 3 <= it <= 13
 
-test "any such edge that waves by a quarter of a pixel or more is ragged" (
+test "any very sharp edge that waves by a quarter of a pixel or more is ragged" (
   hundredths: SharpestHundredths,
   twentieths: WaveTwentieths,
   period: WavePeriod,
@@ -916,7 +925,7 @@ test "an edge whose contrast never falls to a half is sharpened, and not ragged"
   expect measure(Target { height: 96, blur: each(0.18, 0.1, 0.05) }) fails :sharpened
 }
 
-// README.md gives this as the worst case. If it improves, change it there too.
+// README.md gives this as a limit. If it improves, change it there too.
 test "a very sharp edge that crosses only one column can read a quarter too low" {
   found = measure(Target { height: 32, degrees: 2.063, shift: 0.746, blur: 0.217 })
   expect found.mtf50_error(0.217).is_near(-0.245, 0.005)
