@@ -74,17 +74,24 @@ fn measure_in_bits(bits: Int, target: Target) -> Measurement {
 }
 
 // The greatest difference between the curve and the true contrast. Item 100 is the sensor's limit.
-fn Measurement.curve_error(self, truth: fn(F64) -> F64, last_item: Int = 100) -> F64 {
+fn curve_error(found: Measurement, truth: fn(F64) -> F64, last_item: Int = 100) -> F64 {
   var worst = 0.0
   for k in 0..=last_item {
-    worst = max(worst, (@curve[k] - truth(F64(k) / 200.0)).abs())
+    worst = max(worst, (found.curve[k] - truth(F64(k) / 200.0)).abs())
   }
 
   worst
 }
 
+// The same, where the truth is a Gaussian blur.
+fn gaussian_error(found: Measurement, blur: F64, last_item: Int = 100) -> F64 {
+  curve_error(found, frequency => gaussian_contrast(frequency, blur), last_item)
+}
+
 // As a share of the true MTF50.
-fn Measurement.mtf50_error(self, blur: F64) -> F64 { F64(@mtf50) / gaussian_mtf50(blur) - 1.0 }
+fn mtf50_error(found: Measurement, blur: F64) -> F64 {
+  F64(found.mtf50) / gaussian_mtf50(blur) - 1.0
+}
 
 type Turns = Int where 0 <= it <= 3
 type TenthsOfDegree = Int where 21 <= it <= 250
@@ -106,8 +113,8 @@ test "the curve is true, whichever way the edge faces and wherever it lies" (
 
   // Near slopes such as one in three, the samples bunch up and leave uneven gaps.
   tolerance = if tilt <= 130 { 0.005 } else { 0.01 }
-  expect found.curve_error(frequency => gaussian_contrast(frequency, blur)) < tolerance
-  expect found.mtf50_error(blur).abs() < tolerance
+  expect gaussian_error(found, blur) < tolerance
+  expect mtf50_error(found, blur).abs() < tolerance
 }
 
 type AnyTilt = Int where 0 <= it <= 4500     // In hundredths of a degree.
@@ -129,19 +136,19 @@ test "at any tilt and any position, an edge is measured truly or rejected for ca
   }
 
   expect degrees > 1.95 and room > 7.8
-  expect found.mtf50_error(blur).abs() < 0.015
-  expect found.curve_error(frequency => gaussian_contrast(frequency, blur)) < 0.015
-  expect found.curve_error(frequency => gaussian_contrast(frequency, blur), 200) < 0.1
+  expect mtf50_error(found, blur).abs() < 0.015
+  expect gaussian_error(found, blur) < 0.015
+  expect gaussian_error(found, blur, 200) < 0.1
 }
 
 test "samples that bunch up near a slope of one in three move the MTF50 by under 0.7%" {
-  expect measure(Target { degrees: 18.6, shift: 1.8, blur: 0.45 }).mtf50_error(0.45).abs() < 0.007
+  expect mtf50_error(measure(Target { degrees: 18.6, shift: 1.8, blur: 0.45 }), 0.45).abs() < 0.007
 }
 
 test "a sigma of 0.3 in the smallest region, near an axis, is off by under 6.5%" {
   found = measure(Target { width: 32, height: 32, degrees: 2.442, shift: 3.263, blur: 0.3 })
-  expect found.curve_error(frequency => gaussian_contrast(frequency, 0.3)) < 0.035
-  expect found.mtf50_error(0.3).abs() < 0.065
+  expect gaussian_error(found, 0.3) < 0.035
+  expect mtf50_error(found, 0.3).abs() < 0.065
 }
 
 test "the smallest region, a steep edge and a very soft edge are each measured" {
@@ -150,11 +157,11 @@ test "the smallest region, a steep edge and a very soft edge are each measured" 
     Target { width: 128, degrees: 40.0 },
     Target { width: 128, blur: 8.0 },
   )
-  expect measure(target).mtf50_error(target.blur).abs() < 0.01
+  expect mtf50_error(measure(target), target.blur).abs() < 0.01
 }
 
 test "a slope of one in four, which puts each bin's pixels at one distance, isn't flattered" {
-  expect measure(Target { degrees: 14.0, shift: -1.3, blur: 0.45 }).mtf50_error(0.45).abs() < 0.005
+  expect mtf50_error(measure(Target { degrees: 14.0, shift: -1.3, blur: 0.45 }), 0.45).abs() < 0.005
 }
 
 test "a diagonal edge is rejected" {
@@ -182,12 +189,12 @@ test "neither the exposure nor the region's size changes the result" {
 
 test "a haze and a double image each give their own curve" {
   hazy = Target {}.paint((across, _) => 0.8 * rise(across, 0.7) + 0.2 * rise(across, 3.0))
-  expect 0.005 > measure_pixels(hazy).curve_error(frequency => {
+  expect 0.005 > curve_error(measure_pixels(hazy), frequency => {
     0.8 * gaussian_contrast(frequency, 0.7) + 0.2 * gaussian_contrast(frequency, 3.0)
   })
 
   doubled = Target {}.paint((across, _) => 0.7 * rise(across, 0.7) + 0.3 * rise(across - 3.0, 0.7))
-  expect 0.005 > measure_pixels(doubled).curve_error(frequency => {
+  expect 0.005 > curve_error(measure_pixels(doubled), frequency => {
     gaussian_contrast(frequency, 0.7) * (0.58 + 0.42 * (tau * frequency * 3.0).cos()).sqrt()
   })
 }
@@ -210,7 +217,7 @@ test "a blur of any shape has its true curve, if it ends within 8 pixels" (
     spots.sum(((share, away)) => share * rise(across - away, blur))
   })
 
-  expect 0.015 > measure_pixels(pixels, 128).curve_error(frequency => {
+  expect 0.015 > curve_error(measure_pixels(pixels, 128), frequency => {
     real = spots.sum(((share, away)) => share * (tau * frequency * away).cos())
     imaginary = spots.sum(((share, away)) => share * (tau * frequency * away).sin())
     gaussian_contrast(frequency, blur) * real.hypot(imaginary)
@@ -219,7 +226,7 @@ test "a blur of any shape has its true curve, if it ends within 8 pixels" (
 
 test "a faint double image beside a sharp edge counts even in the finest detail" {
   pixels = Target {}.paint((across, _) => 0.9 * rise(across, 0.45) + 0.1 * rise(across - 7.0, 0.45))
-  expect 0.005 > measure_pixels(pixels).curve_error(frequency => {
+  expect 0.005 > curve_error(measure_pixels(pixels), frequency => {
     gaussian_contrast(frequency, 0.45) * (0.82 + 0.18 * (tau * frequency * 7.0).cos()).sqrt()
   })
 }
@@ -248,7 +255,7 @@ test "a haze is rejected, or raises the curve by no more than its share of the l
     return
   }
 
-  error = found.curve_error(frequency => {
+  error = curve_error(found, frequency => {
     (1.0 - share) * gaussian_contrast(frequency, 0.8)
       + share * gaussian_contrast(frequency, F64(spread))
   })
@@ -265,8 +272,8 @@ test "light that changes by 10% in 64 pixels moves the curve by under 0.05" (
   blur = F64(hundredths) / 100.0
   found = measure_unevenly_lit(Target { blur }, F64(percent) / 100.0)
   allowed = 0.002 + 0.0048 * F64(percent.abs())
-  expect found.curve_error(frequency => gaussian_contrast(frequency, blur)) < allowed
-  expect found.mtf50_error(blur).abs() < 0.7 * allowed
+  expect gaussian_error(found, blur) < allowed
+  expect mtf50_error(found, blur).abs() < 0.7 * allowed
 }
 
 // Near a slope of one in a whole number, a few rows alone sample some parts of a pixel.
@@ -287,9 +294,9 @@ test "light may change by 10% in 64 pixels in any direction, at any tilt" (
 ) {
   blur = F64(hundredths) / 100.0
   found = measure_unevenly_lit(Target { degrees: tilt.degrees(), blur }, 0.1, F64(heading))
-  expect found.curve_error(frequency => gaussian_contrast(frequency, blur), 200) < 0.1
-  expect found.curve_error(frequency => gaussian_contrast(frequency, blur)) < 0.05
-  expect found.mtf50_error(blur).abs() < 0.035
+  expect gaussian_error(found, blur, 200) < 0.1
+  expect gaussian_error(found, blur) < 0.05
+  expect mtf50_error(found, blur).abs() < 0.035
 }
 
 type FlickerRows = Int where 20 <= it <= 300
@@ -307,16 +314,16 @@ test "a lamp that flickers from row to row leaves the curve true" (
   }
 
   found = measure_pixels(pixels)
-  expect found.curve_error(frequency => gaussian_contrast(frequency, blur), 200) < 0.1
-  expect found.curve_error(frequency => gaussian_contrast(frequency, blur)) < 0.015
-  expect found.mtf50_error(blur).abs() < 0.015
+  expect gaussian_error(found, blur, 200) < 0.1
+  expect gaussian_error(found, blur) < 0.015
+  expect mtf50_error(found, blur).abs() < 0.015
 }
 
 test "light that fades along the edge isn't taken for fine detail" {
   target = Target { height: 94, degrees: 14.112, shift: 0.711, blur: 0.75 }
   found = measure_unevenly_lit(target, -0.1, 90.0)
-  expect found.mtf50_error(0.75).abs() < 0.035
-  expect found.curve_error(frequency => gaussian_contrast(frequency, 0.75)) < 0.05
+  expect mtf50_error(found, 0.75).abs() < 0.035
+  expect gaussian_error(found, 0.75) < 0.05
 
   // Nor for sharpening.
   shallow = Target { height: 52, degrees: 2.26, shift: 1.515, blur: 1.937 }
@@ -349,12 +356,12 @@ test "a speck anywhere near the edge gives a reason, or moves the MTF50 only a l
     return
   }
 
-  expect -0.06 < found.mtf50_error(blur) < 0.03
+  expect -0.06 < mtf50_error(found, blur) < 0.03
 }
 
 test "a smudge that's too faint to reject can make an edge 5% too soft" {
   smudge = Speck { across: 3.721, along: 10.305, radius: 4.847, shade: 1.0, opacity: 0.3618 }
-  expect measure_dusty(Target { blur: 0.45 }, smudge).mtf50_error(0.45).is_near(-0.053, 0.002)
+  expect mtf50_error(measure_dusty(Target { blur: 0.45 }, smudge), 0.45).is_near(-0.053, 0.002)
 }
 
 test "a region that takes in a chart's corner gives a reason" {
@@ -397,7 +404,7 @@ test "a very wide haze goes unnoticed, and reads 41% too high" {
 
 // README.md gives this as a limit. If it improves, change it there too.
 test "sharpening without fringes goes unnoticed, and reads 33% too high" {
-  expect measure_sharpened(Target { blur: 0.8 }, 1.0, 0.8).mtf50_error(0.8).is_near(0.33, 0.01)
+  expect mtf50_error(measure_sharpened(Target { blur: 0.8 }, 1.0, 0.8), 0.8).is_near(0.33, 0.01)
 }
 
 // README.md gives this as a limit. If it improves, change it there too.
@@ -409,33 +416,33 @@ test "a distant double image goes unnoticed, and reads 21% too high" {
 // README.md gives this as a limit. If it improves, change it there too.
 test "saturation with no noise goes unnoticed, and reads 32% too high" {
   saturated = Target {}.paint((across, _) => min(0.8, rise(across, 1.0)))
-  expect measure_pixels(saturated).mtf50_error(1.0).is_near(0.32, 0.01)
+  expect mtf50_error(measure_pixels(saturated), 1.0).is_near(0.32, 0.01)
 }
 
 test "a sensor's fixed column pattern isn't counted as noise, and moves the MTF50" {
   var rng = random.new(287)  // The worst of 1,000 patterns.
   gains = List.filled_by(64, _ => 1.0 + 0.005 * rng.normal())
   pixels = Target { blur: 2.0 }.with_gains(x => gains[x])
-  expect measure_pixels(pixels).mtf50_error(2.0).is_near(0.035, 0.002)
+  expect mtf50_error(measure_pixels(pixels), 2.0).is_near(0.035, 0.002)
 }
 
 test "waves that are too slight to be ragged can move the curve and the MTF50" {
   target = Target { degrees: 14.1 }
   soft = measure_pixels(Target { ..target, blur: 3.2009 }.with_wave(0.8332, 1.2704))
-  expect soft.curve_error(frequency => gaussian_contrast(frequency, 3.2009)).is_near(0.125, 0.005)
+  expect gaussian_error(soft, 3.2009).is_near(0.125, 0.005)
 
   lowest = measure_pixels(Target { ..target, blur: 0.701 }.with_wave(0.2053, 1.5024))
-  expect lowest.mtf50_error(0.701).is_near(-0.043, 0.002)
+  expect mtf50_error(lowest, 0.701).is_near(-0.043, 0.002)
 
   highest = measure_pixels(Target { ..target, blur: 0.6404 }.with_wave(0.1152, 1.3326))
-  expect highest.mtf50_error(0.6404).is_near(0.02, 0.002)
+  expect mtf50_error(highest, 0.6404).is_near(0.02, 0.002)
 }
 
 test "a sensor that saturates below the white level gives a reason" {
   noisy = Target { noise: 100.0 }
   expect measure_capped(noisy, each(34_000, 39_000)) fails :saturated
-  expect measure_capped(noisy, 41_000).mtf50_error(1.0).abs() < 0.02
-  expect measure(Target {}).mtf50_error(1.0).abs() < 0.02
+  expect mtf50_error(measure_capped(noisy, 41_000), 1.0).abs() < 0.02
+  expect mtf50_error(measure(Target {}), 1.0).abs() < 0.02
 
   pixels = noisy.pixels().map(value => min(value, 34_000))
   photo = Photo { ..photo_of(pixels, 64), white_level: 34_000 }
@@ -446,10 +453,10 @@ test "a sensor that saturates below the white level gives a reason" {
 test "saturation is hidden by one higher pixel, or by a cap that differs from pixel to pixel" {
   var pixels = Target { noise: 100.0 }.pixels().map(value => min(value, 34_000))
   uneven = List.filled_by(pixels.size, at => min(pixels[at], u16(34_000 - at % 3)))
-  expect measure_pixels(uneven).mtf50_error(1.0).is_near(0.32, 0.01)
+  expect mtf50_error(measure_pixels(uneven), 1.0).is_near(0.32, 0.01)
 
   pixels[60] = 34_001
-  expect measure_pixels(pixels).mtf50_error(1.0).is_near(0.32, 0.01)
+  expect mtf50_error(measure_pixels(pixels), 1.0).is_near(0.32, 0.01)
 }
 
 type CapPercent = Int where 60 <= it <= 110  // Of the step.
@@ -469,7 +476,7 @@ test "wherever a noisy sensor saturates, an edge has its true sharpness or a rea
     return
   }
 
-  expect found.mtf50_error(blur).abs() < 0.02
+  expect mtf50_error(found, blur).abs() < 0.02
 }
 
 // A perfect lens's contrast, if diffraction cuts it off at 0.4 cycles per pixel.
@@ -487,7 +494,7 @@ test "diffraction's faint skirt goes past what's read, and raises the curve a li
   })
 
   found = measure_pixels(pixels)
-  expect found.curve_error(diffracted_contrast) < allowed
+  expect curve_error(found, diffracted_contrast) < allowed
   expect 0.0 < F64(found.mtf50) / 1616.0 - 1.0 < allowed
 }
 
@@ -526,7 +533,7 @@ test "light is read out to 16 pixels or 8 blur widths, and counts in full for ha
 
 test "distortion isn't counted as blur" {
   bent = Target {}.paint((across, along) => rise(across - 0.001 * along * along, 0.6))
-  expect measure_pixels(bent).mtf50_error(0.6).abs() < 0.005
+  expect mtf50_error(measure_pixels(bent), 0.6).abs() < 0.005
 }
 
 type Radius = Int where 90 <= it <= 500
@@ -545,19 +552,19 @@ test "an arc has the same curve as a straight edge, whichever way it bends" (
     return
   }
 
-  expect found.curve_error(frequency => gaussian_contrast(frequency, blur)) < 0.005
-  expect found.mtf50_error(blur).abs() < 0.005
+  expect gaussian_error(found, blur) < 0.005
+  expect mtf50_error(found, blur).abs() < 0.005
 }
 
 test "an arc is ragged if its radius is under 100 pixels" {
   (degrees, blur) = each((5.0, 0.8), (8.3, 0.45), (8.9, 0.45))
   (target, side) = (Target { width: 96, degrees, blur }, each(1.0, -1.0))
   expect measure_arc(target, side * each(62.5, 90.0, 91.0, 99.0)) fails :ragged
-  expect measure_arc(Target { width: 96, blur }, side * 101.0).mtf50_error(blur).abs() < 0.005
+  expect mtf50_error(measure_arc(Target { width: 96, blur }, side * 101.0), blur).abs() < 0.005
 }
 
 fn arc_error(target: Target, radius: F64) -> F64 {
-  measure_arc(target, radius).curve_error(frequency => gaussian_contrast(frequency, target.blur))
+  gaussian_error(measure_arc(target, radius), target.blur)
 }
 
 test "a long, tilted arc has its true curve, unless it's tight and so ragged" {
@@ -604,20 +611,20 @@ test "vignetting of 3% across the region moves the MTF50 by under 2%" {
     (0.25 + 0.75 * rise(across, 1.0)) * (1.0 + (fade_across * across + fade_along * along) / 64.0)
   })
 
-  expect measure_pixels(pixels).mtf50_error(1.0).abs() < 0.02
+  expect mtf50_error(measure_pixels(pixels), 1.0).abs() < 0.02
 }
 
 test "near the most noise that's allowed, the MTF50 scatters by under 3% and isn't biased" {
   blur = each(0.6, 1.5)
   errors =
-    List.filled_by(30, seed => measure(Target { blur, noise: 680.0, seed }).mtf50_error(blur))
+    List.filled_by(30, seed => mtf50_error(measure(Target { blur, noise: 680.0, seed }), blur))
   expect (errors.sum() / 30.0).abs() < 0.01
   expect (errors.sum(error => error * error) / 30.0).sqrt() < 0.03
 }
 
 test "a noisy edge with a sigma of 0.3, at an awkward tilt, scatters by under 5%" {
   errors = List.filled_by(30, seed => {
-    measure(Target { degrees: 18.55, blur: 0.3, noise: 680.0, seed }).mtf50_error(0.3)
+    mtf50_error(measure(Target { degrees: 18.55, blur: 0.3, noise: 680.0, seed }), 0.3)
   })
 
   expect (errors.sum(error => error * error) / 30.0).sqrt() < 0.05
@@ -633,15 +640,14 @@ test "an 8-bit edge is too faint if rounding would spoil it" {
 
   (blur, part) = (each(0.6, 2.0), each(-0.49, 0.0, 0.49))
   target = Target { dark: 60.0 + part, light: 120.0 - part, blur, noise: 0.6 }
-  expect measure_in_bits(8, target).mtf50_error(blur).abs() < 0.025
+  expect mtf50_error(measure_in_bits(8, target), blur).abs() < 0.025
   expect measure_in_bits(8, Target { ..target, light: 161.0 - part, noise: 0.0 }) fails :too_faint
 }
 
 test "a clean edge needs 400 levels, and a noisy one doesn't" {
   clean = Target { degrees: 9.0, blur: 2.0, dark: 100.0, light: 500.0 }
   expect measure_in_bits(10, Target { ..clean, light: each(200.0, 499.0) }) fails :too_faint
-  expect measure_in_bits(10, clean).curve_error(frequency => gaussian_contrast(frequency, 2.0))
-    < 0.015
+  expect gaussian_error(measure_in_bits(10, clean), 2.0) < 0.015
   expect measure_in_bits(10, Target { dark: 100.0, light: 300.0, noise: 1.0 }) succeeds
 }
 
@@ -656,7 +662,7 @@ test "400 levels are too few near a slope of two in three, where the sampling is
   expect measure_in_bits(10, Target { ..target, dark: 100.4825, light: 501.5125 }) fails :too_faint
 
   ample = measure_in_bits(10, Target { ..target, dark: 10.4825, light: 1011.5125 })
-  expect ample.curve_error(frequency => gaussian_contrast(frequency, 0.457)) < 0.015
+  expect gaussian_error(ample, 0.457) < 0.015
   expect measure_in_bits(10, Target { ..target, degrees: 33.0, dark: 100.0, light: 500.0 }) succeeds
 }
 
@@ -677,8 +683,8 @@ test "however few levels a clean edge has, its curve is true or it's too faint" 
     return
   }
 
-  expect found.curve_error(frequency => gaussian_contrast(frequency, blur)) < 0.015
-  expect found.mtf50_error(blur).abs() < 0.015
+  expect gaussian_error(found, blur) < 0.015
+  expect mtf50_error(found, blur).abs() < 0.015
 }
 
 type AmpleLevels = Int where 400 <= it <= 900
@@ -702,7 +708,7 @@ test "however soft a clean edge is, rounding leaves its curve true or makes it t
   }
 
   found = measure_in_bits(10, target) catch :too_faint { return }
-  expect found.curve_error(frequency => gaussian_contrast(frequency, blur)) <= 0.015
+  expect gaussian_error(found, blur) <= 0.015
 }
 
 test "what isn't one clean edge gives a reason" {
@@ -787,7 +793,7 @@ test "any bad column or row gives a reason, or moves the MTF50 only a little" (
     return
   }
 
-  expect found.mtf50_error(blur).abs() < allowed
+  expect mtf50_error(found, blur).abs() < allowed
 }
 
 // Its gap is how far it starts beyond 4 sigmas from the edge.
@@ -814,7 +820,7 @@ test "any line that's clear of the blur gives a reason, or moves the MTF50 by un
     return
   }
 
-  expect found.mtf50_error(blur).abs() < 0.12
+  expect mtf50_error(found, blur).abs() < 0.12
 }
 
 test "a column may be off by a twentieth of the step" {
@@ -851,22 +857,20 @@ test "an edge with a stripe keeps any other reason that it has" {
 // README.md gives this as a limit. If it improves, change it there too.
 test "a line within the blur goes unnoticed, and reads 37% too high" {
   close = Target { blur: 0.958 }.with_line(2.34, 3.0, 0.806)
-  expect measure_pixels(close).mtf50_error(0.958).is_near(0.37, 0.01)
+  expect mtf50_error(measure_pixels(close), 0.958).is_near(0.37, 0.01)
 }
 
 // README.md gives this as a limit. If it improves, change it there too.
 test "a lamp's bands that lie along the edge go unnoticed, and read too high" {
   banded = Target { blur: 1.4 }.with_gains(x => 1.0 + 0.03 * (tau * F64(x) / 8.0).sin())
-  expect measure_pixels(swapped(banded, 64)).mtf50_error(1.4).is_near(0.07, 0.005)
+  expect mtf50_error(measure_pixels(swapped(banded, 64)), 1.4).is_near(0.07, 0.005)
 }
 
 test "a very sharp, straight edge is measured, and not called ragged" {
   (blur, noise) = each((0.2, 0.0), (0.2, 200.0), (0.25, 0.0))
   found = measure(Target { height: 96, blur, noise })
-  expect found.mtf50_error(blur).abs() < 0.06
-  if noise == 0.0 {
-    expect found.curve_error(frequency => gaussian_contrast(frequency, blur)) < 0.03
-  }
+  expect mtf50_error(found, blur).abs() < 0.06
+  if noise == 0.0 { expect gaussian_error(found, blur) < 0.03 }
 }
 
 test "a sigma of 0.3 reads 6246" {
@@ -891,8 +895,8 @@ test "any straight edge down to a sigma of 0.2 has its true curve, at a usual ti
   blur = F64(hundredths) / 100.0
   found =
     measure(Target { degrees: 90.0 * F64(turns) + F64(tilt) / 10.0, shift: F64(part) / 10.0, blur })
-  expect found.curve_error(frequency => gaussian_contrast(frequency, blur)) < 0.01
-  expect found.mtf50_error(blur).abs() < 0.04
+  expect gaussian_error(found, blur) < 0.01
+  expect mtf50_error(found, blur).abs() < 0.04
 }
 
 test "no very sharp, straight edge is called ragged, even over few rows or at an awkward tilt" (
@@ -902,7 +906,7 @@ test "no very sharp, straight edge is called ragged, even over few rows or at an
 ) {
   blur = F64(hundredths) / 100.0
   target = Target { height: each(32, 64), degrees: F64(tilt) / 10.0, shift: F64(part) / 10.0, blur }
-  _ = measure(target) catch reason { expect reason != :ragged }
+  expect not (measure(target) fails :ragged)
 }
 
 type WaveTwentieths = Int where 5 <= it <= 12
@@ -921,12 +925,12 @@ test "any very sharp edge that waves by a quarter of a pixel or more is ragged" 
 }
 
 test "an edge whose contrast never falls to a half is sharpened, and not ragged" {
-  expect measure(Target { height: 96, blur: 0.19 }).mtf50_error(0.19).abs() < 0.01
+  expect mtf50_error(measure(Target { height: 96, blur: 0.19 }), 0.19).abs() < 0.01
   expect measure(Target { height: 96, blur: each(0.18, 0.1, 0.05) }) fails :sharpened
 }
 
 // README.md gives this as a limit. If it improves, change it there too.
 test "a very sharp edge that crosses only one column can read a quarter too low" {
   found = measure(Target { height: 32, degrees: 2.063, shift: 0.746, blur: 0.217 })
-  expect found.mtf50_error(0.217).is_near(-0.245, 0.005)
+  expect mtf50_error(found, 0.217).is_near(-0.245, 0.005)
 }
