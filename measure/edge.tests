@@ -1,21 +1,54 @@
 import math { pi, tau }
 import random
-import ../tests/chart { Target, gaussian_contrast, gaussian_mtf50, photo_of, rise, swapped }
-
-fn measure_pixels(pixels: [u16], width: Int = 64) -> Measurement {
-  measure_edge(photo_of(pixels, width), Area { x: 0, y: 0, width, height: pixels.size / width })
+import ../tests/chart { Target, gaussian_contrast, photo_of, rise, swapped }
+import ../tests/edge/helpers {
+  BlurHundredths, TenthsOfDegree, TenthsOfPixel, Tilt, Turns, curve_error, gaussian_error, measure,
+  measure_hazy, measure_pixels, measure_sharpened, mtf50_error,
 }
 
-fn measure(target: Target) -> Measurement { measure_pixels(target.pixels(), target.width) }
+// A round mark on the chart, at a position across and along the edge. It covers the chart by
+// `opacity`, and its `shade` is 0 for dark and 1 for light.
+data Speck { across: F64, along: F64, radius: F64, shade: F64 = 0.0, opacity: F64 = 1.0 }
 
-// `share` of the light is spread by a second Gaussian, whose standard deviation is `spread`.
-fn measure_hazy(target: Target, share: F64, spread: F64) -> Measurement {
-  pixels = target.paint((across, _) => {
-    (1.0 - share) * rise(across, target.blur) + share * rise(across, spread)
-  })
+// A copy of the edge, with some of its light.
+data Ghost { percent: GhostPercent, tenths_away: GhostTenths }
+type GhostPercent = Int where 0 <= it <= 15
+type GhostTenths = Int where -60 <= it <= 60
+type SharpHundredths = Int where 45 <= it <= 100
+type HazePercent = Int where 0 <= it <= 40
+type HazeSpread = Int where 1 <= it <= 100
+type FadePercent = Int where -10 <= it <= 10
+type Heading = Int where 0 <= it < 360
+type FlickerRows = Int where 20 <= it <= 300
+type SpeckTenths = Int where -140 <= it <= 140
+type RadiusTenths = Int where 5 <= it <= 50
+type OpacityPercent = Int where 0 <= it <= 100
+type CapPercent = Int where 60 <= it <= 110  // Of the step.
+type NoiseLevels = Int where 3 <= it <= 150
+type Radius = Int where 90 <= it <= 500
+type GentleTilt = Int where 25 <= it <= 100  // In tenths of a degree.
+type AnyRadius = Int where 30 <= it <= 1000
+type ArcRows = Int where 32 <= it <= 200
+type ArcTilt = Int where 25 <= it <= 400  // In tenths of a degree.
+type Levels = Int where 52 <= it <= 900
+type PartOfLevel = Int where 0 <= it <= 9  // In tenths.
+type AmpleLevels = Int where 400 <= it <= 900
+type SoftTenths = Int where 20 <= it <= 200
+type NearColumn = Int where 24 <= it <= 39
+type GainPercent = Int where 30 <= it <= 160
+type BlurTenths = Int where 6 <= it <= 20
 
-  measure_pixels(pixels, target.width)
-}
+// Its gap is how far it starts beyond 4 sigmas from the edge.
+data Line { gap: GapHalves, width: WidthHalves, darker_by: LinePercent, is_on_dark_side: Bool }
+type GapHalves = Int where 0 <= it <= 16  // In halves of a pixel.
+type WidthHalves = Int where 1 <= it <= 4
+type LinePercent = Int where -30 <= it <= 80
+type SharpestHundredths = Int where 20 <= it <= 44
+type UsualTilt = Int where 30 <= it <= 130  // In tenths of a degree.
+type PartOfPixel = Int where 0 <= it <= 9   // In tenths.
+type WaveTwentieths = Int where 5 <= it <= 12
+type WavePeriod = Int where 3 <= it <= 30
+type WholeDegrees = Int where 3 <= it <= 13
 
 // The chart's light side is four times its dark one, and the light grows by `fade` in 64 pixels.
 // That's across the edge at a heading of 0 degrees, and along it at 90.
@@ -23,15 +56,6 @@ fn measure_unevenly_lit(target: Target, fade: F64, heading: F64 = 0.0) -> Measur
   (sin, cos) = (heading.to_radians().sin(), heading.to_radians().cos())
   pixels = Target { ..target, dark: 0.0 }.paint((across, along) => {
     (0.25 + 0.75 * rise(across, target.blur)) * (1.0 + fade * (across * cos + along * sin) / 64.0)
-  })
-
-  measure_pixels(pixels, target.width)
-}
-
-// After an unsharp mask, whose Gaussian has the standard deviation `spread`.
-fn measure_sharpened(target: Target, amount: F64, spread: F64) -> Measurement {
-  pixels = target.paint((across, _) => {
-    (1.0 + amount) * rise(across, target.blur) - amount * rise(across, target.blur.hypot(spread))
   })
 
   measure_pixels(pixels, target.width)
@@ -45,10 +69,6 @@ fn measure_arc(target: Target, radius: F64) -> Measurement {
 
   measure_pixels(pixels, target.width)
 }
-
-// A round mark on the chart, at a position across and along the edge. It covers the chart by
-// `opacity`, and its `shade` is 0 for dark and 1 for light.
-data Speck { across: F64, along: F64, radius: F64, shade: F64 = 0.0, opacity: F64 = 1.0 }
 
 fn measure_dusty(target: Target, speck: Speck) -> Measurement {
   pixels = target.paint((across, along) => {
@@ -73,99 +93,29 @@ fn measure_in_bits(bits: Int, target: Target) -> Measurement {
   measure_edge(photo, Area { x: 0, y: 0, width: target.width, height: target.height })
 }
 
-// The greatest difference between the curve and the true contrast. Item 100 is the sensor's limit.
-fn curve_error(found: Measurement, truth: fn(F64) -> F64, last_item: Int = 100) -> F64 {
-  var worst = 0.0
-  for k in 0..=last_item {
-    worst = max(worst, (found.curve[k] - truth(F64(k) / 200.0)).abs())
-  }
-
-  worst
+// A perfect lens's contrast, if diffraction cuts it off at 0.4 cycles per pixel.
+fn diffracted_contrast(frequency: F64) -> F64 {
+  part = min(1.0, frequency / 0.4)
+  2.0 / pi * (part.acos() - part * (1.0 - part * part).sqrt())
 }
 
-// The same, where the truth is a Gaussian blur.
-fn gaussian_error(found: Measurement, blur: F64, last_item: Int = 100) -> F64 {
-  curve_error(found, frequency => gaussian_contrast(frequency, blur), last_item)
+fn arc_error(target: Target, radius: F64) -> F64 {
+  gaussian_error(measure_arc(target, radius), target.blur)
 }
 
-// As a share of the true MTF50.
-fn mtf50_error(found: Measurement, blur: F64) -> F64 {
-  F64(found.mtf50) / gaussian_mtf50(blur) - 1.0
-}
+fn measure_sharpened_stairs(degrees: F64, has_hot_pixel: Bool = true) -> Measurement {
+  var pixels = Target { degrees, width: 128 }.paint((across, _) => {
+    1.28 * rise(across, 0.7) - 0.48 * rise(across, 2.0) + 0.2 * rise(across - 30.0, 1.0)
+  })
 
-type Turns = Int where 0 <= it <= 3
-type TenthsOfDegree = Int where 21 <= it <= 250
-type TenthsOfPixel = Int where -40 <= it <= 40
-type BlurHundredths = Int where 45 <= it <= 200
-
-test "the curve is true, whichever way the edge faces and wherever it lies" (
-  turns: Turns,
-  tilt: TenthsOfDegree,
-  leans_back: Bool,
-  shift: TenthsOfPixel,
-  hundredths: BlurHundredths,
-) {
-  degrees = 90.0 * F64(turns) + F64(if leans_back { -tilt } else { tilt }) / 10.0
-  blur = F64(hundredths) / 100.0
-  found = measure(Target { degrees, shift: F64(shift) / 10.0, blur })
-  expect found.direction == if turns % 2 == 0 { :vertical } else { :horizontal }
-  expect found.degrees.is_near(F64(tilt) / 10.0, 0.02)
-
-  // Near slopes such as one in three, the samples bunch up and leave uneven gaps.
-  tolerance = if tilt <= 130 { 0.005 } else { 0.01 }
-  expect gaussian_error(found, blur) < tolerance
-  expect mtf50_error(found, blur).abs() < tolerance
-}
-
-type AnyTilt = Int where 0 <= it <= 4500     // In hundredths of a degree.
-type AnyShift = Int where -450 <= it <= 450  // In tenths of a pixel.
-
-test "at any tilt and any position, an edge is measured truly or rejected for cause" (
-  tilt: AnyTilt,
-  shift: AnyShift,
-  hundredths: BlurHundredths,
-) {
-  (degrees, blur) = (F64(tilt) / 100.0, F64(hundredths) / 100.0)
-  target = Target { width: 128, degrees, shift: F64(shift) / 10.0, blur }
-  angle = degrees.to_radians()
-  room = 63.5 * angle.cos() - 31.5 * angle.sin() - target.shift.abs()
-  found = measure(target) catch _ {
-    repeats = degrees.is_near(26.565, 0.3) or degrees > 44.5
-    expect degrees < 2.05 or room < max(8.0, 4.0 * 1.349 * blur) + 1.0 or repeats
-    return
-  }
-
-  expect degrees > 1.95 and room > 7.8
-  expect mtf50_error(found, blur).abs() < 0.015
-  expect gaussian_error(found, blur) < 0.015
-  expect gaussian_error(found, blur, 200) < 0.1
-}
-
-test "samples that bunch up near a slope of one in three move the MTF50 by under 0.7%" {
-  expect mtf50_error(measure(Target { degrees: 18.6, shift: 1.8, blur: 0.45 }), 0.45).abs() < 0.007
+  if has_hot_pixel { pixels[32 * 128 + 56] = 30_000 }
+  measure_pixels(pixels, 128)
 }
 
 test "a sigma of 0.3 in the smallest region, near an axis, is off by under 6.5%" {
   found = measure(Target { width: 32, height: 32, degrees: 2.442, shift: 3.263, blur: 0.3 })
   expect gaussian_error(found, 0.3) < 0.035
   expect mtf50_error(found, 0.3).abs() < 0.065
-}
-
-test "the smallest region, a steep edge and a very soft edge are each measured" {
-  target = each(
-    Target { width: 32, height: 32, degrees: 2.1, blur: 0.6 },
-    Target { width: 128, degrees: 40.0 },
-    Target { width: 128, blur: 8.0 },
-  )
-  expect mtf50_error(measure(target), target.blur).abs() < 0.01
-}
-
-test "a slope of one in four, which puts each bin's pixels at one distance, isn't flattered" {
-  expect mtf50_error(measure(Target { degrees: 14.0, shift: -1.3, blur: 0.45 }), 0.45).abs() < 0.005
-}
-
-test "a diagonal edge is rejected" {
-  expect measure(Target { width: 128, height: 32, degrees: 44.999 }) fails :in_step_with_pixels
 }
 
 test "uneven light doesn't change which axis an edge is nearest to" {
@@ -180,13 +130,6 @@ test "uneven light doesn't let an edge that's too close to an axis be measured" 
   expect measure_unevenly_lit(target, -0.236, 1.5) fails :too_close_to_axis
 }
 
-test "neither the exposure nor the region's size changes the result" {
-  usual = measure(Target {})
-  expect usual.contrast.is_near(30_000.0 / 64_744.0, 1e-9)
-  expect (measure(Target { dark: 1000.0, light: 5000.0 }).mtf50 - usual.mtf50).abs() <= 1
-  expect (measure(Target { width: 200, height: 100 }).mtf50 - usual.mtf50).abs() <= 1
-}
-
 test "a haze and a double image each give their own curve" {
   hazy = Target {}.paint((across, _) => 0.8 * rise(across, 0.7) + 0.2 * rise(across, 3.0))
   expect 0.005 > curve_error(measure_pixels(hazy), frequency => {
@@ -198,12 +141,6 @@ test "a haze and a double image each give their own curve" {
     gaussian_contrast(frequency, 0.7) * (0.58 + 0.42 * (tau * frequency * 3.0).cos()).sqrt()
   })
 }
-
-// A copy of the edge, with some of its light.
-data Ghost { percent: GhostPercent, tenths_away: GhostTenths }
-type GhostPercent = Int where 0 <= it <= 15
-type GhostTenths = Int where -60 <= it <= 60
-type SharpHundredths = Int where 45 <= it <= 100
 
 test "a blur of any shape has its true curve, if it ends within 8 pixels" (
   ghosts: [Ghost; 3],
@@ -240,9 +177,6 @@ test "a haze that's still rising where the reading stops is rejected, and not fl
   expect measure_hazy(Target { blur: 0.7 }, 0.3, 5.0) succeeds
 }
 
-type HazePercent = Int where 0 <= it <= 40
-type HazeSpread = Int where 1 <= it <= 100
-
 test "a haze is rejected, or raises the curve by no more than its share of the light" (
   percent: HazePercent,
   spread: HazeSpread,
@@ -263,8 +197,6 @@ test "a haze is rejected, or raises the curve by no more than its share of the l
   expect error < if spread <= 4 { 0.01 } else { share + 0.01 }
 }
 
-type FadePercent = Int where -10 <= it <= 10
-
 test "light that changes by 10% in 64 pixels moves the curve by under 0.05" (
   percent: FadePercent,
   hundredths: BlurHundredths,
@@ -275,17 +207,6 @@ test "light that changes by 10% in 64 pixels moves the curve by under 0.05" (
   expect gaussian_error(found, blur) < allowed
   expect mtf50_error(found, blur).abs() < 0.7 * allowed
 }
-
-// Near a slope of one in a whole number, a few rows alone sample some parts of a pixel.
-data Tilt { rows_per_column: RowsPerColumn, nudge: Nudge }
-type RowsPerColumn = Int where 3 <= it <= 24
-type Nudge = Int where -20 <= it <= 20  // In hundredths of a degree.
-
-fn Tilt.degrees(self) -> F64 {
-  (1.0 / F64(@rows_per_column)).atan().to_degrees() + F64(@nudge) / 100.0
-}
-
-type Heading = Int where 0 <= it < 360
 
 test "light may change by 10% in 64 pixels in any direction, at any tilt" (
   tilt: Tilt,
@@ -298,8 +219,6 @@ test "light may change by 10% in 64 pixels in any direction, at any tilt" (
   expect gaussian_error(found, blur) < 0.05
   expect mtf50_error(found, blur).abs() < 0.035
 }
-
-type FlickerRows = Int where 20 <= it <= 300
 
 test "a lamp that flickers from row to row leaves the curve true" (
   tilt: Tilt,
@@ -329,10 +248,6 @@ test "light that fades along the edge isn't taken for fine detail" {
   shallow = Target { height: 52, degrees: 2.26, shift: 1.515, blur: 1.937 }
   expect measure_unevenly_lit(shallow, 0.1, 90.0) succeeds
 }
-
-type SpeckTenths = Int where -140 <= it <= 140
-type RadiusTenths = Int where 5 <= it <= 50
-type OpacityPercent = Int where 0 <= it <= 100
 
 test "a speck anywhere near the edge gives a reason, or moves the MTF50 only a little" (
   across: SpeckTenths,
@@ -459,9 +374,6 @@ test "saturation is hidden by one higher pixel, or by a cap that differs from pi
   expect mtf50_error(measure_pixels(pixels), 1.0).is_near(0.32, 0.01)
 }
 
-type CapPercent = Int where 60 <= it <= 110  // Of the step.
-type NoiseLevels = Int where 3 <= it <= 150
-
 test "wherever a noisy sensor saturates, an edge has its true sharpness or a reason" (
   percent: CapPercent,
   noise: NoiseLevels,
@@ -477,12 +389,6 @@ test "wherever a noisy sensor saturates, an edge has its true sharpness or a rea
   }
 
   expect mtf50_error(found, blur).abs() < 0.02
-}
-
-// A perfect lens's contrast, if diffraction cuts it off at 0.4 cycles per pixel.
-fn diffracted_contrast(frequency: F64) -> F64 {
-  part = min(1.0, frequency / 0.4)
-  2.0 / pi * (part.acos() - part * (1.0 - part * part).sqrt())
 }
 
 test "diffraction's faint skirt goes past what's read, and raises the curve a little" {
@@ -536,9 +442,6 @@ test "distortion isn't counted as blur" {
   expect mtf50_error(measure_pixels(bent), 0.6).abs() < 0.005
 }
 
-type Radius = Int where 90 <= it <= 500
-type GentleTilt = Int where 25 <= it <= 100  // In tenths of a degree.
-
 test "an arc has the same curve as a straight edge, whichever way it bends" (
   radius: Radius,
   bends_back: Bool,
@@ -563,10 +466,6 @@ test "an arc is ragged if its radius is under 100 pixels" {
   expect mtf50_error(measure_arc(Target { width: 96, blur }, side * 101.0), blur).abs() < 0.005
 }
 
-fn arc_error(target: Target, radius: F64) -> F64 {
-  gaussian_error(measure_arc(target, radius), target.blur)
-}
-
 test "a long, tilted arc has its true curve, unless it's tight and so ragged" {
   (target, side) = (Target { height: 96, degrees: 11.7, blur: 0.8 }, each(1.0, -1.0))
   expect arc_error(target, side * 500.0) < 0.015
@@ -578,10 +477,6 @@ test "a gentle arc has its true curve even where its slope passes one in two" {
   target = Target { width: 127, height: 149, degrees: 26.886, shift: 0.593, blur: 0.469 }
   expect arc_error(target, 523.0) < 0.015
 }
-
-type AnyRadius = Int where 30 <= it <= 1000
-type ArcRows = Int where 32 <= it <= 200
-type ArcTilt = Int where 25 <= it <= 400  // In tenths of a degree.
 
 test "any arc has its true curve or a reason, and a gentle one is measured" (
   radius: AnyRadius,
@@ -666,9 +561,6 @@ test "400 levels are too few near a slope of two in three, where the sampling is
   expect measure_in_bits(10, Target { ..target, degrees: 33.0, dark: 100.0, light: 500.0 }) succeeds
 }
 
-type Levels = Int where 52 <= it <= 900
-type PartOfLevel = Int where 0 <= it <= 9  // In tenths.
-
 test "however few levels a clean edge has, its curve is true or it's too faint" (
   levels: Levels,
   part: PartOfLevel,
@@ -686,9 +578,6 @@ test "however few levels a clean edge has, its curve is true or it's too faint" 
   expect gaussian_error(found, blur) < 0.015
   expect mtf50_error(found, blur).abs() < 0.015
 }
-
-type AmpleLevels = Int where 400 <= it <= 900
-type SoftTenths = Int where 20 <= it <= 200
 
 test "however soft a clean edge is, rounding leaves its curve true or makes it too faint" (
   levels: AmpleLevels,
@@ -751,15 +640,6 @@ test "an edge with two things wrong gets the earlier reason" {
   expect measure_pixels(fringed.map(value => min(value, 39_000))) fails :sharpened
 }
 
-fn measure_sharpened_stairs(degrees: F64, has_hot_pixel: Bool = true) -> Measurement {
-  var pixels = Target { degrees, width: 128 }.paint((across, _) => {
-    1.28 * rise(across, 0.7) - 0.48 * rise(across, 2.0) + 0.2 * rise(across - 30.0, 1.0)
-  })
-
-  if has_hot_pixel { pixels[32 * 128 + 56] = 30_000 }
-  measure_pixels(pixels, 128)
-}
-
 test "noise, a column pattern and uneven light aren't taken for a stripe" (seed: Int) {
   var rng = random.new(seed)
   gains = List.filled_by(64, _ => 1.0 + 0.005 * rng.normal())
@@ -772,10 +652,6 @@ test "a haze and sharpening keep their own reasons, though they lie along the ed
   expect measure_hazy(Target { blur: 0.8 }, 0.2, 12.0) fails :uneven_sides
   expect measure_sharpened(Target { blur: 0.8 }, 2.0, 1.5) fails :sharpened
 }
-
-type NearColumn = Int where 24 <= it <= 39
-type GainPercent = Int where 30 <= it <= 160
-type BlurTenths = Int where 6 <= it <= 20
 
 test "any bad column or row gives a reason, or moves the MTF50 only a little" (
   column: NearColumn,
@@ -795,12 +671,6 @@ test "any bad column or row gives a reason, or moves the MTF50 only a little" (
 
   expect mtf50_error(found, blur).abs() < allowed
 }
-
-// Its gap is how far it starts beyond 4 sigmas from the edge.
-data Line { gap: GapHalves, width: WidthHalves, darker_by: LinePercent, is_on_dark_side: Bool }
-type GapHalves = Int where 0 <= it <= 16  // In halves of a pixel.
-type WidthHalves = Int where 1 <= it <= 4
-type LinePercent = Int where -30 <= it <= 80
 
 test "any line that's clear of the blur gives a reason, or moves the MTF50 by under 12%" (
   line: Line,
@@ -882,10 +752,6 @@ test "a very sharp edge that really waves is ragged" {
   expect measure_pixels(wavy) fails :ragged
 }
 
-type SharpestHundredths = Int where 20 <= it <= 44
-type UsualTilt = Int where 30 <= it <= 130  // In tenths of a degree.
-type PartOfPixel = Int where 0 <= it <= 9   // In tenths.
-
 test "any straight edge down to a sigma of 0.2 has its true curve, at a usual tilt" (
   hundredths: SharpestHundredths,
   tilt: UsualTilt,
@@ -908,10 +774,6 @@ test "no very sharp, straight edge is called ragged, even over few rows or at an
   target = Target { height: each(32, 64), degrees: F64(tilt) / 10.0, shift: F64(part) / 10.0, blur }
   expect not (measure(target) fails :ragged)
 }
-
-type WaveTwentieths = Int where 5 <= it <= 12
-type WavePeriod = Int where 3 <= it <= 30
-type WholeDegrees = Int where 3 <= it <= 13
 
 test "any very sharp edge that waves by a quarter of a pixel or more is ragged" (
   hundredths: SharpestHundredths,
