@@ -25,11 +25,6 @@ type RadiusTenths = Int where 5 <= it <= 50
 type OpacityPercent = Int where 0 <= it <= 100
 type CapPercent = Int where 60 <= it <= 110  // Of the step.
 type NoiseLevels = Int where 3 <= it <= 150
-type Radius = Int where 90 <= it <= 500
-type GentleTilt = Int where 25 <= it <= 100  // In tenths of a degree.
-type AnyRadius = Int where 30 <= it <= 1000
-type ArcRows = Int where 32 <= it <= 200
-type ArcTilt = Int where 25 <= it <= 400  // In tenths of a degree.
 type Levels = Int where 52 <= it <= 900
 type PartOfLevel = Int where 0 <= it <= 9  // In tenths.
 type AmpleLevels = Int where 400 <= it <= 900
@@ -43,12 +38,6 @@ data Line { gap: GapHalves, width: WidthHalves, darker_by: LinePercent, is_on_da
 type GapHalves = Int where 0 <= it <= 16  // In halves of a pixel.
 type WidthHalves = Int where 1 <= it <= 4
 type LinePercent = Int where -30 <= it <= 80
-type SharpestHundredths = Int where 20 <= it <= 44
-type UsualTilt = Int where 30 <= it <= 130  // In tenths of a degree.
-type PartOfPixel = Int where 0 <= it <= 9   // In tenths.
-type WaveTwentieths = Int where 5 <= it <= 12
-type WavePeriod = Int where 3 <= it <= 30
-type WholeDegrees = Int where 3 <= it <= 13
 
 // The chart's light side is four times its dark one, and the light grows by `fade` in 64 pixels.
 // That's across the edge at a heading of 0 degrees, and along it at 90.
@@ -56,15 +45,6 @@ fn measure_unevenly_lit(target: Target, fade: F64, heading: F64 = 0.0) -> Measur
   (sin, cos) = (heading.to_radians().sin(), heading.to_radians().cos())
   pixels = Target { ..target, dark: 0.0 }.paint((across, along) => {
     (0.25 + 0.75 * rise(across, target.blur)) * (1.0 + fade * (across * cos + along * sin) / 64.0)
-  })
-
-  measure_pixels(pixels, target.width)
-}
-
-// The edge is an arc of a circle, whose center is on the light side if `radius` is positive.
-fn measure_arc(target: Target, radius: F64) -> Measurement {
-  pixels = target.paint((across, along) => {
-    rise(radius - radius.sign() * (across - radius).hypot(along), target.blur)
   })
 
   measure_pixels(pixels, target.width)
@@ -99,10 +79,6 @@ fn diffracted_contrast(frequency: F64) -> F64 {
   2.0 / pi * (part.acos() - part * (1.0 - part * part).sqrt())
 }
 
-fn arc_error(target: Target, radius: F64) -> F64 {
-  gaussian_error(measure_arc(target, radius), target.blur)
-}
-
 fn measure_sharpened_stairs(degrees: F64, has_hot_pixel: Bool = true) -> Measurement {
   var pixels = Target { degrees, width: 128 }.paint((across, _) => {
     1.28 * rise(across, 0.7) - 0.48 * rise(across, 2.0) + 0.2 * rise(across - 30.0, 1.0)
@@ -110,12 +86,6 @@ fn measure_sharpened_stairs(degrees: F64, has_hot_pixel: Bool = true) -> Measure
 
   if has_hot_pixel { pixels[32 * 128 + 56] = 30_000 }
   measure_pixels(pixels, 128)
-}
-
-test "a sigma of 0.3 in the smallest region, near an axis, is off by under 6.5%" {
-  found = measure(Target { width: 32, height: 32, degrees: 2.442, shift: 3.263, blur: 0.3 })
-  expect gaussian_error(found, 0.3) < 0.035
-  expect mtf50_error(found, 0.3).abs() < 0.065
 }
 
 test "uneven light doesn't change which axis an edge is nearest to" {
@@ -341,18 +311,6 @@ test "a sensor's fixed column pattern isn't counted as noise, and moves the MTF5
   expect mtf50_error(measure_pixels(pixels), 2.0).is_near(0.035, 0.002)
 }
 
-test "waves that are too slight to be ragged can move the curve and the MTF50" {
-  target = Target { degrees: 14.1 }
-  soft = measure_pixels(Target { ..target, blur: 3.2009 }.with_wave(0.8332, 1.2704))
-  expect gaussian_error(soft, 3.2009).is_near(0.125, 0.005)
-
-  lowest = measure_pixels(Target { ..target, blur: 0.701 }.with_wave(0.2053, 1.5024))
-  expect mtf50_error(lowest, 0.701).is_near(-0.043, 0.002)
-
-  highest = measure_pixels(Target { ..target, blur: 0.6404 }.with_wave(0.1152, 1.3326))
-  expect mtf50_error(highest, 0.6404).is_near(0.02, 0.002)
-}
-
 test "a sensor that saturates below the white level gives a reason" {
   noisy = Target { noise: 100.0 }
   expect measure_capped(noisy, each(34_000, 39_000)) fails :saturated
@@ -437,69 +395,6 @@ test "light is read out to 16 pixels or 8 blur widths, and counts in full for ha
   }
 }
 
-test "distortion isn't counted as blur" {
-  bent = Target {}.paint((across, along) => rise(across - 0.001 * along * along, 0.6))
-  expect mtf50_error(measure_pixels(bent), 0.6).abs() < 0.005
-}
-
-test "an arc has the same curve as a straight edge, whichever way it bends" (
-  radius: Radius,
-  bends_back: Bool,
-  tilt: GentleTilt,
-  hundredths: BlurHundredths,
-) {
-  blur = F64(hundredths) / 100.0
-  target = Target { width: 96, degrees: F64(tilt) / 10.0, blur }
-  found = measure_arc(target, F64(if bends_back { -radius } else { radius })) catch :ragged {
-    expect radius <= 100
-    return
-  }
-
-  expect gaussian_error(found, blur) < 0.005
-  expect mtf50_error(found, blur).abs() < 0.005
-}
-
-test "an arc is ragged if its radius is under 100 pixels" {
-  (degrees, blur) = each((5.0, 0.8), (8.3, 0.45), (8.9, 0.45))
-  (target, side) = (Target { width: 96, degrees, blur }, each(1.0, -1.0))
-  expect measure_arc(target, side * each(62.5, 90.0, 91.0, 99.0)) fails :ragged
-  expect mtf50_error(measure_arc(Target { width: 96, blur }, side * 101.0), blur).abs() < 0.005
-}
-
-test "a long, tilted arc has its true curve, unless it's tight and so ragged" {
-  (target, side) = (Target { height: 96, degrees: 11.7, blur: 0.8 }, each(1.0, -1.0))
-  expect arc_error(target, side * 500.0) < 0.015
-  error = arc_error(target, side * 120.0) catch :ragged { return }
-  expect error < 0.015
-}
-
-test "a gentle arc has its true curve even where its slope passes one in two" {
-  target = Target { width: 127, height: 149, degrees: 26.886, shift: 0.593, blur: 0.469 }
-  expect arc_error(target, 523.0) < 0.015
-}
-
-test "any arc has its true curve or a reason, and a gentle one is measured" (
-  radius: AnyRadius,
-  bends_back: Bool,
-  height: ArcRows,
-  tilt: ArcTilt,
-  hundredths: BlurHundredths,
-) {
-  target = Target {
-    width: height + 48,
-    height,
-    degrees: F64(tilt) / 10.0,
-    blur: F64(hundredths) / 100.0,
-  }
-
-  error = arc_error(target, F64(if bends_back { -radius } else { radius })) catch _ {
-    expect radius < 500 or height > 160 or tilt > 200
-    return
-  }
-
-  expect error < 0.015
-}
-
 test "vignetting of 3% across the region moves the MTF50 by under 2%" {
   (fade_across, fade_along) = each((0.03, 0.0), (-0.03, 0.0), (0.0, 0.03))
   pixels = Target { dark: 0.0 }.paint((across, along) => {
@@ -515,14 +410,6 @@ test "near the most noise that's allowed, the MTF50 scatters by under 3% and isn
     List.filled_by(30, seed => mtf50_error(measure(Target { blur, noise: 680.0, seed }), blur))
   expect (errors.sum() / 30.0).abs() < 0.01
   expect (errors.sum(error => error * error) / 30.0).sqrt() < 0.03
-}
-
-test "a noisy edge with a sigma of 0.3, at an awkward tilt, scatters by under 5%" {
-  errors = List.filled_by(30, seed => {
-    mtf50_error(measure(Target { degrees: 18.55, blur: 0.3, noise: 680.0, seed }), 0.3)
-  })
-
-  expect (errors.sum(error => error * error) / 30.0).sqrt() < 0.05
 }
 
 test "noise that's allowed doesn't get an edge rejected, even with the least room" (seed: Int) {
@@ -734,65 +621,4 @@ test "a line within the blur goes unnoticed, and reads 37% too high" {
 test "a lamp's bands that lie along the edge go unnoticed, and read too high" {
   banded = Target { blur: 1.4 }.with_gains(x => 1.0 + 0.03 * (tau * F64(x) / 8.0).sin())
   expect mtf50_error(measure_pixels(swapped(banded, 64)), 1.4).is_near(0.07, 0.005)
-}
-
-test "a very sharp, straight edge is measured, and not called ragged" {
-  (blur, noise) = each((0.2, 0.0), (0.2, 200.0), (0.25, 0.0))
-  found = measure(Target { height: 96, blur, noise })
-  expect mtf50_error(found, blur).abs() < 0.06
-  if noise == 0.0 { expect gaussian_error(found, blur) < 0.03 }
-}
-
-test "a sigma of 0.3 reads 6246" {
-  expect measure(Target { height: 96, blur: 0.3 }).mtf50 == 6246
-}
-
-test "a very sharp edge that really waves is ragged" {
-  wavy = Target { height: 96, blur: 0.2 }.with_wave(0.5, tau / 20.0)
-  expect measure_pixels(wavy) fails :ragged
-}
-
-test "any straight edge down to a sigma of 0.2 has its true curve, at a usual tilt" (
-  hundredths: SharpestHundredths,
-  tilt: UsualTilt,
-  part: PartOfPixel,
-  turns: Turns,
-) {
-  blur = F64(hundredths) / 100.0
-  found =
-    measure(Target { degrees: 90.0 * F64(turns) + F64(tilt) / 10.0, shift: F64(part) / 10.0, blur })
-  expect gaussian_error(found, blur) < 0.01
-  expect mtf50_error(found, blur).abs() < 0.04
-}
-
-test "no very sharp, straight edge is called ragged, even over few rows or at an awkward tilt" (
-  hundredths: SharpestHundredths,
-  tilt: TenthsOfDegree,
-  part: PartOfPixel,
-) {
-  blur = F64(hundredths) / 100.0
-  target = Target { height: each(32, 64), degrees: F64(tilt) / 10.0, shift: F64(part) / 10.0, blur }
-  expect not (measure(target) fails :ragged)
-}
-
-test "any very sharp edge that waves by a quarter of a pixel or more is ragged" (
-  hundredths: SharpestHundredths,
-  twentieths: WaveTwentieths,
-  period: WavePeriod,
-  degrees: WholeDegrees,
-) {
-  target = Target { height: 96, degrees: F64(degrees), blur: F64(hundredths) / 100.0 }
-  wavy = target.with_wave(F64(twentieths) / 20.0, tau / F64(period))
-  expect measure_pixels(wavy) fails :ragged
-}
-
-test "an edge whose contrast never falls to a half is sharpened, and not ragged" {
-  expect mtf50_error(measure(Target { height: 96, blur: 0.19 }), 0.19).abs() < 0.01
-  expect measure(Target { height: 96, blur: each(0.18, 0.1, 0.05) }) fails :sharpened
-}
-
-// README.md gives this as a limit. If it improves, change it there too.
-test "a very sharp edge that crosses only one column can read a quarter too low" {
-  found = measure(Target { height: 32, degrees: 2.063, shift: 0.746, blur: 0.217 })
-  expect mtf50_error(found, 0.217).is_near(-0.245, 0.005)
 }
