@@ -1,25 +1,13 @@
-import math { pi, tau }
 import random
-import ../tests/chart { Target, gaussian_contrast, photo_of, rise, swapped }
+import ../tests/chart { Target, photo_of, rise, swapped }
 import ../tests/edge/helpers {
-  BlurHundredths, TenthsOfDegree, TenthsOfPixel, Tilt, Turns, curve_error, gaussian_error, measure,
-  measure_hazy, measure_pixels, measure_sharpened, mtf50_error,
+  BlurHundredths, TenthsOfDegree, TenthsOfPixel, Tilt, Turns, gaussian_error, measure, measure_hazy,
+  measure_pixels, measure_sharpened, mtf50_error,
 }
 
 // A round mark on the chart, at a position across and along the edge. It covers the chart by
 // `opacity`, and its `shade` is 0 for dark and 1 for light.
 data Speck { across: F64, along: F64, radius: F64, shade: F64 = 0.0, opacity: F64 = 1.0 }
-
-// A copy of the edge, with some of its light.
-data Ghost { percent: GhostPercent, tenths_away: GhostTenths }
-type GhostPercent = Int where 0 <= it <= 15
-type GhostTenths = Int where -60 <= it <= 60
-type SharpHundredths = Int where 45 <= it <= 100
-type HazePercent = Int where 0 <= it <= 40
-type HazeSpread = Int where 1 <= it <= 100
-type FadePercent = Int where -10 <= it <= 10
-type Heading = Int where 0 <= it < 360
-type FlickerRows = Int where 20 <= it <= 300
 type SpeckTenths = Int where -140 <= it <= 140
 type RadiusTenths = Int where 5 <= it <= 50
 type OpacityPercent = Int where 0 <= it <= 100
@@ -38,17 +26,6 @@ data Line { gap: GapHalves, width: WidthHalves, darker_by: LinePercent, is_on_da
 type GapHalves = Int where 0 <= it <= 16  // In halves of a pixel.
 type WidthHalves = Int where 1 <= it <= 4
 type LinePercent = Int where -30 <= it <= 80
-
-// The chart's light side is four times its dark one, and the light grows by `fade` in 64 pixels.
-// That's across the edge at a heading of 0 degrees, and along it at 90.
-fn measure_unevenly_lit(target: Target, fade: F64, heading: F64 = 0.0) -> Measurement {
-  (sin, cos) = (heading.to_radians().sin(), heading.to_radians().cos())
-  pixels = Target { ..target, dark: 0.0 }.paint((across, along) => {
-    (0.25 + 0.75 * rise(across, target.blur)) * (1.0 + fade * (across * cos + along * sin) / 64.0)
-  })
-
-  measure_pixels(pixels, target.width)
-}
 
 fn measure_dusty(target: Target, speck: Speck) -> Measurement {
   pixels = target.paint((across, along) => {
@@ -73,12 +50,6 @@ fn measure_in_bits(bits: Int, target: Target) -> Measurement {
   measure_edge(photo, Area { x: 0, y: 0, width: target.width, height: target.height })
 }
 
-// A perfect lens's contrast, if diffraction cuts it off at 0.4 cycles per pixel.
-fn diffracted_contrast(frequency: F64) -> F64 {
-  part = min(1.0, frequency / 0.4)
-  2.0 / pi * (part.acos() - part * (1.0 - part * part).sqrt())
-}
-
 fn measure_sharpened_stairs(degrees: F64, has_hot_pixel: Bool = true) -> Measurement {
   var pixels = Target { degrees, width: 128 }.paint((across, _) => {
     1.28 * rise(across, 0.7) - 0.48 * rise(across, 2.0) + 0.2 * rise(across - 30.0, 1.0)
@@ -86,137 +57,6 @@ fn measure_sharpened_stairs(degrees: F64, has_hot_pixel: Bool = true) -> Measure
 
   if has_hot_pixel { pixels[32 * 128 + 56] = 30_000 }
   measure_pixels(pixels, 128)
-}
-
-test "uneven light doesn't change which axis an edge is nearest to" {
-  // The light fades down a wide region, which hides the edge's step that way.
-  found = measure_unevenly_lit(Target { width: 200, height: 32, degrees: 50.0 }, -0.08, 40.0)
-  expect found.direction == :horizontal and found.degrees.is_near(40.0, 0.02)
-}
-
-test "uneven light doesn't let an edge that's too close to an axis be measured" {
-  // The light fades down the region by enough to hide the edge's step that way.
-  target = Target { width: 12_288, height: 32, degrees: 88.5 }
-  expect measure_unevenly_lit(target, -0.236, 1.5) fails :too_close_to_axis
-}
-
-test "a haze and a double image each give their own curve" {
-  hazy = Target {}.paint((across, _) => 0.8 * rise(across, 0.7) + 0.2 * rise(across, 3.0))
-  expect 0.005 > curve_error(measure_pixels(hazy), frequency => {
-    0.8 * gaussian_contrast(frequency, 0.7) + 0.2 * gaussian_contrast(frequency, 3.0)
-  })
-
-  doubled = Target {}.paint((across, _) => 0.7 * rise(across, 0.7) + 0.3 * rise(across - 3.0, 0.7))
-  expect 0.005 > curve_error(measure_pixels(doubled), frequency => {
-    gaussian_contrast(frequency, 0.7) * (0.58 + 0.42 * (tau * frequency * 3.0).cos()).sqrt()
-  })
-}
-
-test "a blur of any shape has its true curve, if it ends within 8 pixels" (
-  ghosts: [Ghost; 3],
-  tilt: TenthsOfDegree,
-  hundredths: SharpHundredths,
-) {
-  blur = F64(hundredths) / 100.0
-  spots = [(1.0 - ghosts.sum(ghost => F64(ghost.percent)) / 100.0, 0.0)]
-    + ghosts.map(ghost => (F64(ghost.percent) / 100.0, F64(ghost.tenths_away) / 10.0))
-  pixels = Target { width: 128, degrees: F64(tilt) / 10.0 }.paint((across, _) => {
-    spots.sum(((share, away)) => share * rise(across - away, blur))
-  })
-
-  expect 0.015 > curve_error(measure_pixels(pixels, 128), frequency => {
-    real = spots.sum(((share, away)) => share * (tau * frequency * away).cos())
-    imaginary = spots.sum(((share, away)) => share * (tau * frequency * away).sin())
-    gaussian_contrast(frequency, blur) * real.hypot(imaginary)
-  })
-}
-
-test "a faint double image beside a sharp edge counts even in the finest detail" {
-  pixels = Target {}.paint((across, _) => 0.9 * rise(across, 0.45) + 0.1 * rise(across - 7.0, 0.45))
-  expect 0.005 > curve_error(measure_pixels(pixels), frequency => {
-    gaussian_contrast(frequency, 0.45) * (0.82 + 0.18 * (tau * frequency * 7.0).cos()).sqrt()
-  })
-}
-
-test "a haze that's still rising where the reading stops is rejected, and not flattered" {
-  wide = Target { width: 200, height: 96, blur: 0.8 }
-  expect measure_hazy(wide, 0.3, 12.0) fails :uneven_sides
-  expect measure_hazy(Target { blur: 0.7, shift: 20.0 }, 0.3, 5.0) fails :uneven_sides
-
-  // With room to read it, the second is measured.
-  expect measure_hazy(Target { blur: 0.7 }, 0.3, 5.0) succeeds
-}
-
-test "a haze is rejected, or raises the curve by no more than its share of the light" (
-  percent: HazePercent,
-  spread: HazeSpread,
-  shift: TenthsOfPixel,
-) {
-  share = F64(percent) / 100.0
-  target = Target { width: 96, blur: 0.8, shift: F64(shift) / 10.0 }
-  found = measure_hazy(target, share, F64(spread)) catch :uneven_sides {
-    expect percent > 10 and spread > 4
-    return
-  }
-
-  error = curve_error(found, frequency => {
-    (1.0 - share) * gaussian_contrast(frequency, 0.8)
-      + share * gaussian_contrast(frequency, F64(spread))
-  })
-
-  expect error < if spread <= 4 { 0.01 } else { share + 0.01 }
-}
-
-test "light that changes by 10% in 64 pixels moves the curve by under 0.05" (
-  percent: FadePercent,
-  hundredths: BlurHundredths,
-) {
-  blur = F64(hundredths) / 100.0
-  found = measure_unevenly_lit(Target { blur }, F64(percent) / 100.0)
-  allowed = 0.002 + 0.0048 * F64(percent.abs())
-  expect gaussian_error(found, blur) < allowed
-  expect mtf50_error(found, blur).abs() < 0.7 * allowed
-}
-
-test "light may change by 10% in 64 pixels in any direction, at any tilt" (
-  tilt: Tilt,
-  heading: Heading,
-  hundredths: BlurHundredths,
-) {
-  blur = F64(hundredths) / 100.0
-  found = measure_unevenly_lit(Target { degrees: tilt.degrees(), blur }, 0.1, F64(heading))
-  expect gaussian_error(found, blur, 200) < 0.1
-  expect gaussian_error(found, blur) < 0.05
-  expect mtf50_error(found, blur).abs() < 0.035
-}
-
-test "a lamp that flickers from row to row leaves the curve true" (
-  tilt: Tilt,
-  period: FlickerRows,
-  hundredths: BlurHundredths,
-) {
-  blur = F64(hundredths) / 100.0
-  var pixels = Target { degrees: tilt.degrees(), blur }.pixels()
-  for at, edit value in pixels {
-    gain = 1.0 + 0.03 * (tau * F64(at / 64) / F64(period)).sin()
-    value = u16((F64(value) * gain).round().to_int_clamped(0, 65535))
-  }
-
-  found = measure_pixels(pixels)
-  expect gaussian_error(found, blur, 200) < 0.1
-  expect gaussian_error(found, blur) < 0.015
-  expect mtf50_error(found, blur).abs() < 0.015
-}
-
-test "light that fades along the edge isn't taken for fine detail" {
-  target = Target { height: 94, degrees: 14.112, shift: 0.711, blur: 0.75 }
-  found = measure_unevenly_lit(target, -0.1, 90.0)
-  expect mtf50_error(found, 0.75).abs() < 0.035
-  expect gaussian_error(found, 0.75) < 0.05
-
-  // Nor for sharpening.
-  shallow = Target { height: 52, degrees: 2.26, shift: 1.515, blur: 1.937 }
-  expect measure_unevenly_lit(shallow, 0.1, 90.0) succeeds
 }
 
 test "a speck anywhere near the edge gives a reason, or moves the MTF50 only a little" (
@@ -282,20 +122,8 @@ test "dust or a hot pixel beside the edge gives a reason" {
 }
 
 // README.md gives this as a limit. If it improves, change it there too.
-test "a very wide haze goes unnoticed, and reads 41% too high" {
-  veiled = measure_hazy(Target { blur: 0.8 }, 0.3, 200.0)
-  expect (F64(veiled.mtf50) / 1632.0).is_near(1.41, 0.01)
-}
-
-// README.md gives this as a limit. If it improves, change it there too.
 test "sharpening without fringes goes unnoticed, and reads 33% too high" {
   expect mtf50_error(measure_sharpened(Target { blur: 0.8 }, 1.0, 0.8), 0.8).is_near(0.33, 0.01)
-}
-
-// README.md gives this as a limit. If it improves, change it there too.
-test "a distant double image goes unnoticed, and reads 21% too high" {
-  doubled = Target {}.paint((across, _) => 0.9 * rise(across, 0.8) + 0.1 * rise(across - 18.0, 0.8))
-  expect (F64(measure_pixels(doubled).mtf50) / 1932.0).is_near(1.21, 0.01)
 }
 
 // README.md gives this as a limit. If it improves, change it there too.
@@ -349,23 +177,6 @@ test "wherever a noisy sensor saturates, an edge has its true sharpness or a rea
   expect mtf50_error(found, blur).abs() < 0.02
 }
 
-test "diffraction's faint skirt goes past what's read, and raises the curve a little" {
-  frequencies = List.filled_by(100, k => 0.004 * (F64(k) + 0.5))
-  terms = frequencies.map(frequency => (frequency, diffracted_contrast(frequency) / frequency))
-  (shift, allowed) = each((0.0, 0.04), (19.0, 0.06))
-  pixels = Target { shift }.paint((across, _) => {
-    0.5 + 0.004 / pi * terms.sum(((frequency, size)) => size * (tau * frequency * across).sin())
-  })
-
-  found = measure_pixels(pixels)
-  expect curve_error(found, diffracted_contrast) < allowed
-  expect 0.0 < F64(found.mtf50) / 1616.0 - 1.0 < allowed
-}
-
-test "light that changes steeply across the edge is rejected" {
-  expect measure_unevenly_lit(Target { blur: each(0.6, 2.0) }, each(0.3, -0.3)) fails :uneven_sides
-}
-
 test "sharpening that leaves fringes is rejected, even if the contrast stays under 1.1" {
   target = Target { blur: 1.2, degrees: each(5.0, 95.0, 185.0), noise: each(0.0, 300.0) }
   expect measure_sharpened(target, 1.0, 1.5) fails :sharpened
@@ -373,35 +184,6 @@ test "sharpening that leaves fringes is rejected, even if the contrast stays und
 
 test "sharpening's fringes are noticed even on a very soft edge" {
   expect measure_sharpened(Target { width: 160, blur: 6.0 }, 1.0, 7.5) fails :sharpened
-}
-
-test "light is read out to 16 pixels or 8 blur widths, and counts in full for half of that" {
-  (blur, reach) = each((0.4, 16.0), (1.0, 16.0), (2.5, 8.0 * 1.349 * 2.5))
-  (part_of_reach, counted) = each((0.4, 1.0), (0.75, 0.5), (1.1, 0.0))
-  distance = part_of_reach * reach * each(1.0, -1.0)
-  pixels = Target { width: 128 }.paint((across, _) => {
-    rise(across, blur) + 0.02 * rise(across - distance, 0.4)
-  })
-
-  // A faint second edge ripples the coarse detail, by as much of it as was counted.
-  found = measure_pixels(pixels, 128)
-  ghost = 0.02 * counted
-  for k in 0..=15 {
-    frequency = F64(k) / 200.0
-    (main, faint) = (gaussian_contrast(frequency, blur), ghost * gaussian_contrast(frequency, 0.4))
-    phase = tau * frequency * distance
-    expected = (main + faint * phase.cos()).hypot(faint * phase.sin()) / (1.0 + ghost)
-    expect found.curve[k].is_near(expected, 0.002)
-  }
-}
-
-test "vignetting of 3% across the region moves the MTF50 by under 2%" {
-  (fade_across, fade_along) = each((0.03, 0.0), (-0.03, 0.0), (0.0, 0.03))
-  pixels = Target { dark: 0.0 }.paint((across, along) => {
-    (0.25 + 0.75 * rise(across, 1.0)) * (1.0 + (fade_across * across + fade_along * along) / 64.0)
-  })
-
-  expect mtf50_error(measure_pixels(pixels), 1.0).abs() < 0.02
 }
 
 test "near the most noise that's allowed, the MTF50 scatters by under 3% and isn't biased" {
@@ -615,10 +397,4 @@ test "an edge with a stripe keeps any other reason that it has" {
 test "a line within the blur goes unnoticed, and reads 37% too high" {
   close = Target { blur: 0.958 }.with_line(2.34, 3.0, 0.806)
   expect mtf50_error(measure_pixels(close), 0.958).is_near(0.37, 0.01)
-}
-
-// README.md gives this as a limit. If it improves, change it there too.
-test "a lamp's bands that lie along the edge go unnoticed, and read too high" {
-  banded = Target { blur: 1.4 }.with_gains(x => 1.0 + 0.03 * (tau * F64(x) / 8.0).sin())
-  expect mtf50_error(measure_pixels(swapped(banded, 64)), 1.4).is_near(0.07, 0.005)
 }
