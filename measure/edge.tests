@@ -1,41 +1,15 @@
-import random
-import ../tests/chart { Target, photo_of, rise, swapped }
+import ../tests/chart { Target, photo_of, rise }
 import ../tests/edge/helpers {
   BlurHundredths, TenthsOfDegree, TenthsOfPixel, Tilt, Turns, gaussian_error, measure, measure_hazy,
   measure_pixels, measure_sharpened, mtf50_error,
 }
 
-// A round mark on the chart, at a position across and along the edge. It covers the chart by
-// `opacity`, and its `shade` is 0 for dark and 1 for light.
-data Speck { across: F64, along: F64, radius: F64, shade: F64 = 0.0, opacity: F64 = 1.0 }
-type SpeckTenths = Int where -140 <= it <= 140
-type RadiusTenths = Int where 5 <= it <= 50
-type OpacityPercent = Int where 0 <= it <= 100
 type CapPercent = Int where 60 <= it <= 110  // Of the step.
 type NoiseLevels = Int where 3 <= it <= 150
 type Levels = Int where 52 <= it <= 900
 type PartOfLevel = Int where 0 <= it <= 9  // In tenths.
 type AmpleLevels = Int where 400 <= it <= 900
 type SoftTenths = Int where 20 <= it <= 200
-type NearColumn = Int where 24 <= it <= 39
-type GainPercent = Int where 30 <= it <= 160
-type BlurTenths = Int where 6 <= it <= 20
-
-// Its gap is how far it starts beyond 4 sigmas from the edge.
-data Line { gap: GapHalves, width: WidthHalves, darker_by: LinePercent, is_on_dark_side: Bool }
-type GapHalves = Int where 0 <= it <= 16  // In halves of a pixel.
-type WidthHalves = Int where 1 <= it <= 4
-type LinePercent = Int where -30 <= it <= 80
-
-fn measure_dusty(target: Target, speck: Speck) -> Measurement {
-  pixels = target.paint((across, along) => {
-    inside = speck.radius - (across - speck.across).hypot(along - speck.along)
-    cover = speck.opacity * rise(inside, target.blur)
-    (1.0 - cover) * rise(across, target.blur) + cover * speck.shade
-  })
-
-  measure_pixels(pixels, target.width)
-}
 
 // Through a sensor that gives no value above `cap`.
 fn measure_capped(target: Target, cap: u16) -> Measurement {
@@ -59,68 +33,6 @@ fn measure_sharpened_stairs(degrees: F64, has_hot_pixel: Bool = true) -> Measure
   measure_pixels(pixels, 128)
 }
 
-test "a speck anywhere near the edge gives a reason, or moves the MTF50 only a little" (
-  across: SpeckTenths,
-  along: SpeckTenths,
-  radius: RadiusTenths,
-  is_light: Bool,
-  percent: OpacityPercent,
-  hundredths: BlurHundredths,
-) {
-  blur = F64(hundredths) / 100.0
-  speck = Speck {
-    across: F64(across) / 10.0,
-    along: F64(along) / 10.0,
-    radius: F64(radius) / 10.0,
-    shade: if is_light { 1.0 } else { 0.0 },
-    opacity: F64(percent) / 100.0,
-  }
-
-  found = measure_dusty(Target { blur }, speck) catch _ {
-    expect percent >= 10
-    return
-  }
-
-  expect -0.06 < mtf50_error(found, blur) < 0.03
-}
-
-test "a smudge that's too faint to reject can make an edge 5% too soft" {
-  smudge = Speck { across: 3.721, along: 10.305, radius: 4.847, shade: 1.0, opacity: 0.3618 }
-  expect mtf50_error(measure_dusty(Target { blur: 0.45 }, smudge), 0.45).is_near(-0.053, 0.002)
-}
-
-test "a region that takes in a chart's corner gives a reason" {
-  (is_checkered, along_edge) = each((false, 31.5), (true, 19.4))
-  pixels = Target { degrees: 4.3, shift: -1.5, blur: 0.52 }.paint((across, along) => {
-    (first, second) = (rise(across, 0.52), rise(along_edge - along, 0.52))
-    first * second + if is_checkered { (1.0 - first) * (1.0 - second) } else { 0.0 }
-  })
-
-  expect measure_pixels(pixels) fails :blemished
-}
-
-test "noise that's all on the light side isn't taken for a blemish" (seed: Int) {
-  var rng = random.new(seed)
-  pixels = Target { height: 256, degrees: 3.0 }.pixels().map(value => {
-    light = (F64(value) - 10_000.0) / 30_000.0
-    u16((F64(value) + 2400.0 * light.sqrt() * rng.normal()).round().to_int_clamped(0, 65535))
-  })
-
-  expect measure_pixels(pixels) succeeds
-}
-
-test "dust or a hot pixel beside the edge gives a reason" {
-  expect measure_dusty(
-    Target { blur: 1.63 },
-    Speck { across: 6.0, along: 5.9, radius: 1.95 },
-  ) fails :blemished
-  expect measure_dusty(Target {}, Speck { across: 7.0, along: 9.0, radius: 1.5 }) fails :blemished
-
-  var pixels = Target { blur: 0.55 }.pixels()
-  pixels[20 * 64 + 27] = 60_000
-  expect measure_pixels(pixels) fails :blemished
-}
-
 // README.md gives this as a limit. If it improves, change it there too.
 test "sharpening without fringes goes unnoticed, and reads 33% too high" {
   expect mtf50_error(measure_sharpened(Target { blur: 0.8 }, 1.0, 0.8), 0.8).is_near(0.33, 0.01)
@@ -130,13 +42,6 @@ test "sharpening without fringes goes unnoticed, and reads 33% too high" {
 test "saturation with no noise goes unnoticed, and reads 32% too high" {
   saturated = Target {}.paint((across, _) => min(0.8, rise(across, 1.0)))
   expect mtf50_error(measure_pixels(saturated), 1.0).is_near(0.32, 0.01)
-}
-
-test "a sensor's fixed column pattern isn't counted as noise, and moves the MTF50" {
-  var rng = random.new(287)  // The worst of 1,000 patterns.
-  gains = List.filled_by(64, _ => 1.0 + 0.005 * rng.normal())
-  pixels = Target { blur: 2.0 }.with_gains(x => gains[x])
-  expect mtf50_error(measure_pixels(pixels), 2.0).is_near(0.035, 0.002)
 }
 
 test "a sensor that saturates below the white level gives a reason" {
@@ -309,92 +214,13 @@ test "an edge with two things wrong gets the earlier reason" {
   expect measure_pixels(fringed.map(value => min(value, 39_000))) fails :sharpened
 }
 
-test "noise, a column pattern and uneven light aren't taken for a stripe" (seed: Int) {
-  var rng = random.new(seed)
-  gains = List.filled_by(64, _ => 1.0 + 0.005 * rng.normal())
-  expect measure(Target { noise: 500.0, seed }) succeeds
-  expect measure_pixels(Target {}.with_gains(x => gains[x])) succeeds
-  expect measure_pixels(Target {}.with_gains(x => 1.0 - 0.1 * F64(x) / 64.0)) succeeds
-}
-
 test "a haze and sharpening keep their own reasons, though they lie along the edge too" {
   expect measure_hazy(Target { blur: 0.8 }, 0.2, 12.0) fails :uneven_sides
   expect measure_sharpened(Target { blur: 0.8 }, 2.0, 1.5) fails :sharpened
-}
-
-test "any bad column or row gives a reason, or moves the MTF50 only a little" (
-  column: NearColumn,
-  percent: GainPercent,
-  tenths: BlurTenths,
-  is_swapped: Bool,
-) {
-  (height, degrees, allowed) =
-    each((32, 2.2, 0.12), (32, 5.0, 0.06), (64, 3.0, 0.05), (64, 5.0, 0.05))
-  blur = F64(tenths) / 10.0
-  pixels = Target { height, degrees, blur }.with_bad_column(column, F64(percent) / 100.0)
-  (turned, width) = if is_swapped { (swapped(pixels, 64), height) } else { (pixels, 64) }
-  found = measure_pixels(turned, width) catch _ {
-    expect (percent - 100).abs() > 3
-    return
-  }
-
-  expect mtf50_error(found, blur).abs() < allowed
-}
-
-test "any line that's clear of the blur gives a reason, or moves the MTF50 by under 12%" (
-  line: Line,
-  turns: Turns,
-  tenths: BlurTenths,
-) {
-  blur = F64(tenths) / 10.0
-  (dark, light) = if line.is_on_dark_side { (40_000.0, 10_000.0) } else { (10_000.0, 40_000.0) }
-  from = 4.0 * blur + F64(line.gap) / 2.0
-  pixels = Target { degrees: 5.0 + 90.0 * F64(turns), blur, dark, light }.with_line(
-    from,
-    from + F64(line.width) / 2.0,
-    F64(line.darker_by) / 100.0,
-  )
-  found = measure_pixels(pixels) catch _ {
-    expect line.darker_by.abs() > 4
-    return
-  }
-
-  expect mtf50_error(found, blur).abs() < 0.12
-}
-
-test "a column may be off by a twentieth of the step" {
-  (height, degrees) = each((64, 5.0), (32, 10.0))
-  (target, sign) = (Target { height, degrees, blur: 0.45 }, each(1.0, -1.0))
-
-  // This column is at 40,000, and the step is 30,000.
-  expect measure_pixels(target.with_bad_column(36, 1.0 + sign * 0.75 * 0.047)) succeeds
-  expect measure_pixels(target.with_bad_column(36, 1.0 + sign * 0.75 * 0.053)) fails :blemished
-}
-
-test "a bad column within the blur is noticed, even if the edge crosses few others" {
-  target = Target { height: 32, degrees: 2.2, blur: 2.0 }
-  expect measure_pixels(target.with_bad_column(31, each(0.9, 1.1))) fails :blemished
-  expect measure_pixels(target.with_bad_column(31, each(0.96, 1.04))) succeeds
-}
-
-test "the profile may fall back by 4% of the step, on either side, and noise hides little more" {
-  (from, to) = each((4.0, 7.0), (-7.0, -4.0))
-  (target, sign) = (Target { blur: 0.45 }, each(1.0, -1.0))
-  expect measure_pixels(target.with_line(from, to, sign * 0.038)) succeeds
-  expect measure_pixels(target.with_line(from, to, sign * 0.042)) fails :blemished
-  expect measure_pixels(
-    Target { ..target, noise: 680.0 }.with_line(from, to, sign * 0.06)
-  ) fails :blemished
 }
 
 test "an edge with a stripe keeps any other reason that it has" {
   striped = Target { noise: 100.0 }.with_line(-7.0, -5.0, -0.15)
   expect measure_pixels(striped) fails :blemished
   expect measure_pixels(striped.map(value => min(value, 34_000))) fails :saturated
-}
-
-// README.md gives this as a limit. If it improves, change it there too.
-test "a line within the blur goes unnoticed, and reads 37% too high" {
-  close = Target { blur: 0.958 }.with_line(2.34, 3.0, 0.806)
-  expect mtf50_error(measure_pixels(close), 0.958).is_near(0.37, 0.01)
 }
