@@ -1,6 +1,6 @@
 import random
 import ./judge/score { Verdict }
-import ./tests/chart { Target, gaussian_mtf50, photo_of, rise }
+import ./tests/chart { Target, are_near, gaussian_mtf50, photo_of, rise }
 import ./tests/tiles { Tile, optional, pixels_of, regions_of, tile }
 
 // Each tile is a region, unless others are given.
@@ -41,8 +41,17 @@ fn with_top_left(pixels: [u16], usual: Target = Target {}) -> List<Tile> {
   tiles
 }
 
+fn swapped_if(is_swapped: Bool, tiles: [Tile]) -> List<Tile> {
+  if is_swapped { tiles.map(each => each.swapped()) } else { tiles.list() }
+}
+
 fn history_of(judgement: Judgement) -> List<Earlier> {
   judgement.scores.map(scored => Earlier { reading: scored.reading, verdict: judgement.verdict })
+}
+
+fn Judgement.scores_top_left_near(self, expected: Int) -> Bool {
+  scored = @scores.first_where(each => each.reading.place is :top_left) else return false
+  are_near([scored.reading.mtf50], [expected])
 }
 
 fn Record.rejection(self) -> Rejection? {
@@ -214,10 +223,6 @@ test "a photograph of blocks at random levels is never measured as an edge" (see
   expect report.records[0].outcome is :rejected(_)
 }
 
-fn swapped_if(is_swapped: Bool, tiles: [Tile]) -> List<Tile> {
-  if is_swapped { tiles.map(each => each.swapped()) } else { tiles.list() }
-}
-
 test "a bad column or row of the sensor doesn't let a soft lens pass" {
   (height, degrees, column, gain) =
     each((32, 2.2, 33, 1.25), (32, 2.2, 37, 0.56), (64, 3.0, 30, 0.7))
@@ -235,4 +240,50 @@ test "a line that's ruled along the edge doesn't let a soft lens pass" {
   spoiled = with_top_left(soft.with_line(4.25, 5.75, each(0.3, 0.8)), soft)
   report = inspect_tiles(swapped_if(each(false, true), spoiled))
   expect report.records[1].rejection() == :blemished and report.judgement.verdict == :incomplete
+}
+
+test "an optional edge with a line along it is excused in a single photograph" {
+  pixels = Target {}.with_line(4.25, 5.75, 0.3)
+  report = inspect_tiles(frame() + [Tile { place: :top_right, pixels, is_optional: true }])
+  expect report.records[5].rejection() == :blemished and report.judgement.verdict == :passed
+}
+
+// README.md gives this as a limit. If it improves, change it there too.
+test "crushed blacks let a soft lens pass, with or without noise" {
+  soft = Target { blur: 1.4 }
+  truly = inspect_tiles(with_top_left(soft.pixels())).judgement
+  expect truly.verdict == :failed and truly.scores_top_left_near(1339)
+
+  noise = each(0.0, 100.0)
+  pixels = Target { ..soft, noise }.pixels().map(value => max(value, 16_000))
+  crushed = inspect_tiles(with_top_left(pixels)).judgement
+  expect crushed.verdict == :passed
+  if noise == 0.0 { expect crushed.scores_top_left_near(1772) }
+}
+
+// README.md gives this as a limit. If it improves, change it there too.
+test "a glint on a place's softest edge raises its standard, and the same lens then fails" {
+  softer = optional(:top_left, Target { blur: 1.25 })
+  first = inspect_tiles(frame() + [softer]).judgement
+  expect first.verdict == :passed and first.scores_top_left_near(1500)
+
+  second = inspect_tiles(frame() + [softer.with_glint()], history_of(first)).judgement
+  expect second.verdict == :passed and second.scores_top_left_near(1874)
+
+  third = inspect_tiles(frame() + [softer], history_of(first) + history_of(second)).judgement
+  expect third.verdict == :failed and third.scores[1].faults == [:softer_than_before]
+  expect third.loss?.percent == 20 and third.loss?.place == :top_left
+}
+
+// README.md gives this as a limit. If it improves, change it there too.
+test "a softer edge at the same place hides most of another's loss" {
+  others = frame(corner: 1.2)
+  first = inspect_tiles(others + [tile(:top_left, Target { blur: 0.8 })]).judgement
+  expect first.verdict == :passed and first.scores_top_left_near(1562)
+
+  // This edge has lost 41%.
+  knocked = tile(:top_left, Target { blur: 1.35 })
+  second = inspect_tiles(others + [knocked], history_of(first)).judgement
+  expect second.verdict == :passed and second.scores_top_left_near(1389)
+  expect second.loss?.percent == 12
 }

@@ -36,6 +36,14 @@ pub fn gaussian_contrast(frequency: F64, blur: F64) -> F64 {
 // Where that contrast is a half, in cycles per 10,000 pixels.
 pub fn gaussian_mtf50(blur: F64) -> F64 { 10_000.0 * ((2.0).ln() / 2.0).sqrt() / (pi * blur) }
 
+// Each is within 0.5% of what's expected.
+pub fn are_near(mtf50s: [Int], expected: [Int]) -> Bool {
+  mtf50s.size == expected.size
+    and List
+      .filled_by(mtf50s.size, at => 200 * (mtf50s[at] - expected[at]).abs() <= expected[at])
+      .all(is_near => is_near)
+}
+
 pub fn photo_of(pixels: [u16], width: Int) -> Photo {
   Photo { pixels, width, height: pixels.size / width, stride: width, black_level, white_level }
 }

@@ -7,7 +7,7 @@ import ../judge/score { Earlier, Verdict }
 import ../measure/photo { Photo }
 import ../measure/rejection { Rejection }
 import ../sharpness { Region, Report, Run, RunReport, default_limits, describe_refusal, inspect }
-import ./chart { Target, photo_of }
+import ./chart { Target, are_near, photo_of }
 import ./tiles { Tile, pixels_of, regions_of, tile }
 
 // An edge that's sharpest at the position `focus`. Each has a tile of its own in the photograph.
@@ -79,14 +79,6 @@ fn best_focuses(report: RunReport) -> List<BestFocus> {
 }
 
 fn all_five(focus: BestFocus) -> List<BestFocus> { List.filled(5, focus) }
-
-// Each is within 0.5% of what's expected.
-fn are_near(mtf50s: [Int], expected: [Int]) -> Bool {
-  mtf50s.size == expected.size
-    and List
-      .filled_by(mtf50s.size, at => 200 * (mtf50s[at] - expected[at]).abs() <= expected[at])
-      .all(is_near => is_near)
-}
 
 fn reads_near(report: RunReport, region: Int, position: Int, expected: Int) -> Bool {
   step = report.records[region].steps.first_where(each => each.position == position)

@@ -1,7 +1,8 @@
 // Marks that lie all along the edge: a sensor's bad columns, and lines on the chart.
 
 import random
-import ../chart { Target, swapped }
+import ../../measure/patch { Patch }
+import ../chart { Target, rows_of, swapped }
 import ./helpers { Turns, measure, measure_pixels, mtf50_error }
 
 type NearColumn = Int where 24 <= it <= 39
@@ -13,6 +14,15 @@ data Line { gap: GapHalves, width: WidthHalves, darker_by: LinePercent, is_on_da
 type GapHalves = Int where 0 <= it <= 16  // In halves of a pixel.
 type WidthHalves = Int where 1 <= it <= 4
 type LinePercent = Int where -30 <= it <= 80
+
+// Lowers the 4 rightmost pixels of each even row by 400, and raises those of each odd row. That
+// counts as noise of 709 on that side, and changes nothing that's read near the edge.
+fn with_noisy_margin(pixels: [u16]) -> List<u16> {
+  List.filled_by(pixels.size, at => {
+    if at % 64 < 60 { return pixels[at] }
+    if at / 64 % 2 == 0 { pixels[at] - 400 } else { pixels[at] + 400 }
+  })
+}
 
 test "a column may be off by a twentieth of the step" {
   (height, degrees) = each((64, 5.0), (32, 10.0))
@@ -63,6 +73,15 @@ test "the profile may fall back by 4% of the step, on either side, and noise hid
   expect measure_pixels(
     Target { ..target, noise: 680.0 }.with_line(from, to, sign * 0.06)
   ) fails :blemished
+}
+
+test "noise of 709 on one side raises the limit for a line to 4.9%" {
+  target = Target { blur: 0.45 }
+  (fainter, darker) = (target.with_line(4.0, 7.0, 0.047), target.with_line(4.0, 7.0, 0.051))
+  expect measure_pixels(fainter) fails :blemished
+  expect Patch(rows_of(with_noisy_margin(fainter), 64)).most_noise.is_near(709.0, 0.5)
+  expect measure_pixels(with_noisy_margin(fainter)) succeeds
+  expect measure_pixels(with_noisy_margin(darker)) fails :blemished
 }
 
 test "any line that's clear of the blur gives a reason, or moves the MTF50 by under 12%" (
