@@ -11,7 +11,14 @@ import ./chart { Target, are_near, photo_of }
 import ./tiles { Tile, pixels_of, regions_of, tile }
 
 // An edge that's sharpest at the position `focus`. Each has a tile of its own in the photograph.
-data Edge { place: Place, focus: Int = 0, degrees: F64 = 5.0, is_optional: Bool = false }
+data Edge {
+  place: Place,
+  focus: Int = 0,
+  degrees: F64 = 5.0,
+  is_optional: Bool = false,
+  // Its sigma in focus. If it's none, that's 0.8 at the center and 1 in a corner.
+  sharpest: F64? = none,
+}
 
 // Takes the center's focus and then the corners', in the order of Place.
 fn five_edges(focuses: [Int] = [0, 0, 0, 0, 0], degrees: F64 = 5.0) -> List<Edge> {
@@ -20,7 +27,7 @@ fn five_edges(focuses: [Int] = [0, 0, 0, 0, 0], degrees: F64 = 5.0) -> List<Edge
 
 // A shake blurs every edge further, by that standard deviation.
 fn Edge.tile_at(self, position: Int, shake: F64 = 0.0) -> Tile {
-  sharpest = if @place is :center { 0.8 } else { 1.0 }
+  sharpest = @sharpest else if @place is :center { 0.8 } else { 1.0 }
   blur = (F64(position - @focus) / 40.0).hypot(sharpest).hypot(shake)
   Tile { ..tile(@place, Target { blur, degrees: @degrees }), is_optional: @is_optional }
 }
@@ -536,4 +543,53 @@ test "an optional edge that only one distant photograph measured blocks a pass, 
 
   report = run.report()
   expect report.records[5].best_focus == :missing(:interrupted) and report.verdict == verdict
+}
+
+test "a line along an optional edge in one photograph blocks a pass, until it's retaken" {
+  edges = five_edges() + [Edge { place: :top_right, is_optional: true }]
+  var run = run_without([0], edges)
+  run.add(0, photo_of(pixels_at(0, five_edges()) + Target {}.with_line(4.25, 5.75, 0.3), 64))
+  striped = run.report()
+  expect striped.records[5].steps[10].outcome == :rejected(:blemished)
+  expect striped.records[5].best_focus == :missing(:interrupted) and striped.verdict == :incomplete
+
+  photograph(edit run, edges, [0])
+  expect run.report().verdict == :passed
+}
+
+// README.md gives this as a limit. If it improves, change it there too.
+test "a twisted field has no tilt, and passes" {
+  focuses = [0, 40, -40, -40, 40]
+  report = run_of(five_edges(focuses)).report()
+  expect best_focuses(report) == focuses.map(focus => BestFocus.found(focus))
+  expect tilts(report) == [0, 0, none, none] and report.judged?.position == 0
+  expect are_near(scores(report)[1..], [1326, 1326, 1326, 1326]) and report.verdict == :passed
+}
+
+// README.md gives this as a limit. If it improves, change it there too.
+test "on a curved field, a sound lens can fail once its focus has moved by a micrometer" {
+  edges = five_edges([7, 37, 37, 37, 37]).map(edge => Edge { ..edge, sharpest: 0.8 })
+  first = run_of(edges, positions(-120, 180, 12)).report()
+  expect first.verdict == :passed and first.judged?.position == 12
+  expect are_near(scores(first)[1..], [1846, 1846, 1846, 1846])
+
+  moved = edges.map(edge => Edge { ..edge, focus: edge.focus - 1 })
+  second = run_of(moved, positions(-120, 180, 12), first.for_history).report()
+  expect second.verdict == :failed and second.judged?.position == 0
+  expect are_near(scores(second)[1..], [1557, 1557, 1557, 1557])
+  expect second.judged?.report.judgement.loss?.percent == 16
+}
+
+// README.md gives this as a limit. If it improves, change it there too.
+test "a refused retake leaves a pass standing, though it shows an edge that's too soft" {
+  edges = five_edges() + [Edge { place: :top_right, is_optional: true, sharpest: 6.0 }]
+  var run = glinted_run(0, [5], edges)
+  before = run.report()
+  expect before.records[5].best_focus == :missing(:never_measured) and before.verdict == :passed
+
+  expect run.add(0, photo_of(pixels_at(0, edges), 64)) fails :no_better(0)
+  expect run.report() == before
+
+  clean = run_of(edges).report()
+  expect clean.records[5].steps[10].outcome == :rejected(:no_room) and clean.verdict == :incomplete
 }
