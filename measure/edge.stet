@@ -41,10 +41,10 @@ pub fn measure_edge(photo: Photo, area: Area) -> Measurement fails Rejection {
   most = min(fit.room, max(haze_reach, blur_reach))
   points = points_near(patch, fit.arc, most)
   samples = profile_across(points, patch.rows[0].size)
-  if has_blemish(points, samples, patch.most_noise / patch.step()) { fail :blemished }
+  if has_blemish(points, samples, patch.noise_share(patch.most_noise)) { fail :blemished }
 
   // A faint double image adds nothing to the blur's width, but has to be in the window's flat half.
-  extent = blur_extent(samples, patch.noise / patch.step() / F64(patch.rows.size).sqrt())
+  extent = blur_extent(samples, patch.averaged_noise_share(patch.noise))
   curve = contrast_curve(samples, Reach { least: max(blur_reach, 2.0 * extent), most })
   mtf50 = mtf50_of(curve)
   if is_spoiled_by_rounding(patch, fit, curve, mtf50) { fail :too_faint }

@@ -56,7 +56,7 @@ pub fn fit_edge(patch: Patch) -> Fit fails Rejection {
   reach = max(min_room / 2.0, blurs_to_settle * blur_width) / course.cosine()
   course = Course.through(fine_crossings(patch, course, reach))
   var crossings = fine_crossings(patch, course, reach)
-  noise_scatter = 2.0 * patch.noise / patch.step() * reach.sqrt()
+  noise_scatter = 2.0 * patch.noise_share(patch.noise) * reach.sqrt()
 
   // Crossings that are smooth already are left alone, since pixels with no gaps between them don't
   // pull.

@@ -55,6 +55,14 @@ pub fn Patch.step(self) -> F64 { (@right - @left).abs() }
 // Returns 0 for the left side's value and 1 for the right side's.
 pub fn Patch.share(self, value: u16) -> F64 { (F64(value) - @left) / (@right - @left) }
 
+// Turns a pixel's noise, in levels, into a share of the step.
+pub fn Patch.noise_share(self, noise: F64) -> F64 { noise / @step() }
+
+// The same, for what's left of that noise once the rows are averaged.
+pub fn Patch.averaged_noise_share(self, noise: F64) -> F64 {
+  @noise_share(noise) / F64(@rows.size).sqrt()
+}
+
 pub fn Patch.is_dithered(self) -> Bool { @noise >= dithering_noise }
 
 // Returns the edge's step as a share of `range`, if it's strong enough to measure.

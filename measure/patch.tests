@@ -24,6 +24,11 @@ test "the noise is estimated, and light that fades along the edge isn't counted"
   expect Patch(rows_of(pixels, 64)).noise.is_near(200.0, 30.0)
 }
 
+test "noise is given as a share of the step, and averaging 64 rows leaves an eighth of it" {
+  patch = Patch(Target { degrees: each(5.0, 185.0) }.rows())
+  expect patch.noise_share(600.0) == 0.02 and patch.averaged_noise_share(600.0) == 0.0025
+}
+
 test "an edge needs a twentieth of the range" {
   expect Patch(Target { light: 13_000.0 }.rows()).contrast(60_000) == 0.05
   expect Patch(Target { light: each(12_999.0, 10_000.0) }.rows()).contrast(60_000) fails :too_faint

@@ -61,7 +61,7 @@ pub fn has_line(patch: Patch, samples: [Sample], reach: F64) -> Bool {
 }
 
 fn noise_allowance(patch: Patch) -> F64 {
-  noises_allowed * patch.most_noise / patch.step() / F64(patch.rows.size).sqrt()
+  patch.averaged_noise_share(noises_allowed * patch.most_noise)
 }
 
 // Follows a straight line between the samples on each side.
