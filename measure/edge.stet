@@ -8,7 +8,7 @@ import ./photo { Area, Photo }
 import ./points { points_near }
 import ./profile { blur_extent, profile_across }
 import ./rejection { Rejection }
-import ./rounding { is_spoiled_by_rounding }
+import ./rounding { has_too_few_levels, is_spoiled_by_rounding }
 import ./stripes { has_bad_column, has_line }
 
 // A window is flat for half of its reach, so at this many blur widths it leaves the blur whole.
@@ -35,7 +35,8 @@ pub fn measure_edge(photo: Photo, area: Area) -> Measurement fails Rejection {
   claim if succeeds { result.contrast >= 0.05 and 2.0 <= result.degrees <= 45.0 }
 
   patch = Patch(photo.crop(area))
-  contrast = patch.contrast(photo.white_level - photo.black_level)
+  range = photo.white_level - photo.black_level
+  if patch.is_faint(range) or has_too_few_levels(patch) { fail :too_faint }
   fit = fit_edge(patch)
   blur_reach = blurs_in_reach * fit.blur_width
   most = min(fit.room, max(haze_reach, blur_reach))
@@ -57,5 +58,11 @@ pub fn measure_edge(photo: Photo, area: Area) -> Measurement fails Rejection {
   }
 
   direction = fit.course.direction(patch)
-  Measurement { direction, degrees: fit.course.degrees(), contrast, mtf50, curve }
+  Measurement {
+    direction,
+    degrees: fit.course.degrees(),
+    contrast: patch.contrast(range),
+    mtf50,
+    curve,
+  }
 }

@@ -2,7 +2,6 @@
 
 import math { pi }
 import ./photo { Rows }
-import ./rejection { Rejection }
 
 // The pixel axis that an edge is nearest to.
 pub type Direction = vertical | horizontal
@@ -16,11 +15,6 @@ export const min_signal_to_noise = 300.0
 
 // The edge is found in each row alone, so however many rows there are, each needs this ratio.
 export const min_row_signal_to_noise = 20.0
-
-// With less noise than this, in levels, every row rounds alike, so averaging doesn't remove the
-// error. The step then needs `min_rounded_step` levels, for a curve that's true to within 0.015.
-const dithering_noise = 0.5
-const min_rounded_step = 400.0
 
 // With this much noise on its dark side, in levels, only saturation leaves a light side flat.
 const telltale_noise = 2.0
@@ -63,15 +57,13 @@ pub fn Patch.averaged_noise_share(self, noise: F64) -> F64 {
   @noise_share(noise) / F64(@rows.size).sqrt()
 }
 
-pub fn Patch.is_dithered(self) -> Bool { @noise >= dithering_noise }
+// The edge's step, as a share of the range from black to white.
+pub fn Patch.contrast(self, range: u16) -> F64 { @step() / F64(range) }
 
-// Returns the edge's step as a share of `range`, if it's strong enough to measure.
-pub fn Patch.contrast(self, range: u16) -> F64 fails Rejection {
-  contrast = @step() / F64(range)
+// Whether the step is too small to measure, against that range or against the noise.
+pub fn Patch.is_faint(self, range: u16) -> Bool {
   needed_ratio = max(min_row_signal_to_noise, min_signal_to_noise / F64(@rows.size).sqrt())
-  if not (contrast >= min_contrast and @step() >= needed_ratio * @noise) { fail :too_faint }
-  if not @is_dithered() and @step() < min_rounded_step { fail :too_faint }
-  contrast
+  not (@contrast(range) >= min_contrast and @step() >= needed_ratio * @noise)
 }
 
 // Whether over half of the pixels that give the light side's level hold the highest value of all,

@@ -30,33 +30,27 @@ test "noise is given as a share of the step, and averaging 64 rows leaves an eig
 }
 
 test "an edge needs a twentieth of the range" {
-  expect Patch(Target { light: 13_000.0 }.rows()).contrast(60_000) == 0.05
-  expect Patch(Target { light: each(12_999.0, 10_000.0) }.rows()).contrast(60_000) fails :too_faint
+  least = Patch(Target { light: 13_000.0 }.rows())
+  expect least.contrast(60_000) == 0.05 and not least.is_faint(60_000)
+  expect Patch(Target { light: each(12_999.0, 10_000.0) }.rows()).is_faint(60_000)
 }
 
 test "an edge that's lost in noise is too faint, until there are enough rows" {
-  expect Patch(Target { noise: 1200.0 }.rows()).contrast(60_000) fails :too_faint
+  expect Patch(Target { noise: 1200.0 }.rows()).is_faint(60_000)
   taller = Target { noise: 1200.0, width: 96, height: 256 }
-  expect Patch(taller.rows()).contrast(60_000) succeeds
+  expect not Patch(taller.rows()).is_faint(60_000)
 }
 
 test "no number of rows makes up for rows in which the edge can't be found" {
   target = Target { noise: 1800.0, width: 96, height: 512 }
-  expect Patch(target.rows()).contrast(60_000) fails :too_faint
+  expect Patch(target.rows()).is_faint(60_000)
 }
 
 test "a step needs 300 times the noise of the averaged rows, and 20 times a pixel's" {
   (height, most_noise) = each((36, 600.0), (100, 1000.0), (225, 1500.0), (400, 1500.0))
   patch = Patch(Target { width: 96, height }.rows())
-  expect Patch { ..patch, noise: most_noise }.contrast(60_000) succeeds
-  expect Patch { ..patch, noise: most_noise + 1.0 }.contrast(60_000) fails :too_faint
-}
-
-test "with under half a level of noise, a step needs 400 levels" {
-  patch = Patch(Target { dark: 60.0, light: 459.0 }.rows())
-  expect Patch { ..patch, noise: each(0.0, 0.49) }.contrast(1023) fails :too_faint
-  expect Patch { ..patch, noise: 0.5 }.contrast(1023) succeeds
-  expect Patch { ..patch, right: 460.0 }.contrast(1023) succeeds
+  expect not Patch { ..patch, noise: most_noise }.is_faint(60_000)
+  expect Patch { ..patch, noise: most_noise + 1.0 }.is_faint(60_000)
 }
 
 test "noise on just one side counts for half" {

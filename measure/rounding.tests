@@ -15,6 +15,14 @@ fn shows(levels: F64, item: Int, contrast: F64, noise: F64 = 0.0) -> Bool {
   )
 }
 
+test "with under half a level of noise, a step needs 400 levels" {
+  patch = Patch(Target { dark: 60.0, light: 459.0 }.rows())
+  expect has_too_few_levels(Patch { ..patch, noise: each(0.0, 0.49) })
+  for enough in [Patch { ..patch, noise: 0.5 }, Patch { ..patch, right: 460.0 }] {
+    expect not has_too_few_levels(enough) and not enough.is_faint(1023)
+  }
+}
+
 test "rounding shows as contrast over 0.015, from three times the MTF50 to the sensor's limit" {
   expect shows(599.0, each(36, 100), 0.016)
   expect not shows(599.0, each(36, 100), 0.015)
