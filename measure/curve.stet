@@ -1,9 +1,7 @@
 // Derives the contrast at each level of detail, the MTF, from an edge's profile.
 
 import math { pi, tau }
-import ./profile { Sample }
-import ./rejection { Rejection }
-import ./sides { has_settled, overshoots }
+import ./profile { Sample, step_within }
 import ./window
 
 export const steps_per_cycle = 200
@@ -17,12 +15,6 @@ pub type Curve = [F64; curve_size]
 // so that it's stored and compared exactly.
 pub type Mtf50 = Int where 1 <= it <= 10_000
 
-// How far the step near the edge may be from the step between the region's sides.
-const step_tolerance = 0.15
-
-// No lens raises contrast above 1. The rest is allowed for noise.
-const max_contrast = 1.1
-
 // Fine detail needs only the pixels near the edge, and the others would just add noise. So each
 // frequency's window reaches this many of its cycles from the edge, within the limits of a Reach.
 const cycles_in_reach = 3.0
@@ -33,12 +25,9 @@ pub data Reach { least: F64, most: F64 }
 // The change between two neighboring samples of a profile.
 data Change { middle: F64, width: F64, spread: F64, amount: F64 }
 
-pub fn contrast_curve(samples: [Sample], reach: Reach) -> Curve fails Rejection {
+pub fn contrast_curve(samples: [Sample], reach: Reach) -> Curve {
   changes = changes_of(samples)
-  step = amplitude(changes, 0.0, reach.most)
-  if not step.is_near(1.0, step_tolerance) { fail :uneven_sides }
-  if not has_settled(samples, reach.most) { fail :uneven_sides }
-
+  step = step_within(samples, reach.most)
   var curve = [1.0; curve_size]
   for k in 1..curve_size {
     frequency = F64(k) / F64(steps_per_cycle)
@@ -46,19 +35,16 @@ pub fn contrast_curve(samples: [Sample], reach: Reach) -> Curve fails Rejection 
     curve[k] = amplitude(changes, frequency, window_reach) / step
   }
 
-  // Sharpening in the camera could hide a knock.
-  if overshoots(samples, reach.most) { fail :sharpened }
-  if not curve.all(contrast => contrast <= max_contrast) { fail :sharpened }
   curve
 }
 
 // Finds where the curve first falls to a half. Through real pixels, even a perfect lens's does.
-pub fn mtf50_of(curve: Curve) -> Mtf50 fails Rejection {
+pub fn mtf50_of(curve: Curve) -> Mtf50? {
   for frequency in 1..=10_000 {
     if interpolate(curve, frequency) <= 0.5 { return frequency }
   }
 
-  fail :sharpened
+  none
 }
 
 fn interpolate(curve: Curve, frequency: Mtf50) -> F64 {

@@ -1,15 +1,12 @@
 // Measures one region of a photograph, from its pixels to its contrast curve.
 
-import ./blemish { has_blemish }
+import ./checks { check_curve, check_profile, check_sensor_and_chart, check_step }
 import ./curve { Curve, Mtf50, Reach, contrast_curve, mtf50_of }
-import ./fit { fit_edge }
+import ./fit { Fit, fit_edge }
 import ./patch { Direction, Patch }
 import ./photo { Area, Photo }
-import ./points { points_near }
-import ./profile { blur_extent, profile_across }
+import ./profile { Profile, blur_extent }
 import ./rejection { Rejection }
-import ./rounding { has_too_few_levels, is_spoiled_by_rounding }
-import ./stripes { has_bad_column, has_line }
 
 // A window is flat for half of its reach, so at this many blur widths it leaves the blur whole.
 const blurs_in_reach = 8.0
@@ -28,6 +25,7 @@ pub data Measurement {
   curve: Curve,
 }
 
+// Each stage is checked before the next relies on it. checks.stet lists the reasons in their order.
 pub fn measure_edge(photo: Photo, area: Area) -> Measurement fails Rejection {
   proved require photo.is_sound()
 
@@ -36,33 +34,32 @@ pub fn measure_edge(photo: Photo, area: Area) -> Measurement fails Rejection {
 
   patch = Patch(photo.crop(area))
   range = photo.white_level - photo.black_level
-  if patch.is_faint(range) or has_too_few_levels(patch) { fail :too_faint }
+  check_step(patch, range)
+
   fit = fit_edge(patch)
-  blur_reach = blurs_in_reach * fit.blur_width
-  most = min(fit.room, max(haze_reach, blur_reach))
-  points = points_near(patch, fit.arc, most)
-  samples = profile_across(points, patch.rows[0].size)
-  if has_blemish(points, samples, patch.noise_share(patch.most_noise)) { fail :blemished }
+  profile = Profile(patch, fit.arc, profile_reach(fit))
+  check_profile(patch, profile)
 
-  // A faint double image adds nothing to the blur's width, but has to be in the window's flat half.
-  extent = blur_extent(samples, patch.averaged_noise_share(patch.noise))
-  curve = contrast_curve(samples, Reach { least: max(blur_reach, 2.0 * extent), most })
-  mtf50 = mtf50_of(curve)
-  if is_spoiled_by_rounding(patch, fit, curve, mtf50) { fail :too_faint }
-  if patch.is_saturated() { fail :saturated }
+  curve = contrast_curve(profile.samples, window_reach(patch, fit, profile))
+  mtf50 = mtf50_of(curve) else fail :sharpened
+  check_curve(patch, fit, curve, mtf50)
+  check_sensor_and_chart(patch, fit, profile)
 
-  // These come last, since sharpening and uneven light can look like a stripe, and their own
-  // reasons say more.
-  if has_bad_column(patch, fit.course, points, samples) or has_line(patch, samples, most) {
-    fail :blemished
-  }
-
-  direction = fit.course.direction(patch)
   Measurement {
-    direction,
+    direction: fit.course.direction(patch),
     degrees: fit.course.degrees(),
     contrast: patch.contrast(range),
     mtf50,
     curve,
   }
 }
+
+fn profile_reach(fit: Fit) -> F64 { min(fit.room, max(haze_reach, blur_reach(fit))) }
+
+// A faint double image adds nothing to the blur's width, but has to be in the window's flat half.
+fn window_reach(patch: Patch, fit: Fit, profile: Profile) -> Reach {
+  extent = blur_extent(profile.samples, patch.averaged_noise_share(patch.noise))
+  Reach { least: max(blur_reach(fit), 2.0 * extent), most: profile.reach }
+}
+
+fn blur_reach(fit: Fit) -> F64 { blurs_in_reach * fit.blur_width }

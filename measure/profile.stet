@@ -3,8 +3,11 @@
 // A tilted edge crosses each row at a different part of a pixel, so the rows together sample it far
 // more finely than any one of them does.
 
-import ./points { Point }
+import ./arc { Arc }
+import ./patch { Patch }
+import ./points { Point, points_near }
 import ./rejection { Rejection }
+import ./window
 
 const bins_per_pixel = 8
 
@@ -25,11 +28,20 @@ pub data Sample {
   spread: F64,
 }
 
+// The pixels that are within `reach` of an edge, and the samples that they're combined into.
+pub data Profile { reach: F64, points: List<Point>, samples: List<Sample> }
+
 data Bin { count: F64 = 0.0, distance_sum: F64 = 0.0, square_sum: F64 = 0.0, share_sum: F64 = 0.0 }
+
+pub fn Profile.new(patch: Patch, arc: Arc, reach: F64) -> Profile fails Rejection {
+  points = points_near(patch, arc, reach)
+  samples = profile_across(points, patch.rows[0].size)
+  Profile { reach, points, samples }
+}
 
 // Returns samples from left to right, for points from rows of this `width`. Each lies at the mean
 // distance of its bin's pixels, and not at the bin's middle, so unevenly filled bins add no error.
-pub fn profile_across(points: [Point], width: Size) -> List<Sample> fails Rejection {
+fn profile_across(points: [Point], width: Size) -> List<Sample> fails Rejection {
   claim if succeeds {
     every at in 1..result.size {
       not (result[at].distance - result[at - 1].distance > 1.0 / 3.0)
@@ -48,6 +60,17 @@ pub fn profile_across(points: [Point], width: Size) -> List<Sample> fails Reject
   }
 
   samples
+}
+
+// The step that a window of this reach takes in, as a share of the step between the region's sides.
+pub fn step_within(samples: [Sample], reach: F64) -> F64 {
+  var step = 0.0
+  for at in 1..samples.size {
+    (from, to) = (samples[at - 1], samples[at])
+    step += (to.share - from.share) * window.weight((from.distance + to.distance) / 2.0, reach)
+  }
+
+  step.abs()
 }
 
 // How far from the edge the profile still changes from one pixel to the next. `noise` is what's

@@ -1,11 +1,8 @@
 import ../tests/chart { Target, rise }
-import ./arc { Arc }
 import ./fit
-import ./patch { Patch }
-import ./points { points_near }
 
 fn profile_along(patch: Patch, arc: Arc, reach: F64) -> List<Sample> {
-  profile_across(points_near(patch, arc, reach), patch.rows[0].size)
+  Profile(patch, arc, reach).samples
 }
 
 fn profile_of(target: Target) -> List<Sample> {

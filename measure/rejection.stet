@@ -1,7 +1,7 @@
 // Why a region gave no measurement.
 
-// The order here isn't the order of the checks, which NOTES.md gives. It sets the numbers that a
-// bench program sees and may have stored, so those have to stay. Add a new reason at the end, and
+// The order here isn't the order of the checks, which checks.stet gives. It sets the numbers that
+// a bench program sees and may have stored, so those have to stay. Add a new reason at the end, and
 // widen the range in the C++ wrapper's describe_rejection.
 pub type Rejection =
   | outside_photo

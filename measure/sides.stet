@@ -1,6 +1,9 @@
 // Looks at the two sides of an edge's profile, for signs that its curve wouldn't be the lens's.
 
-import ./profile { Sample }
+import ./profile { Sample, step_within }
+
+// How far the step near the edge may be from the step between the region's sides.
+const step_tolerance = 0.15
 
 // How much the step may change from the third quarter of the reach to the last. Noise alone changes
 // it by up to about 0.005.
@@ -12,6 +15,12 @@ const max_overshoot = 0.06
 
 // Overshoot is looked for in this many bands, which are wide enough to average the noise.
 const bands = 8
+
+// Whether the edge accounts for the step between the region's sides. If it doesn't, then there's a
+// second edge, or the light is uneven.
+pub fn has_whole_step(samples: [Sample], reach: F64) -> Bool {
+  step_within(samples, reach).is_near(1.0, step_tolerance)
+}
 
 // Whether the profile has leveled off by the end of its reach. If it hasn't, then a haze goes on
 // past the reach and the curve would flatter the lens, or the light is too uneven to trust.
