@@ -3,6 +3,8 @@
 // A parabola in the rows is near enough to find an edge. But a bent edge that's tilted strays from
 // it by up to a tenth of a pixel, and that would count as blur.
 
+import ./least_squares { multiple_of }
+
 // It's the points where `across == offset + slope * down + bend * (across² + down²)`, counting from
 // its origin. In that form a straight edge is no special case, and just has a bend of 0.
 pub data Arc { origin_column: F64, origin_row: F64, offset: F64, slope: F64, bend: F64 }
@@ -48,17 +50,4 @@ fn Arc.excess_at(self, column: Int, row: Int) -> F64 {
 // How fast the two sides of the arc's equation part, at a point where they differ by `excess`.
 fn Arc.gradient(self, excess: F64) -> F64 {
   (1.0 + @slope * @slope - 4.0 * @bend * (@offset + excess)).sqrt()
-}
-
-// The multiple of `term` that's closest to the values.
-fn multiple_of(term: [F64], values: [F64]) -> F64 {
-  require term.size == values.size
-
-  var product = 0.0, norm = 0.0
-  for at, part in term {
-    product += part * values[at]
-    norm += part * part
-  }
-
-  product / norm
 }

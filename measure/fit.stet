@@ -1,7 +1,8 @@
 // Finds where an edge crosses each row of a patch, to a small part of a pixel.
 
 import ./arc { Arc }
-import ./patch { Direction, Patch }
+import ./course { Course }
+import ./patch { Patch }
 import ./pull { apparent_sigma, apparent_sigma_at, pull_at }
 import ./rejection { Rejection }
 import ./window
@@ -29,10 +30,6 @@ const pull_passes = 4
 
 // A Gaussian's blur width, in sigmas.
 const sigmas_in_blur = 1.349
-
-// An edge's course down a patch. It's a parabola, since a lens's distortion bends the edges in the
-// corners.
-pub data Course { middle_row: F64, middle_column: F64, slope: F64, bend: F64 }
 
 // Its lengths are in pixels, at right angles to the edge.
 pub data Fit {
@@ -94,64 +91,6 @@ fn smooth_without_pull(patch: Patch, crossings: [F64], noise_scatter: F64) -> Li
 
   // So few pixels lie within such a blur that counting them doesn't give its width.
   if are_smooth(mended, sigmas_in_blur * apparent, noise_scatter) { mended } else { none }
-}
-
-fn Course.column_at(self, row: Int) -> F64 {
-  down = F64(row) - @middle_row
-  @middle_column + @slope * down + @bend * down * down
-}
-
-// The angle between the edge and the nearer pixel axis, at the middle row.
-pub fn Course.degrees(self) -> F64 {
-  claim not (result > 45.0)
-
-  from_columns = @slope.atan().to_degrees().abs()
-  if from_columns > 45.0 { 90.0 - from_columns } else { from_columns }
-}
-
-// The axis that the edge is nearer to. In a wide region, uneven light can turn a patch the other
-// way.
-pub fn Course.direction(self, patch: Patch) -> Direction {
-  if @slope.abs() <= 1.0 { return patch.direction }
-  if patch.direction is :vertical { :horizontal } else { :vertical }
-}
-
-// Turns a distance along a row into one at right angles to the edge.
-fn Course.cosine_at(self, row: F64) -> F64 {
-  1.0 / (@slope + 2.0 * @bend * (row - @middle_row)).hypot(1.0)
-}
-
-// The middle row's, which is near enough for sizing windows.
-fn Course.cosine(self) -> F64 { @cosine_at(@middle_row) }
-
-// Fits the column of each row by least squares. Rows are evenly spaced about the middle one, so 1,
-// `down` and `down² - mean_square` are orthogonal, and each term can be fitted alone.
-fn Course.through(columns: [F64]) -> Course {
-  count = F64(columns.size)
-  middle_row = (count - 1.0) / 2.0
-  mean_square = (count * count - 1.0) / 12.0
-  slope = coefficient(columns, row => row - middle_row)
-  bend = coefficient(columns, row => (row - middle_row) * (row - middle_row) - mean_square)
-  Course { middle_row, middle_column: columns.sum() / count - bend * mean_square, slope, bend }
-}
-
-// The multiple of `term` that's closest to the columns.
-fn coefficient(columns: [F64], term: fn(F64) -> F64) -> F64 {
-  var product = 0.0, norm = 0.0
-  for row, column in columns {
-    value = term(F64(row))
-    product += value * column
-    norm += value * value
-  }
-
-  product / norm
-}
-
-// The root mean square of the columns' distances from the course.
-fn Course.scatter(self, columns: [F64]) -> F64 {
-  var total = 0.0
-  for row, column in columns { total += (column - @column_at(row)).powi(2) }
-  (total / F64(columns.size)).sqrt()
 }
 
 // Counts the pixels that belong to the left side, which noise and dust can hardly change.

@@ -7,11 +7,6 @@ fn fit_of_pixels(pixels: [u16]) -> Fit { fit_edge(Patch(rows_of(pixels, 64))) }
 
 fn fit_of_scene(shade: fn(F64, F64) -> F64) -> Fit { fit_of_pixels(Target {}.paint(shade)) }
 
-test "a parabola is fitted exactly" {
-  columns = List.filled_by(33, row => 7.0 + 0.1 * F64(row) + 0.002 * F64(row * row))
-  expect Course.through(columns).scatter(columns) < 1e-12
-}
-
 test "the angle is found, from whichever axis is nearest" {
   tilt = each(2.1, 5.0, 20.0)
   degrees = each(0.0, 90.0, 180.0, 270.0) + each(tilt, -tilt)

@@ -1,7 +1,7 @@
 // Looks for a stripe along an edge. Every row has it, so it becomes part of the profile, and no one
 // pixel stands out.
 
-import ./fit { Course }
+import ./course { Course }
 import ./patch { Patch }
 import ./points { Point }
 import ./profile { Sample }
