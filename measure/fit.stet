@@ -3,7 +3,7 @@
 import ./arc { Arc }
 import ./course { Course }
 import ./patch { Patch }
-import ./pull { apparent_sigma, apparent_sigma_at, pull_at }
+import ./pull { without_pull }
 import ./rejection { Rejection }
 import ./window
 
@@ -22,15 +22,6 @@ const blurs_to_settle = 4.0
 // Apart from what noise explains, a scatter of this many blur widths would take 2% off the MTF50.
 const max_scatter = 0.15
 
-// With a greater sigma, the pixels' pull is too weak to make an edge seem ragged.
-const max_pulled_sigma = 0.35
-
-// The pull depends on the course, which it has itself moved, so it's taken out in passes.
-const pull_passes = 4
-
-// A Gaussian's blur width, in sigmas.
-const sigmas_in_blur = 1.349
-
 // Its lengths are in pixels, at right angles to the edge.
 pub data Fit {
   course: Course,
@@ -43,23 +34,16 @@ pub data Fit {
 }
 
 pub fn fit_edge(patch: Patch) -> Fit fails Rejection {
-  var course = Course.through(patch.rows.map(row => rough_crossing(patch, row)))
-  blur_width = blur_columns(patch) * course.cosine()
-  if not (room_around(course, patch) >= max(min_room, blurs_to_settle * blur_width)) {
+  rough = Course.through(patch.rows.map(row => rough_crossing(patch, row)))
+  blur_width = blur_columns(patch) * rough.cosine()
+  if not (room_around(rough, patch) >= max(min_room, blurs_to_settle * blur_width)) {
     fail :no_room
   }
 
   // The first pass centers the window on the edge, and the second measures with it there.
-  reach = max(min_room / 2.0, blurs_to_settle * blur_width) / course.cosine()
-  course = Course.through(fine_crossings(patch, course, reach))
-  var crossings = fine_crossings(patch, course, reach)
-  noise_scatter = 2.0 * patch.noise_share(patch.noise) * reach.sqrt()
-
-  // Crossings that are smooth already are left alone, since pixels with no gaps between them don't
-  // pull.
-  if not are_smooth(crossings, blur_width, noise_scatter) {
-    crossings = smooth_without_pull(patch, crossings, noise_scatter) else fail :ragged
-  }
+  reach = max(min_room / 2.0, blurs_to_settle * blur_width) / rough.cosine()
+  centered = Course.through(fine_crossings(patch, rough, reach))
+  crossings = smooth_crossings(patch, centered, reach, blur_width) else fail :ragged
 
   course = Course.through(crossings)
   arc = Arc.through(crossings)
@@ -68,29 +52,28 @@ pub fn fit_edge(patch: Patch) -> Fit fails Rejection {
   Fit { course, arc, blur_width, room: room_around(course, patch) }
 }
 
-fn are_smooth(crossings: [F64], blur_width: F64, noise_scatter: F64) -> Bool {
-  Course.through(crossings).scatter(crossings) <= max_scatter * blur_width + noise_scatter
+// Returns where the edge crosses each row, if that's along a smooth course, either as it's seen or
+// without the pixels' pull. Crossings that are smooth already are left alone, since pixels with no
+// gaps between them don't pull.
+fn smooth_crossings(patch: Patch, course: Course, reach: F64, blur_width: F64) -> List<F64>? {
+  from_noise = noise_scatter(patch, reach)
+  seen = fine_crossings(patch, course, reach)
+  if are_smooth(seen, blur_width, from_noise) { return seen }
+
+  sharp = try without_pull(patch.rows, seen)
+  if are_smooth(sharp.crossings, sharp.blur_width, from_noise) { sharp.crossings } else { none }
 }
 
-// Returns the crossings without the pixels' pull, if the edge is very sharp and that leaves them
-// smooth. The pull follows from the blur, and isn't fitted to the crossings, so a real wave stays
-// in them.
-fn smooth_without_pull(patch: Patch, crossings: [F64], noise_scatter: F64) -> List<F64>? {
-  apparent = try apparent_sigma(patch.rows, crossings)
-  if not (0.0 < apparent <= max_pulled_sigma) { return none }
+fn are_smooth(crossings: [F64], blur_width: F64, from_noise: F64) -> Bool {
+  Course.through(crossings).scatter(crossings) <= max_scatter * blur_width + from_noise
+}
 
-  var mended = crossings.list(), sigma = apparent
-  for _ in 0..pull_passes {
-    course = Course.through(mended)
-    columns = List.filled_by(crossings.size, y => course.column_at(y))
-
-    // Few rows favor some parts of a pixel, so find the sigma that would appear as this one does.
-    sigma *= apparent * F64(columns.size) / columns.sum(column => apparent_sigma_at(column, sigma))
-    mended = List.filled_by(crossings.size, y => crossings[y] - pull_at(columns[y], sigma))
-  }
-
-  // So few pixels lie within such a blur that counting them doesn't give its width.
-  if are_smooth(mended, sigmas_in_blur * apparent, noise_scatter) { mended } else { none }
+// How far noise alone may scatter the fine crossings. A crossing is a centroid, so each pixel's
+// noise moves it by about that noise's share of the step, and the pixels' errors add up as the
+// square root of how many are read. Over the window's shape that comes to 1.7 times the root of its
+// reach, and the rest of the 2 allows for chance.
+fn noise_scatter(patch: Patch, reach: F64) -> F64 {
+  2.0 * patch.noise_share(patch.noise) * reach.sqrt()
 }
 
 // Counts the pixels that belong to the left side, which noise and dust can hardly change.

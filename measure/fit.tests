@@ -25,6 +25,14 @@ test "noise hardly moves the angle" {
   expect fit_of(Target { noise: 600.0, seed: each(0..8) }).course.degrees().is_near(5.0, 0.1)
 }
 
+test "noise scatters the crossings by 1.7 of the 2 parts that are allowed for it" {
+  patch = Patch(Target { width: 128, height: 2000, degrees: 1.0, noise: 300.0 }.rows())
+  course = Course.through(patch.rows.map(row => rough_crossing(patch, row)))
+  reach = each(8.0, 16.0, 32.0)
+  scatter = course.scatter(fine_crossings(patch, course, reach))
+  expect (scatter / noise_scatter(patch, reach)).is_near(1.7 / 2.0, 0.05)
+}
+
 test "an edge within two degrees of an axis is rejected" {
   degrees = each(0.0, 90.0, 180.0, 270.0) + each(0.0, 1.0, 1.9, -1.9)
   expect fit_of(Target { degrees }) fails :too_close_to_axis
