@@ -4,7 +4,7 @@
 // A panic would end a bench program that calls the C functions directly.
 must not panic
 
-part run
+part run/taking, run/retake, run/report, run/rules
 
 import ./focus/best {
   BestFocus, Peak, Position, Sharpness, Step, best_focus_of, max_position, peak_of,
