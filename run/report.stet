@@ -63,8 +63,7 @@ export fn Run.report(self) -> RunReport {
     == (focus_rules.is_level(result.focuses(), @max_tilt)
       and result.judged is some(judged)
       and judged.report.judgement.verdict is :passed
-      and are_all_focused(judged.report.records, result.records)
-      and have_focus_if_measured(result.records))
+      and are_all_focused(judged.report.records, result.records))
 
   // A run never passes while a region that any of its photographs measured has no best focus.
   claim if result.verdict is :passed {
@@ -156,27 +155,26 @@ fn verdict_on(judged: Judged?, records: [FocusRecord], tilts: [Tilt]) -> Verdict
     == (not is_tilted
       and judged is some(chosen)
       and chosen.report.judgement.verdict is :passed
-      and are_all_focused(chosen.report.records, records)
-      and have_focus_if_measured(records))
+      and are_all_focused(chosen.report.records, records))
 
   if tilts.any(tilt => tilt.is_over_limit) { return :failed }
   alone = judged?.report else return :incomplete
   if alone.judgement.verdict is not :passed { return alone.judgement.verdict }
 
-  // An edge with no best focus is in no tilt, so it could hide one.
-  if records.any(
-    record => record.best_focus is :missing(reason) and reason is not :never_measured
-  ) {
-    return :incomplete
-  }
-
-  // So could one whose best focus is in another direction than the one that's judged.
-  for at, record in alone.records {
-    :measured(edge) = record.outcome else continue
-    if focus_of(records[at])?.direction != edge.direction { return :incomplete }
+  for at, record in records {
+    if record.could_hide_a_tilt(alone.records[at].outcome) { return :incomplete }
   }
 
   :passed
+}
+
+// A measured edge with no best focus is in no tilt. One whose best focus is in another direction
+// than it has in the judged photograph isn't in that direction's.
+fn FocusRecord.could_hide_a_tilt(self, judged: Outcome) -> Bool {
+  match @best_focus {
+    :missing(reason) => reason is not :never_measured
+    :found(_) => judged is :measured(edge) and @peak?.direction != edge.direction
+  }
 }
 
 fn history_from(judged: Judged?, verdict: Verdict) -> List<Earlier> {

@@ -47,17 +47,15 @@ spec fn Run.is_truly_judged(self, judged: Judged?, focuses: [Focus]) -> Bool {
   }
 }
 
-// Each region that one photograph measured has a best focus, in the same direction.
+// Each region that any photograph measured has a best focus. If the judged photograph, whose
+// records are `alone`, measured it, then that's in the same direction.
 spec fn are_all_focused(alone: [Record], records: [FocusRecord]) -> Bool {
   alone.size == records.size and every at, record in records {
-    if alone[at].outcome is :measured(edge) {
-      record.best_focus is :found(_) and record.peak?.direction == edge.direction
+    if record.best_focus is not :missing(:never_measured) {
+      record.best_focus is :found(_)
+        and if alone[at].outcome is :measured(edge) { record.peak?.direction == edge.direction }
     }
   }
-}
-
-spec fn have_focus_if_measured(records: [FocusRecord]) -> Bool {
-  every record in records { record.best_focus is :found(_) | :missing(:never_measured) }
 }
 
 spec fn is_history_of(history: [Earlier], judged: Judged?, verdict: Verdict) -> Bool {
@@ -74,6 +72,9 @@ proof fn has_both_tilts(alone: [Record], records: [FocusRecord], tilts: [Tilt], 
 
   require are_all_focused(alone, records), focus_rules.are_true_tilts(tilts, focuses, max_tilt)
   require every at, record in records { record.region == alone[at].region }
+  require every at, record in records {
+    if alone[at].outcome is :measured(_) { record.best_focus is not :missing(:never_measured) }
+  }
 
   claim every direction in Direction.all {
     if every place in Place.all {
