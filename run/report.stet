@@ -41,14 +41,10 @@ export fn Run.report(self) -> RunReport {
   claim result.records.size == @regions.size
   claim every at, record in result.records { @is_true_record(record, at) }
 
-  // No best focus comes from readings that rise again beyond a fall, or from too wide a step to
-  // one.
+  // A region has a best focus only if it was seen to fall on both sides of its peak. None comes
+  // from readings that rise again beyond a fall, or from too wide a step to one.
   claim every record in result.records {
-    if record.best_focus is :found(_) {
-      record.peak is some(peak)
-        and focus_rules.stays_down(peak, record.steps)
-        and focus_rules.has_close_falls(peak, record.steps)
-    }
+    if record.best_focus is :found(_) { record.has_sound_falls() }
   }
 
   claim focus_rules.are_true_tilts(result.tilts, result.focuses(), @max_tilt)
@@ -70,15 +66,6 @@ export fn Run.report(self) -> RunReport {
     every exposure in @exposures {
       every at, record in result.records {
         if exposure.records[at].outcome is :measured(_) { record.best_focus is :found(_) }
-      }
-    }
-  }
-
-  // A run never passes with a judged edge that wasn't seen to fall on both sides of its peak.
-  claim if result.verdict is :passed and result.judged is some(judged) {
-    every at, record in result.records {
-      if judged.report.records[at].outcome is :measured(_) {
-        record.peak is some(peak) and focus_rules.falls_on_both_sides(peak, record.steps)
       }
     }
   }
@@ -111,12 +98,7 @@ fn Run.focus_record(self, at: Int) -> FocusRecord {
   proved require 0 <= at < @regions.size
 
   claim @is_true_record(result, at)
-  claim if result.best_focus is :found(_) {
-    result.peak is some(peak)
-      and focus_rules.falls_on_both_sides(peak, result.steps)
-      and focus_rules.stays_down(peak, result.steps)
-      and focus_rules.has_close_falls(peak, result.steps)
-  }
+  claim if result.best_focus is :found(_) { result.has_sound_falls() }
 
   steps = @exposures.map(exposure => step_of(exposure.position, exposure.records[at].outcome))
   FocusRecord {

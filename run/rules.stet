@@ -36,6 +36,13 @@ spec fn Exposure.gives(self, step: Step, at: Int) -> Bool {
   }
 }
 
+spec fn FocusRecord.has_sound_falls(self) -> Bool {
+  @peak is some(peak)
+    and focus_rules.falls_on_both_sides(peak, @steps)
+    and focus_rules.stays_down(peak, @steps)
+    and focus_rules.has_close_falls(peak, @steps)
+}
+
 spec fn RunReport.focuses(self) -> [Focus] { @records.filter_map(focus_of) }
 
 spec fn Run.is_truly_judged(self, judged: Judged?, focuses: [Focus]) -> Bool {
