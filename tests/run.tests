@@ -593,3 +593,14 @@ test "a refused retake leaves a pass standing, though it shows an edge that's to
   clean = run_of(edges).report()
   expect clean.records[5].steps[10].outcome == :rejected(:no_room) and clean.verdict == :incomplete
 }
+
+// README.md gives this as a limit. If it improves, change it there too.
+test "a best focus can be off by 4 micrometers on a span of 1,200" {
+  var run = run_of([Edge { place: :center }], [])
+  for position in positions(-1950, 1950, 390) {
+    blur = (F64(position - 100) / 1000.0).hypot(0.8)
+    run.add(position, photo_of(Target { blur }.pixels(), 64))
+  }
+
+  expect best_focuses(run.report()) == [BestFocus.found(96)]
+}

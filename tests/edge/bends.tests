@@ -1,5 +1,6 @@
 // Edges that aren't straight: arcs, as distortion gives, and waves.
 
+import math { tau }
 import ../../measure/edge { Measurement }
 import ../chart { Target, rise }
 import ./helpers { BlurHundredths, gaussian_error, measure_pixels, mtf50_error }
@@ -96,4 +97,15 @@ test "waves that are too slight to be ragged can move the curve and the MTF50" {
 
   highest = measure_pixels(Target { ..target, blur: 0.6404 }.with_wave(0.1152, 1.3326))
   expect mtf50_error(highest, 0.6404).is_near(0.02, 0.002)
+}
+
+// README.md gives this as a limit. If it improves, change it there too.
+test "a slight wave at 5 degrees can put the curve off by 0.04" {
+  found = measure_pixels(Target { blur: 0.5 }.with_wave(0.08, tau / 11.5))
+  expect gaussian_error(found, 0.5).is_near(0.04, 0.003)
+}
+
+// This misses rule 4, as README.md and NOTES.md say. If it improves, change it there too.
+test "an arc of sigma 20, on a radius of 162, is off by 0.028" {
+  expect arc_error(Target { width: 600, height: 45, blur: 20.0 }, 162.0).is_near(0.028, 0.002)
 }

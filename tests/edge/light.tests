@@ -20,6 +20,17 @@ fn measure_unevenly_lit(target: Target, fade: F64, heading: F64 = 0.0) -> Measur
   measure_pixels(pixels, target.width)
 }
 
+// Under a lamp that flickers by 3%, once in `period` rows. Its phase is a share of that.
+fn measure_flickering(target: Target, period: F64, phase: F64 = 0.0) -> Measurement {
+  var pixels = target.pixels()
+  for at, edit value in pixels {
+    gain = 1.0 + 0.03 * (tau * (F64(at / target.width) / period + phase)).sin()
+    value = u16((F64(value) * gain).round().to_int_clamped(0, 65535))
+  }
+
+  measure_pixels(pixels, target.width)
+}
+
 test "vignetting of 3% across the region moves the MTF50 by under 2%" {
   (fade_across, fade_along) = each((0.03, 0.0), (-0.03, 0.0), (0.0, 0.03))
   pixels = Target { dark: 0.0 }.paint((across, along) => {
@@ -85,13 +96,7 @@ test "a lamp that flickers from row to row leaves the curve true" (
   hundredths: BlurHundredths,
 ) {
   blur = F64(hundredths) / 100.0
-  var pixels = Target { degrees: tilt.degrees(), blur }.pixels()
-  for at, edit value in pixels {
-    gain = 1.0 + 0.03 * (tau * F64(at / 64) / F64(period)).sin()
-    value = u16((F64(value) * gain).round().to_int_clamped(0, 65535))
-  }
-
-  found = measure_pixels(pixels)
+  found = measure_flickering(Target { degrees: tilt.degrees(), blur }, F64(period))
   expect gaussian_error(found, blur, 200) < 0.1
   expect gaussian_error(found, blur) < 0.015
   expect mtf50_error(found, blur).abs() < 0.015
@@ -101,4 +106,17 @@ test "a lamp that flickers from row to row leaves the curve true" (
 test "a lamp's bands that lie along the edge go unnoticed, and read too high" {
   banded = Target { blur: 1.4 }.with_gains(x => 1.0 + 0.03 * (tau * F64(x) / 8.0).sin())
   expect mtf50_error(measure_pixels(swapped(banded, 64)), 1.4).is_near(0.07, 0.005)
+}
+
+// README.md gives this as a limit. If it improves, change it there too.
+test "a lamp's bands that cross a nearly diagonal edge can put its curve off by 0.08" {
+  found = measure_flickering(Target { height: 192, degrees: 44.7, blur: 0.5 }, 42.0, 0.75)
+  expect gaussian_error(found, 0.5).is_near(0.077, 0.003)
+}
+
+// README.md gives this as a limit. If it improves, change it there too.
+test "light that changes by 10% in 64 pixels moves a sigma of 3 by 5.6%" {
+  found = measure_unevenly_lit(Target { width: 128, blur: 3.0 }, 0.1)
+  expect mtf50_error(found, 3.0).is_near(-0.056, 0.002)
+  expect gaussian_error(found, 3.0).is_near(0.075, 0.002)
 }

@@ -83,3 +83,26 @@ test "a smudge that's too faint to reject can make an edge 5% too soft" {
   smudge = Speck { across: 3.721, along: 10.305, radius: 4.847, shade: 1.0, opacity: 0.3618 }
   expect mtf50_error(measure_dusty(Target { blur: 0.45 }, smudge), 0.45).is_near(-0.053, 0.002)
 }
+
+// README.md gives this as a limit. If it improves, change it there too.
+test "near a slope of one in three, a faint smudge can read 8% too high or 10% too low" {
+  (blur, degrees, column, row, opacity, error) =
+    each((0.6, 18.5, 28, 63, 0.1, 0.078), (0.7, 18.4, 39, 1, 0.15, -0.097))
+  var pixels = Target { blur, degrees }.pixels()
+  for at, edit value in pixels {
+    if F64(at % 64 - column).hypot(F64(at / 64 - row)) > 5.0 { continue }
+    value = u16((F64(value) + opacity * (10_000.0 - F64(value))).round().to_int_clamped(0, 65535))
+  }
+
+  expect mtf50_error(measure_pixels(pixels), blur).is_near(error, 0.003)
+}
+
+// README.md gives this as a limit. If it improves, change it there too.
+test "a soft shadow that's 50 pixels across goes unnoticed, and reads 8% too high" {
+  pixels = Target { dark: 0.0 }.paint((across, along) => {
+    shadow = 0.13 * rise(25.0 - (across - 26.0).hypot(along), 3.0)
+    (0.25 + 0.75 * rise(across, 1.4)) * (1.0 - shadow)
+  })
+
+  expect mtf50_error(measure_pixels(pixels), 1.4).is_near(0.08, 0.003)
+}

@@ -118,3 +118,11 @@ test "noise, a column pattern and uneven light aren't taken for a stripe" (seed:
   expect measure_pixels(Target {}.with_gains(x => gains[x])) succeeds
   expect measure_pixels(Target {}.with_gains(x => 1.0 - 0.1 * F64(x) / 64.0)) succeeds
 }
+
+// README.md gives this as a limit. If it improves, change it there too.
+test "a 0.5% column pattern can move the MTF50 by 13%, over few rows and with little tilt" {
+  var rng = random.new(1604)  // The worst of 2,000 patterns.
+  gains = List.filled_by(64, _ => 1.0 + 0.005 * rng.normal())
+  pixels = Target { height: 32, degrees: 2.2, blur: 0.6 }.with_gains(x => gains[x])
+  expect mtf50_error(measure_pixels(pixels), 0.6).is_near(0.13, 0.002)
+}
