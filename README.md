@@ -1,55 +1,116 @@
 # sharpness
 
-A library that tells a C++ bench program whether a lens has been knocked out of alignment. Give it a linear photograph of a chart, some regions that each hold one tilted edge, and the lens's earlier results. It returns a record for each region, with a contrast curve (the MTF) or the reason that there's none. It also returns the frame's softness, lopsidedness and loss since earlier visits, and a verdict: passed, failed or incomplete. Give it [a run of photographs through focus](#a-run-through-focus), and it also tells a tilted lens from one that's only out of focus.
+When a cinema lens comes back from a shoot, the rental house needs to know whether it has been knocked out of alignment. This library answers that for a bench program in C++, from photographs of a test chart.
 
-## Run the demo
+The bench gives it a photograph, some regions that each hold one tilted edge, and the lens's earlier results. The library measures how much contrast each edge keeps at each level of detail, or says why it can't. It then compares the center, the four corners and the lens's past, and gives a verdict of passed, failed or incomplete. From a run of photographs through focus, it can also tell a tilted lens from one that's only out of focus. The bench keeps the camera and the rental records.
 
-    stet release sharpness.stet --lib c -o dist/c
-    cc -O2 -c dist/c/sharpness_rt.c -o dist/rt.o
-    cc -O2 -c dist/c/sharpness_try.c -o dist/try.o
-    c++ -std=c++20 -O2 -Idist/c hosts/cpp/bench.cpp dist/rt.o dist/try.o dist/c/libsharpness.a -pthread -o dist/bench
-    dist/bench
+This page uses a few terms throughout.
 
-[The demo](hosts/cpp/bench.cpp) checks one lens in four times, with a simulated camera: new, overexposed, knocked and repaired. It then makes two runs through focus, one after the focus has moved and one after a tilt. `test/hosts.sh` runs it and the C++ tests.
+- An edge's **curve**, or MTF, is its contrast at each level of detail. Item k is the contrast at k / 200 cycles per pixel.
+- Its **MTF50** is the detail at which contrast has fallen to half, in cycles per 10,000 pixels. A sharper lens has a higher one.
+- Its **sigma** is the standard deviation of its blur, in pixels. A sigma of 1 gives an MTF50 of 1874.
+- Its **step** is the difference between its light and dark sides.
 
-## Call it
+## Run the example
 
-Include [hosts/cpp/inspection.hpp](hosts/cpp/inspection.hpp), and link as the demo does. dist/c/sharpness.h describes each type.
+This is [hosts/cpp/example.cpp](hosts/cpp/example.cpp). It draws its own photographs of a tilted lens, which passes from one photograph and fails a run through focus.
 
 ```cpp
+#include <cmath>
+#include <cstdio>
+
 #include "inspection.hpp"
 
-// Keep a history for each lens and setup: the same camera, aperture, focal length and chart.
-bool check_in(const std::vector<uint16_t> &pixels, std::vector<sharpness_Earlier> &history) {
-  const sharpness_Photo photo = {.pixels = {pixels.data(), pixels.size()},
-                                 .width = 1920, .height = 1080, .stride = 1920,
-                                 .black_level = 64, .white_level = 4095};
+// Stands in for the camera. It draws five tilted edges, each 64 by 64, one below another. The lens
+// has been knocked, so its left corners focus at -15 micrometers and its right ones at 15.
+std::vector<uint16_t> capture(int position) {
+  std::vector<uint16_t> pixels;
+  for (int focus : {0, -15, 15, -15, 15}) {
+    const double sigma = std::hypot(0.9, (position - focus) / 40.0);
+    for (int y = -32; y < 32; y++) {
+      for (int x = -32; x < 32; x++) {
+        const double across = 0.996 * x + 0.087 * y;
+        pixels.push_back(uint16_t(25000 + 15000 * std::erf(across / sigma / std::sqrt(2.0))));
+      }
+    }
+  }
+  return pixels;
+}
+
+sharpness_Photo photo_of(const std::vector<uint16_t> &pixels) {
+  return {.pixels = {pixels.data(), pixels.size()}, .width = 64, .height = 320, .stride = 64,
+          .black_level = 256, .white_level = 65000};
+}
+
+int main() {
+  const char *places[] = {"center", "top left", "top right", "bottom left", "bottom right"};
+  const char *verdicts[] = {"incomplete", "failed", "passed"};
 
   // Each is {x, y, width, height}, its place in the frame, and whether it's optional.
   const sharpness_Region regions[] = {
-      {{1008, 492, 64, 96}, sharpness_Place_center, false},
-      {{198, 102, 64, 96}, sharpness_Place_top_left, false},
-      {{1818, 102, 64, 96}, sharpness_Place_top_right, false},
-      {{198, 882, 64, 96}, sharpness_Place_bottom_left, false},
-      {{1818, 882, 64, 96}, sharpness_Place_bottom_right, false},
+      {{0, 0, 64, 64}, sharpness_Place_center, false},
+      {{0, 64, 64, 64}, sharpness_Place_top_left, false},
+      {{0, 128, 64, 64}, sharpness_Place_top_right, false},
+      {{0, 192, 64, 64}, sharpness_Place_bottom_left, false},
+      {{0, 256, 64, 64}, sharpness_Place_bottom_right, false},
   };
+  std::vector<sharpness_Earlier> history;  // This lens's earlier results, which the bench keeps.
 
-  const sharpness::Inspection inspection(photo, regions, history);
-  inspection.add_to(history);
-  return inspection.passed();
+  // Inspect one photograph.
+  const sharpness::Inspection inspection(photo_of(capture(0)), regions, history);
+  for (const auto &[region, outcome] : inspection.records()) {
+    const std::string result = outcome.kind == sharpness_Outcome_measured
+                                   ? "MTF50 " + std::to_string(outcome.measured.mtf50)
+                                   : sharpness::describe_rejection(outcome.rejected);
+    std::printf("%s: %s\n", places[region.place], result.c_str());
+  }
+  std::printf("One photograph: %s\n", verdicts[inspection.judgement().verdict]);
+
+  // Make a run through focus, which allows a tilt of up to 20 micrometers.
+  sharpness::Run run(regions, 20, history);
+  for (int position = -100; position <= 100; position += 10) {
+    run.add(position, photo_of(capture(position)));
+  }
+  const sharpness::RunReport report = run.report();
+  for (const auto &tilt : report.tilts()) {
+    if (!tilt.micrometers.is_some) continue;
+    std::printf("tilt from %s: %d micrometers\n", places[tilt.top], int(tilt.micrometers.value));
+  }
+  std::printf("A run through focus: %s\n", verdicts[report.verdict()]);
+
+  report.add_to(history);  // For the next visit. An Inspection has add_to too.
 }
 ```
 
-The photograph is one channel, with no gamma, sharpening or Bayer pattern. Pass the sensor's own values, since scaling up 8-bit ones hides how coarse they are. With under half a level of noise, a step needs 400 levels, and a very soft edge, or one at a slope of 2 in 3, may need more. Give the levels at which the sensor really clips, since only some saturation below the white level is noticed. Tilt the edges by about 5°. An edge may bend, but an arc with a radius under 100 pixels is `ragged`. Item k of a curve is the contrast at k / 200 cycles per pixel. The MTF50, where contrast falls to half, is in cycles per 10,000 pixels.
+Build and run it from this folder, with `stet` and a C++20 compiler.
 
-An edge can be as sharp as a sigma of 0.2 pixels and still be measured, as on a sensor with no low-pass filter. Give such an edge 64 rows or more, and a tilt of 3° to 13°. If it crosses only a column or two, it can read far too low, or now and then be taken for a bad column. Under a sigma of about 0.19, its contrast is still over a half at one cycle per pixel, so it has no MTF50 and is `sharpened`. Noise or an awkward tilt can bring that on at 0.2. Under about 0.05 it's a bare staircase, and may be `ragged`, as may one under 0.3 whose slope is near 1 in 2 or 1 in 1.
+```sh
+stet release sharpness.stet --lib c -o dist/c
+cc -O2 -c dist/c/sharpness_rt.c -o dist/rt.o
+cc -O2 -c dist/c/sharpness_try.c -o dist/try.o
+c++ -std=c++20 -O2 -Idist/c hosts/cpp/example.cpp dist/rt.o dist/try.o dist/c/libsharpness.a -pthread -o dist/example
+dist/example
+```
 
-A stripe along the edge is `blemished` by either of two limits. Each rises by 3 times the noisier side's noise, once the rows are averaged. For a horizontal edge, swap columns and rows.
+The example prints this.
 
-- **A sensor's column** may be lighter or darker than the other columns are, at the same distances from the edge, by 5% of the step. Mend a bad one, or move the region off it.
-- **A line on the chart** may make the profile across the edge fall back by 4% of the step, within 4 pixels, since a lens's own profile only rises. That distance is a quarter of how far out the edge is read, so it's more for a soft edge and less for a cramped one.
+```text
+center: MTF50 2082
+top left: MTF50 1922
+top right: MTF50 1922
+bottom left: MTF50 1922
+bottom right: MTF50 1922
+One photograph: passed
+tilt from top left: 30 micrometers
+tilt from top right: -30 micrometers
+A run through focus: failed
+```
 
-Once all five places have passed in a direction, on one visit or over several, a lens is incomplete unless all five are measured that way again, even if their regions are optional. So a bench that drops a direction has to leave out that direction's history.
+Your own bench includes [hosts/cpp/inspection.hpp](hosts/cpp/inspection.hpp) and links in the same way, and dist/c/sharpness.h describes each type. Keep a history for each lens and setup, which means the same camera, aperture, focal length and chart.
+
+[A longer demo](hosts/cpp/bench.cpp) builds in the same way too. It checks one lens in four times, with a simulated camera: new, overexposed, knocked and repaired. It then makes two runs through focus, one after the focus has moved and one after a tilt. `stet prove` checks the proofs, and `stet test --scripts` runs the tests, the example and the demo.
+
+### The verdict
 
 A lens fails if an MTF50 breaks one of these limits. Pass your own as a fourth argument, since the defaults are only a starting point. [NOTES.md](NOTES.md) has the finer rules.
 
@@ -60,21 +121,15 @@ A lens fails if an MTF50 breaks one of these limits. Pass your own as a fourth a
 | `max_lopsidedness` | How far a corner is below the sharpest other corner | 25% |
 | `max_loss` | How far a place is below its best on a visit that passed | 15% |
 
-## A run through focus
+A lens that breaks no limit passes if its required regions, its center and its four corners were measured. It's incomplete if one of those is missing, or if even an optional edge may be too soft or hazy to measure. A lens that breaks a limit has failed, whatever is missing.
+
+Once all five places have passed in a direction, on one visit or over several, a lens is incomplete unless all five are measured that way again, even if their regions are optional. So a bench that drops a direction has to leave out that direction's history.
+
+### A run through focus
 
 One photograph can pass a lens that's tilted about its center, and fail a sound one that's slightly out of focus. A run finds the position at which each region is in focus, compares opposite corners, and judges the photograph that's nearest the center's focus.
 
-```cpp
-const int64_t max_tilt = 20;  // In micrometers, from 0 to 1,000,000. It has no default.
-sharpness::Run run(regions, max_tilt, history);  // Your own limits can be a fourth argument.
-for (int64_t position = -100; position <= 100; position += 10) {
-  run.add(position, photograph_at(position));  // In any order, and the buffer can be reused.
-}
-
-const sharpness::RunReport report = run.report();
-report.add_to(history);
-return report.passed();
-```
+Positions are in micrometers. So is `max_tilt`, which is the run's second argument, can be from 0 to 1,000,000 and has no default. Your own limits can be a fourth argument. You can add the photographs in any order, and reuse their buffer. The report has these parts.
 
 - `records()` has each region's MTF50 or rejection at each position, its peak, and its best focus or the reason that it has none. The best focus is midway between the two positions at which the MTF50 crosses 80% of the peak.
 - `tilts()` has four: vertical and then horizontal edges, each from top left and then from top right. Each is the bottom corner's best focus minus the top corner's, if both have one, and is marked if its size is over `max_tilt`.
@@ -84,38 +139,9 @@ A run fails if the judged photograph fails or a tilt is marked. Otherwise it pas
 
 **A chart or a sensor that isn't square to the lens's axis reads as tilt,** and can as easily cancel a real one. So can a mount that isn't seated. Square the bench with a lens that you trust, and leave room in `max_tilt` for what remains.
 
-### Choosing the steps
-
-Make one long run in fine steps with a sound lens of each kind, at the aperture that you'll test. Find the narrowest span of positions over which any region reads above 80% of its peak, which is usually the center's. Step by a quarter of that span or less, since three photographs have to lie within it. Go on each way until every region, even an optional one, has fallen to 80%, and further by as much as a lens's focus may have moved or tilted. A region's fall, on each side of its peak, is the first photograph that reads 80% of the peak or less. Steps needn't be even, but keep them fine from each region's one fall to its other. Only the step to a fall is checked, so a wide gap across the peak goes unseen, and moved a best focus by up to 8 micrometers for a span of 60. It does no harm to go so far that the edges are rejected.
-
-| A region has no best focus, as | What to do |
-|---|---|
-| `needs_lower` or `needs_higher` | Add photographs beyond that end of the run. |
-| `too_coarse` | Add photographs between each of its falls and the next photograph toward the peak, and ask again, since a new one may become the fall. It needs three between the falls, and the step to each fall can be at most half the distance from the first of those to the last. Filling in even steps from one fall to the other, a quarter of the span or less, always does it. |
-| `interrupted` | Mend the rejection that its record shows before the fall, and [retake that photograph](#retaking-a-photograph). If you only stepped from above 80% straight to a blur with `no_room`, add photographs between the two, as for `too_coarse`. |
-| `never_measured` | Look at its rejections. The run may be far from focus, or the region may be off its edge. |
-| `unsteady` | Steady the bench and the light, and make a new run. A reading beyond a fall exceeds the fall's own by over a twentieth of the peak, as when one photograph is shaken. The readings can't say which is wrong, and a photograph with every region measured can't be replaced. |
-
-**A smaller shake goes unseen, and can still hide part of a tilt.** For Gaussian corners with a span of 60 micrometers, the most that one shaken photograph was found to hide is 3 micrometers in steps of 2, 7 in steps of 10, and 9 in steps of 12 or 15. So in steps of 10, a tilt of 27 can be given as 20. With twice the span and twice the steps it's twice as much, and several shakes can hide more. Leave room for that in `max_tilt`.
-
-### Retaking a photograph
-
-If a photograph has a rejected region, for any reason and even an optional one, go back to its position and hand over another. Do it at once or later, even after asking for a report.
-
-```cpp
-run.add(10, photograph_at(10));  // The one that was at 10 had a glint.
-const sharpness::RunReport mended = run.report();
-```
-
-The retake takes the old photograph's place for every region, so the report is what it would be if you had handed that one over in the first place. A report that you took earlier doesn't change. In these cases `add` throws and the old photograph stays:
-
-- The old one had every region measured. Such a photograph is never replaced.
-- The retake is described wrongly. Try again.
-- The retake has as many rejected regions as the old one, or more, and doesn't read exactly the same. Otherwise two spoiled photographs could each replace the other, and their order would decide the report. Mend what spoiled it, and try again. It needn't be perfect, so a region that's always rejected doesn't keep you from retaking a glint.
-
 ## What's proved
 
-Of one photograph:
+The compiler proves each of these for every input. They hold of one photograph:
 
 - A lens never passes with a required region unmeasured, or without its center and four corners measured in one direction.
 - A lens never passes without its five places measured in each direction in which all five have passed before.
@@ -129,9 +155,10 @@ Of one photograph:
 - Adding to a lens's history never makes a photograph pass that didn't. A new photograph of a lens that's near a limit may still fall on either side of it.
 - No photograph or region makes the library panic or loop forever. That doesn't cover running out of memory.
 
-Of a run:
+These hold of a run:
 
-- A run never passes unless its judged photograph would pass alone, and every edge measured in that photograph was seen to fall to 80% on both sides of its peak.
+- A run never passes unless its judged photograph would pass alone.
+- A region has a best focus only if it was seen to fall to 80% of its peak, or less, on both sides. The first photograph that does so on each side is its fall.
 - No best focus comes from readings in which one beyond a fall exceeds the fall's own by more than a twentieth of the peak. Nor does one come from a step to a fall that's over half the distance from the first photograph between the falls to the last.
 - A run never passes while a region that any of its photographs measured has no best focus. A photograph that a retake replaced no longer counts.
 - A run never passes if two edges of one direction, at opposite corners, have best focuses more than `max_tilt` apart. A pass has a tilt for both diagonals in at least one direction. An optional edge that no photograph measured is in no tilt, so it can hide one.
@@ -150,9 +177,9 @@ The proofs take each edge's measured MTF50 and direction as given, and stop at t
 
 ## What's only tested
 
-All of the test images are synthetic. No photograph through a real lens has been tried.
+All of the test images are synthetic. No photograph through a real lens has been tried. The tests check these things, which no proof covers:
 
-- That a good edge is measured, and its curve is true, within the limits below.
+- That a good edge is measured, and its curve is true, within [the limits below](#limits).
 - That a noisy, ragged, dusty, striped, cramped or saturated edge is rejected, as is one that hasn't leveled off where the reading stops or that overshoots by over 6%, and that each of those has the right reason.
 - That a lens with Gaussian blurs fails when its true sharpness is 2% beyond a limit, and passes when it's 2% within them all.
 - The default limits, the order of the scores, and which place is named when two tie for the worst.
@@ -160,6 +187,45 @@ All of the test images are synthetic. No photograph through a real lens has been
 - Calls from several threads at once, and a 12K frame with 1,000 regions.
 - That a best focus is within a micrometer of the truth, for a noiseless Gaussian blur that grows alike on both sides, in steps of under a third of the span. If a lens blurs faster on one side, its best focus won't be at its peak.
 - Which reason a run gives for refusing a photograph, and its text. That the C++ wrapper hands on a run's limits and history, that a run of 1,000 photographs keeps no pixels, and that a retake frees what it replaces and leaves earlier reports alone.
+
+## Getting good measurements
+
+### The photograph and its edges
+
+The photograph is one channel, with no gamma, sharpening or Bayer pattern. Pass the sensor's own values, since scaling up 8-bit ones hides how coarse they are. With under half a level of noise, a step needs 400 levels, and a very soft edge, or one at a slope of 2 in 3, may need more. Give the levels at which the sensor really clips, since only some saturation below the white level is noticed. Tilt the edges by about 5°. An edge may bend, but an arc with a radius under 100 pixels is `ragged`.
+
+An edge can be as sharp as a sigma of 0.2 pixels and still be measured, as on a sensor with no low-pass filter. Give such an edge 64 rows or more, and a tilt of 3° to 13°. If it crosses only a column or two, it can read far too low, or now and then be taken for a bad column. Under a sigma of about 0.19, its contrast is still over a half at one cycle per pixel, so it has no MTF50 and is `sharpened`. Noise or an awkward tilt can bring that on at 0.2. Under about 0.05 it's a bare staircase, and may be `ragged`, as may one under 0.3 whose slope is near 1 in 2 or 1 in 1.
+
+A stripe along the edge is `blemished` by either of two limits. Each rises by 3 times the noisier side's noise, once the rows are averaged. For a horizontal edge, swap columns and rows.
+
+- **A sensor's column** may be lighter or darker than the other columns are, at the same distances from the edge, by 5% of the step. Mend a bad one, or move the region off it.
+- **A line on the chart** may make the profile across the edge fall back by 4% of the step, within 4 pixels, since a lens's own profile only rises. That distance is a quarter of how far out the edge is read, so it's more for a soft edge and less for a cramped one.
+
+### Choosing the steps
+
+Make one long run in fine steps with a sound lens of each kind, at the aperture that you'll test. Find the narrowest span of positions over which any region reads above 80% of its peak, which is usually the center's. Step by a quarter of that span or less, since three photographs have to lie within it. Go on each way until every region, even an optional one, has fallen to 80%, and further by as much as a lens's focus may have moved or tilted. A region's fall, on each side of its peak, is the first photograph that reads 80% of the peak or less. Steps needn't be even, but keep them fine from each region's one fall to its other. Only the step to a fall is checked, so a wide gap across the peak goes unseen, and moved a best focus by up to 8 micrometers for a span of 60. It does no harm to go so far that the edges are rejected.
+
+| A region has no best focus, as | What to do |
+|---|---|
+| `needs_lower` or `needs_higher` | Add photographs beyond that end of the run. |
+| `too_coarse` | Add photographs between each of its falls and the next photograph toward the peak, and ask again, since a new one may become the fall. It needs three between the falls, and the step to each fall can be at most half the distance from the first of those to the last. Filling in even steps from one fall to the other, a quarter of the span or less, always does it. |
+| `interrupted` | Mend the rejection that its record shows before the fall, and [retake that photograph](#retaking-a-photograph). If you only stepped from above 80% straight to a blur with `no_room`, add photographs between the two, as for `too_coarse`. |
+| `never_measured` | Look at its rejections. The run may be far from focus, or the region may be off its edge. |
+| `unsteady` | Steady the bench and the light, and make a new run. A reading beyond a fall exceeds the fall's own by over a twentieth of the peak, as when one photograph is shaken. The readings can't say which is wrong, and a photograph with every region measured can't be replaced. |
+
+**A smaller shake goes unseen, and can still hide part of a tilt.** For Gaussian corners with a span of 60 micrometers, the most that one shaken photograph was found to hide is 3 micrometers in steps of 2, 7 in steps of 10, and 9 in steps of 12 or 15. So in steps of 10, a tilt of 27 can be given as 20. With twice the span and twice the steps it's twice as much, and several shakes can hide more. Leave room for that in `max_tilt`.
+
+### Retaking a photograph
+
+If a photograph has a rejected region, for any reason and even an optional one, go back to its position and hand another to `add`. Do it at once or later, even after asking for a report.
+
+The retake takes the old photograph's place for every region, so the report is what it would be if you had handed that one over in the first place. A report that you took earlier doesn't change. In these cases `add` throws and the old photograph stays:
+
+- The old one had every region measured. Such a photograph is never replaced.
+- The retake is described wrongly. Try again.
+- The retake has as many rejected regions as the old one, or more, and doesn't read exactly the same. Otherwise two spoiled photographs could each replace the other, and their order would decide the report. Mend what spoiled it, and try again. It needn't be perfect, so a region that's always rejected doesn't keep you from retaking a glint.
+
+## Limits
 
 ### How true a curve is
 
@@ -199,7 +265,7 @@ These can give a wrong number with no rejection. The first four flatter the lens
 - **A flickering lamp's bands that lie along the edge,** as a rolling shutter gives on a horizontal one, go unseen unless they break a limit for stripes. A flicker of 3%, in bands 8 or more rows apart, hardly ever does, and made an MTF50 up to 13% too high or 6% too low. Use a steady lamp.
 - **A wavy edge that isn't wavy enough to be ragged,** which is up to about 0.3 of the blur's sigma to each side. Near 14° its curve can be off by 0.13, and its MTF50 can be 4% too low or 2% too high. At 5°, the worst curve found was off by 0.02.
 
-## What's checked at run time
+### What's checked at run time
 
 A place, a limit or an earlier result that's outside its range is caught on the way in. The wrapper throws `std::invalid_argument` for it, with a text such as "regions[2].place is 7, but has to be from 0 to 4". If several are wrong it names the first, taking regions, then earlier results, then limits. It throws the same type for a photograph that's described wrongly, and `std::bad_alloc` if memory runs out. The plain C function `sharpness_inspect` aborts on a value out of range or a lack of memory. Nothing can check that a pointer leads to as many items as its size says.
 

@@ -1,5 +1,6 @@
 #!/bin/sh
-# Builds the library, and runs its C++ tests and the sample bench. It runs in the package's folder.
+# Builds the library, and runs its C++ tests, the sample bench and README.md's example. It runs in
+# the package's folder.
 set -eu
 
 stet build --lib c sharpness.stet -o dist/c
@@ -21,6 +22,8 @@ jobs="$jobs $!"
 jobs="$jobs $!"
 (build bench && dist/bench > dist/bench.txt) &
 jobs="$jobs $!"
+(build example && dist/example > dist/example.txt) &
+jobs="$jobs $!"
 
 failed=0
 for job in $jobs; do wait "$job" || failed=1; done
@@ -37,3 +40,8 @@ A run, after a tilt: FAILED
 END
 grep -q 'fault: bottom right, vertical edge, lopsided' dist/bench.txt
 grep -q 'tilt from top left to bottom right, vertical edges: 40 um, over the limit' dist/bench.txt
+
+# README.md shows the example and its output just as they are.
+shown() { sed -n '/^```'"$1"'$/,/^```$/p' README.md | grep -v '^```'; }
+shown cpp | diff - hosts/cpp/example.cpp
+shown text | diff - dist/example.txt
