@@ -153,7 +153,7 @@ The compiler proves each of these for every input. They hold of one photograph:
 - There's one score for each place and direction that was measured, from its softest edge. Its percentages and faults follow exactly from the measured MTF50s and the history, and so does the worst of each kind.
 - Earlier visits that failed or were incomplete change no verdict.
 - Adding to a lens's history never makes a photograph pass that didn't. A new photograph of a lens that's near a limit may still fall on either side of it.
-- No photograph or region makes the library panic or loop forever. That doesn't cover running out of memory.
+- No photograph or region makes the library panic or loop forever. That doesn't cover running out of memory, or a bad pointer from the bench.
 
 These hold of a run:
 
@@ -185,7 +185,7 @@ All of the test images are synthetic. No photograph through a real lens has been
 - The default limits, the order of the scores, and which place is named when two tie for the worst.
 - The C++ wrapper: its verdict, limits and history, which value it names as out of range, that it leaks nothing, and that it throws if any allocation fails.
 - Calls from several threads at once, and a 12K frame with 1,000 regions.
-- That a best focus is within a micrometer of the truth, for a noiseless Gaussian blur that grows alike on both sides, in steps of under a third of the span. If a lens blurs faster on one side, its best focus won't be at its peak.
+- That a best focus is within a micrometer of the truth, for a noiseless Gaussian blur that grows alike on both sides. That's where it reads above 80% of its peak over a span of 48 to 60 micrometers, in steps of under a third of that. On a span of 1,200, one was off by 4 micrometers. If a lens blurs faster on one side, its best focus won't be at its peak.
 - Which reason a run gives for refusing a photograph, and its text. That the C++ wrapper hands on a run's limits and history, that a run of 1,000 photographs keeps no pixels, and that a retake frees what it replaces and leaves earlier reports alone.
 
 ## Getting good measurements
@@ -229,7 +229,7 @@ The retake takes the old photograph's place for every region, so the report is w
 
 ### How true a curve is
 
-These errors are without noise, up to half a cycle per pixel. Beyond that, a curve can be off by 0.1, or more for the sharpest edges. Near the most noise that's allowed, an MTF50 scatters by under 3% for a sigma of 0.6 or more, by up to 5% for a sigma of 0.3, and by up to 6% for the sharpest edges.
+These errors are without noise, up to half a cycle per pixel. Beyond that, a curve can be off by 0.1, or more for the sharpest edges.
 
 | The edge | Its curve | Its MTF50 |
 |---|---|---|
@@ -242,31 +242,54 @@ These errors are without noise, up to half a cycle per pixel. Beyond that, a cur
 | A sigma of 2 to 20, with 400 levels or more, if it isn't rejected | Within 0.015 | |
 | A double image up to 6 pixels away, with 16 pixels of room | Within 0.015 | Where the curve only just dips to a half, it can jump to the next dip |
 | An arc with a sigma of 0.45 to 2, at any tilt, if it isn't rejected | Within 0.015 | |
-| An arc so soft that its rows curve back before they clear the blur, as with sigma 37 on a radius of 236 | Off by 0.016 in the worst case found | |
+| An arc so soft that its rows curve back before they clear the blur | Off by 0.016 with a sigma of 37 on a radius of 236, and by 0.028 with 20 on 162 | |
 | An arc of radius over 100 pixels, over 64 rows, at up to 10° | Within 0.005 | Within 0.5% |
 | A disc of radius 0.5 to 8 pixels, at 5° | Within 0.01 | Where the true contrast is within 0.005 of a half |
-| Light that changes by 10% in 64 pixels in any direction, on a 4:1 chart | Within 0.05 | Within 3.5% |
-| A lamp that flickers by 3%, in bands that cross the edge | Within 0.015 | Within 1.5% |
+| Light that changes by 10% in 64 pixels in any direction, on a 4:1 chart, with a sigma of 0.45 to 2 in a region of 64 by 64 | Within 0.05 | Within 3.5% |
+| The same light on a softer edge | Off by 0.075 at a sigma of 3 | Off by 5.6% there |
+| A lamp that flickers by 3%, in bands that cross an edge at up to 18° | Within 0.015 | Within 1.5% |
+| The same bands across a nearly diagonal edge | Off by 0.08 in the worst case found | 5% too low in the worst case found |
 | Diffraction that cuts off at 0.4 cycles per pixel | Within 0.04, or 0.06 with little room | Too high, by up to 4% or 6% |
 | A haze of sigma up to 4, with 16 pixels of room | Within 0.01 | |
 | A wider haze, if it isn't rejected | Too high, by up to about the haze's share of the light | Too high |
 
-These can give a wrong number with no rejection. The first four flatter the lens, and the rest can err either way, so any could let a soft one pass.
+**Those soft arcs miss rule 4 of [NOTES.md](NOTES.md),** which promises a curve within 0.015 or a reason. An arc of sigma 20, on a radius of 162, gets a curve that's off by 0.028 and no reason.
+
+Noise adds to these errors. Near the most that's allowed, a Gaussian edge's MTF50 scatters by about 3% or less for a sigma of 0.6 or more, by up to 5% for a sigma of 0.3, and by up to 6% for the sharpest edges. A hazy edge's scattered by 5%, with noise of 700 on a step of 30,000. Noise also gives a soft edge fine detail that isn't there, and noise of 750 gave a sigma of 11 a false contrast of 0.3.
+
+### Wrong numbers that aren't rejected
+
+These can give a wrong number with no rejection. The first five flatter the lens, and the rest can err either way, so any could let a soft one pass.
 
 - **A haze that's much wider than the region,** as from fogged glass, only lowers the edge's step. With 30% of the light in a haze of sigma 200, an MTF50 is 41% too high.
 - **A double image or a haze beyond what's read,** with under 15% of the light, can't be told from uneven light. A tenth of the light, 18 pixels away, makes an MTF50 21% too high.
 - **Saturation below the white level that you give** is noticed only when over half of the light side's outer 4 columns hold the region's highest value, and the dark side has 2 levels of noise. So it goes unseen in a cleaner image, if one pixel anywhere in the region is higher, if the top value differs from pixel to pixel (as after a flat-field correction), if the sensor rolls off gradually, or if half or less of that side saturates. Losing the top fifth of the step then makes an MTF50 32% too high.
+- **Crushed blacks** above the black level that you give are never noticed. A corner with a sigma of 1.4 and a step from 10,000 to 40,000 reads 1339, and its lens fails. With every value under 16,000 raised to 16,000, it reads 1772 and the lens passes, as it does with noise of 100 too. Give the level at which the camera really clips, so that such a region is `clipped`, and expose the dark side above it.
 - **Sharpening that leaves little fringe** looks like a sharper lens. An unsharp mask of amount 1 and sigma 0.8, on a blur of sigma 0.8, makes it 33% too high. Turn sharpening off in the camera.
-- **A smudge that's too faint to reject.** Up to 10 pixels across, on 64 clean rows, it makes an MTF50 up to 6% too low or 3% too high. Noise hides darker ones, and fewer rows make each count for more.
+- **A smudge that's too faint to reject.** Up to 10 pixels across, on 64 clean rows, it makes an MTF50 up to 6% too low or 3% too high at 5°. Near a slope of 1 in 3, one read 8% too high and another 10% too low. Noise hides darker ones, and fewer rows make each count for more.
+- **A soft shadow,** as from dust on the sensor, read 8% too high when it was 50 pixels across. Keep the sensor clean.
 - **A column that's too faint to reject** moves an MTF50 by up to 5% over 64 rows at 3° or more, and by up to 12% over 32 rows at 2.2°.
-- **A sensor's fixed column pattern** isn't counted as noise. Columns whose gains scatter by 0.5% move an MTF50 by up to about 4% on a 4:1 chart, over 64 rows at 5°, and by up to 12% with fewer rows and less tilt or on a fainter chart. On a 4:3 chart, a quarter of such patterns are `blemished`.
+- **A sensor's fixed column pattern** isn't counted as noise. Columns whose gains scatter by 0.5% move an MTF50 by up to about 4% on a 4:1 chart, over 64 rows at 5°, and by up to 13% with fewer rows and less tilt or on a fainter chart. On a 4:3 chart, a quarter of such patterns are `blemished`.
 - **A line that's too faint to reject,** up to 2 pixels wide and at least 4 sigmas from the edge, moves an MTF50 by up to 12%.
 - **A line that's closer than that** can't be told from the lens's own blur if the profile still rises, however dark the line is. The worst found made an MTF50 37% too high or 67% too low. Use a chart with no ruled borders.
 - **A flickering lamp's bands that lie along the edge,** as a rolling shutter gives on a horizontal one, go unseen unless they break a limit for stripes. A flicker of 3%, in bands 8 or more rows apart, hardly ever does, and made an MTF50 up to 13% too high or 6% too low. Use a steady lamp.
-- **A wavy edge that isn't wavy enough to be ragged,** which is up to about 0.3 of the blur's sigma to each side. Near 14° its curve can be off by 0.13, and its MTF50 can be 4% too low or 2% too high. At 5°, the worst curve found was off by 0.02.
+- **A wavy edge that isn't wavy enough to be ragged,** which is up to about 0.3 of the blur's sigma to each side. Near 14° its curve can be off by 0.13, and its MTF50 can be 4% too low or 2% too high. At 5°, a slight wave put a curve off by 0.04.
+
+### Verdicts that can mislead
+
+In each of these, every edge that's measured has its true number, and the verdict follows the rules. The limits are the defaults, and `max_tilt` is 20.
+
+- **A glint can raise a standard.** Say that a corner has an edge that reads 1874 and an optional one that reads 1500, so it's scored at 1500. If a glint gets the optional edge rejected, the lens still passes, and 1874 becomes that corner's standard. Later clean visits then fail for a loss of 20%. Make such an edge required, or don't add a visit to the history when a region that's usually measured was rejected. If one is there already, drop it.
+- **A softer edge hides another's loss.** Only the softest edge at a place is scored. If one edge stays at 1562 while another there loses 41% and reads 1389, the loss is given as 12%, and the lens passes. Use one region for each place and direction, or keep each record's MTF50 and compare those yourself.
+- **A twisted field has no tilt.** Only opposite corners are compared. If top left and bottom right focus at 40 and the others at -40, both tilts are 0. The corners are scored at 1326, and with no history the run passes. Compare neighboring corners' best focuses yourself, from `records()`.
+- **On a curved field, a micrometer can fail a sound lens.** With corners that focus 30 beyond the center, in steps of 12, moving the center's focus from 7 to 6 has the photograph at 0 judged in place of the one at 12. The corners go from 1846 to 1557, and the run fails for a loss of 16%. On every visit, add a photograph at the center's best focus, and then ask for the report again.
+- **A refused retake leaves a pass standing.** Say that an optional edge is too soft to measure, and has a glint in the judged photograph. It's excused, and the run passes. A clean retake shows it as `no_room`, but is refused as no better, so the run still passes. With the clean photograph in the first place, it would be incomplete. Make that region required, or start a new run whenever a clean retake is refused.
+- **An accepted retake leaves no trace of the old photograph,** even if that one broke a limit. Keep the earlier report if you need a record of it.
 
 ### What's checked at run time
 
-A place, a limit or an earlier result that's outside its range is caught on the way in. The wrapper throws `std::invalid_argument` for it, with a text such as "regions[2].place is 7, but has to be from 0 to 4". If several are wrong it names the first, taking regions, then earlier results, then limits. It throws the same type for a photograph that's described wrongly, and `std::bad_alloc` if memory runs out. The plain C function `sharpness_inspect` aborts on a value out of range or a lack of memory. Nothing can check that a pointer leads to as many items as its size says.
+A place, a limit or an earlier result that's outside its range is caught on the way in. The wrapper throws `std::invalid_argument` for it, with a text such as "regions[2].place is 7, but has to be from 0 to 4". If several are wrong it names the first, taking regions, then earlier results, then limits. It throws the same type for a photograph that's described wrongly, and `std::bad_alloc` if memory runs out. The plain C function `sharpness_inspect` aborts on a value out of range or a lack of memory.
+
+Nothing can check that a pointer leads to as many items as its size says. **A null pixel pointer with a size that isn't zero crashes the bench,** so check for a dropped frame before you hand it over.
 
 A run checks the same values when it starts, and then `max_tilt`. `add` throws `std::invalid_argument` for a position that's out of range, a photograph that's described wrongly, or one that [can't replace](#retaking-a-photograph) the one at its position, and the run carries on. If memory runs out while `add` is measuring, it throws `std::bad_alloc` and the run is lost, so each later call on it throws `std::runtime_error`. If it runs out in `report`, the run is unharmed. Several threads may ask for one run's report at once, but nothing checks that none is using it during an `add`.
